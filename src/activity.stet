@@ -1,0 +1,34 @@
+// One timed activity of the plan.
+import json { Json }
+import ./satellite { Modes }
+
+pub type Team = imaging | power | communications
+pub Team is Json
+
+const name_letters = ascii_set("abcdefghijklmnopqrstuvwxyz0123456789-_")
+
+pub type Name = Text
+  where 1 <= it.size <= 64 and it.bytes.all(letter => name_letters.has(letter)),
+    "must be 1 to 64 lower-case letters, digits, hyphens or underscores"
+
+// Times are whole seconds from the start of the sequence. These ranges are far beyond any mission,
+// and keep every level's arithmetic within 64 bits.
+pub type Second = Int where 0 <= it <= 10_000_000_000
+pub type Length = Int where 1 <= it <= 100_000_000
+pub type Rate = Int where -10_000 <= it <= 10_000
+
+// What an activity does, whenever it's done. A rate is added to its resource in each second.
+pub data Work {
+  duration: Length,
+  requires: Modes = Modes {},
+  on_start: Modes = Modes {},
+  on_end: Modes = Modes {},
+  battery_rate: Rate = 0,
+  storage_rate: Rate = 0,
+}
+
+pub Work is Json
+
+pub data Activity { team: Team, start: Second, work: Work }
+
+pub fn Activity.end(self) -> Int { @start + @work.duration }
