@@ -1,6 +1,6 @@
 // One timed activity of the plan.
 import json { Json }
-import ./satellite { Modes }
+import ./satellite { Modes, Resource }
 
 pub type Team = imaging | power | communications
 pub Team is Json
@@ -32,3 +32,10 @@ pub Work is Json
 pub data Activity { team: Team, start: Second, work: Work }
 
 pub fn Activity.end(self) -> Int { @start + @work.duration }
+
+pub fn Activity.rate(self, resource: Resource) -> Rate {
+  match resource {
+    :battery => @work.battery_rate
+    :storage => @work.storage_rate
+  }
+}
