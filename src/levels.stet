@@ -18,7 +18,7 @@ pub spec fn is_within_limits(activities: [Activity], resource: Resource, second:
 }
 
 // A level that's outside its limits.
-pub data Breach { resource: Resource, second: Int, level: Int }
+pub data Breach { resource: Resource, second: Size, level: Int }
 
 // From `second` on, the level changes by `rate` more in each second than it did before.
 data Bend { second: Int, rate: Rate }
@@ -64,7 +64,7 @@ pub fn first_breach(activities: [Activity], resource: Resource) -> Breach? {
   }
 
   claim if result is some(breach) {
-    breach.resource == resource
+    breach.resource == resource and breach.second > 0
       and breach.level == level(activities, resource, breach.second)
       and not is_within_limits(activities, resource, breach.second)
   }
