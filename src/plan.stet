@@ -1,0 +1,118 @@
+// The plan, and the operations that an edit is made of.
+import format { Flat }
+import json { Json }
+import ./activity { Activity, Name, Second, Team, Work }
+
+// Every edit replays the whole plan, so this keeps edits quick.
+pub const max_activities = 50_000
+
+pub data Plan { activities: Map<Name, Activity> = Map() }
+
+pub data Add { name: Name, start: Second, work: Flat<Work> }
+pub data Move { name: Name, start: Second }
+pub data Revise { name: Name, work: Flat<Work> }
+pub data Named { name: Name }
+
+pub type Operation = add(Add) | move(Move) | revise(Revise) | remove(Named)
+pub Operation is Json { tag = :member("op") }
+
+pub table Reason   | words: Str {
+  name_taken       | "is already in the plan"
+  no_such_activity | "isn't in the plan"
+  not_yours        | "belongs to another team"
+  plan_full        | "doesn't fit, since the plan has as many activities as it can"
+}
+
+// Why an operation can't be done, and the activity that's in its way.
+pub data Refusal { reason: Reason, activity: Name }
+
+// Returns the plan as it is after the operations, in order. It has yet to be replayed, and only
+// that result has to be sound, so one operation may break what a later one mends.
+pub fn Plan.edited(self, team: Team, operations: [Operation]) -> Plan {
+  var draft = copy self
+  for operation in operations {
+    match operation {
+      :add(Add { name, start, work }) => draft.add(name, Activity { team, start, work: work.value })
+      :move(Move { name, start }) => draft.move(team, name, start)
+      :revise(Revise { name, work }) => draft.revise(team, name, work.value)
+      :remove(Named { name }) => draft.remove(team, name)
+    }
+  }
+
+  draft
+}
+
+fn Plan.find(self, name: Name) -> Activity {
+  @activities.get(name) else fail Refusal { reason: :no_such_activity, activity: name }
+}
+
+// Returns the activity, if this team may change it.
+fn Plan.editable(self, team: Team, name: Name) -> Activity {
+  activity = @find(name)
+  if activity.team != team { fail Refusal { reason: :not_yours, activity: name } }
+  activity
+}
+
+fn Plan.add(edit self, name: Name, activity: Activity) {
+  if @activities.has(name) { fail Refusal { reason: :name_taken, activity: name } }
+  if @activities.size >= max_activities { fail Refusal { reason: :plan_full, activity: name } }
+  @activities[name] = activity
+}
+
+fn Plan.move(edit self, team: Team, name: Name, start: Second) {
+  @activities[name] = Activity { ..@editable(team, name), start }
+}
+
+fn Plan.revise(edit self, team: Team, name: Name, work: Work) {
+  @activities[name] = Activity { ..@editable(team, name), work }
+}
+
+fn Plan.remove(edit self, team: Team, name: Name) {
+  _ = @editable(team, name)
+  @activities.swap_remove(name)
+}
+
+// What an edit did to one activity. A side is none if the activity wasn't in the plan.
+pub data Change { before: Activity?, after: Activity? }
+
+// Whether `found` has just what happened to this name.
+spec fn is_listed(found: Map<Name, Change>, before: Plan, after: Plan, name: Name) -> Bool {
+  (was, now) = (before.activities.get(name), after.activities.get(name))
+  if found.get(name) is some(change) {
+    was != now and change.before == was and change.after == now
+  } else {
+    was == now
+  }
+}
+
+pub fn changes(before: Plan, after: Plan) -> Map<Name, Change> {
+  claim every name: Name { is_listed(result, before, after, name) }
+
+  var found = Map<Name, Change>()
+  for name, activity in before.activities {
+    invariant every other: Name {
+      if before.activities.has(other) and not _rest.has(other) {
+        is_listed(found, before, after, other)
+      } else {
+        not found.has(other)
+      }
+    }
+
+    now = after.activities.get(name)
+    if now != activity { found[name] = Change { before: activity, after: now } }
+  }
+
+  for name, activity in after.activities {
+    invariant every other: Name {
+      if before.activities.has(other) or not _rest.has(other) {
+        is_listed(found, before, after, other)
+      } else {
+        not found.has(other)
+      }
+    }
+
+    if not before.activities.has(name) { found[name] = Change { before: none, after: activity } }
+  }
+
+  found
+}
