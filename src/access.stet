@@ -18,3 +18,9 @@ pub fn read_tokens() -> config.Tokens {
 
   tokens
 }
+
+// The team that this caller edits for. The flight director has none.
+pub fn team_of(caller_id: Str) -> Team {
+  Team.from_name(caller_id)
+    else fail error.forbidden("only a team edits the plan", code: "not_a_team")
+}

@@ -64,7 +64,8 @@ pub fn first_breach(activities: [Activity], resource: Resource) -> Breach? {
   }
 
   claim if result is some(breach) {
-    breach.resource == resource and breach.second > 0
+    breach.resource == resource
+      and breach.second > 0
       and breach.level == level(activities, resource, breach.second)
       and not is_within_limits(activities, resource, breach.second)
   }

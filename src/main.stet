@@ -9,22 +9,24 @@ import server/config
 import server/http
 import server/saved_state
 import ./access
+import ./editing
 import ./reading
 import ./state { database }
 
 fn add_routes(edit router: http.Router<Text>) {
+  editing.add_routes(edit router)
   reading.add_routes(edit router)
   router.health("/healthz", () => true)
 }
 
 // TOKENS says who may call, HOSTS lists the names that the server answers to, and DATA is the
 // folder for its data.
-fn main() {
+pub fn main() {
   system.private_file_modes()  // so that this machine's other users can't read what it saves
   host = settings.host("HOST") else "127.0.0.1"
   port = settings.port("PORT") else 8080
   tokens = access.read_tokens()
-  http_config = http.Config { max_body: 65_536 }
+  http_config = http.Config { max_body: 262_144 }
 
   // Check the settings first, since opening the data may upgrade it, and that can't be undone.
   http_config.validate(host)

@@ -1,18 +1,11 @@
 // These tests run the real server on a simulated network, disk and clock.
-import server/scenarios { TestClient, anonymous, as_user }
+import server/scenarios { anonymous, kill, start }
+import ./helpers {
+  accept, add, client, heater_off, heater_on, move, needs_heater, refusal, remove, revise, submit,
+  timeline, with_server,
+}
 
 with scenarios
-
-fn with_server(scene: fn()) {
-  tokens = ["imaging", "power", "communications", "director"].map(name => "{name}:{token_of(name)}")
-  scenarios.run(main, settings: ["TOKENS={tokens.join(",")}"], scene)
-}
-
-fn token_of(name: Str) -> Text { "token-of-{name}-for-tests" }
-
-fn client(name: Str) -> TestClient {
-  as_user(name).with_header("authorization", "Bearer {token_of(name)}")
-}
 
 test "the plan starts empty, and takes a token to read" {
   with_server(() => {
@@ -20,5 +13,83 @@ test "the plan starts empty, and takes a token to read" {
     expect client("director").get("/plan").status() == 200
     expect client("stranger").get("/plan").status() == 401
     expect anonymous().get("/plan").status() == 401
+  })
+}
+
+test "accepted edits are shown in order of time, and survive a crash" {
+  with_server(() => {
+    accept("power", [add("warm", 0, 60, heater_on)])
+    accept("imaging", [add("photo", 100, 30, needs_heater), add("spare", 5, 1)])
+    accept("imaging", [move("photo", 60), revise("photo", 40, needs_heater), remove("spare")])
+    kill()
+    start([])
+    expect timeline() == "warm@0 photo@60"
+    expect client("power").get("/plan").json_at("activities.1")
+      == `{"name":"photo","team":"imaging","start":60,"duration":40,"requires":{"heater":"on"},`
+        + `"on_start":{},"on_end":{},"battery_rate":0,"storage_rate":0}`
+  })
+}
+
+test "an edit that fails the replay gets the first failure, and none of it is saved" {
+  with_server(() => {
+    accept("power", [add("warm", 0, 60, heater_on)])
+    accept("imaging", [add("photo", 100, 30, needs_heater)])
+    cases: List<(Text, Text)> = [
+      (
+        add("save", 129, 1, heater_off),
+        `{"kind":"unmet_requirement","at":129,"equipment":"heater","needed":"on","found":"off","since":129}`,
+      ),
+      (
+        add("cool", 50, 10, `"on_end":{"heater":"off"}`),
+        `{"kind":"clash","at":60,"equipment":"heater"}`,
+      ),
+      (
+        add("drain", 0, 99, `"battery_rate":-10000`),
+        `{"kind":"too_low","at":31,"resource":"battery","level":90000,"limit":100000}`,
+      ),
+      (
+        add("dump", 0, 99, `"storage_rate":1000`),
+        `{"kind":"too_high","at":65,"resource":"storage","level":65000,"limit":64000}`,
+      ),
+    ]
+
+    for (operation, failure) in cases {
+      reply = submit("power", [add("harmless", 0, 1), operation])
+      expect refusal(reply) == "409 replay_failed" and reply.json_at("failure") == failure
+    }
+
+    expect timeline() == "warm@0 photo@100"
+    accept("power", [add("save", 130, 1, heater_off)])
+  })
+}
+
+test "only an activity's team edits it" {
+  with_server(() => {
+    accept("imaging", [add("photo", 100, 30)])
+    expect refusal(submit("power", [remove("photo")])) == "403 not_yours"
+    expect refusal(submit("director", [remove("photo")])) == "403 not_a_team"
+    expect refusal(submit("power", [add("photo", 0, 1)])) == "409 name_taken"
+    expect refusal(submit("power", [move("ghost", 0)])) == "409 no_such_activity"
+  })
+}
+
+test "a malformed edit gets 400, so a misspelled requirement is never dropped" {
+  with_server(() => {
+    malformed = [
+      add("a", 0, 1, `"require":{"heater":"on"}`),
+      add("a", 0, 1, `"requires":{"heatr":"on"}`),
+      add("a", 0, 1, `"requires":{"heater":"sun"}`),
+      add("a", 0, 1, `"on_end":{"pointing":"off"}`),
+      add("a", 0, 1, `"battery_rate":10001`),
+      add("a", 0, 1, `"battery_rate":1.5`),
+      add("a", 0, 1, `"team":"power"`),
+      add("a", -1, 1),
+      add("a", 0, 0),
+      add("A b", 0, 1),
+      revise("a", 1, `"start":5`),
+      "",
+    ]
+
+    for operation in malformed { expect submit("imaging", [operation]).status() == 400 }
   })
 }

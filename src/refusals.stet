@@ -1,0 +1,61 @@
+// The responses to an edit that isn't accepted. Like every other error, each has a code and a
+// message.
+import json { Json }
+import server/http { Response }
+import ./activity { Name }
+import ./levels { Breach }
+import ./modes { Fault, Unmet }
+import ./plan { Refusal }
+import ./replay { Failure }
+import ./satellite { Equipment, Mode, Resource }
+
+data RefusalView is Json { error: Text, message: Text, activity: Name }
+
+pub fn of_operation(refusal: Refusal) -> Response {
+  Refusal { reason, activity } = refusal
+  view = RefusalView { error: reason.name, message: "{activity} {reason.words}", activity }
+  http.json(if reason is :not_yours { 403 } else { 409 }, json.encode(view))
+}
+
+data UnmetView { at: Int, equipment: Equipment, needed: Mode, found: Mode, since: Int }
+data ClashView { at: Int, equipment: Equipment }
+data BreachView { at: Int, resource: Resource, level: Int, limit: Int }
+
+type FailureView =
+  | unmet_requirement(UnmetView)
+  | clash(ClashView)
+  | too_low(BreachView)
+  | too_high(BreachView)
+
+FailureView is Json { tag = :member("kind") }
+
+fn failure_view(failure: Failure) -> FailureView {
+  at = modes.second_of(failure.instant())
+  match failure {
+    :breach(Breach { resource, level, .. }) => if level < resource.lowest {
+      :too_low(BreachView { at, resource, level, limit: resource.lowest })
+    } else {
+      :too_high(BreachView { at, resource, level, limit: resource.highest })
+    }
+    :fault(Fault { equipment, trouble: :unmet(Unmet { needed, found, since }), .. }) =>
+      :unmet_requirement(UnmetView { at, equipment, needed, found, since: modes.second_of(since) })
+    :fault(Fault { equipment, trouble: :clash, .. }) => :clash(ClashView { at, equipment })
+  }
+}
+
+fn FailureView.message(self) -> Text {
+  match self {
+    :unmet_requirement(it) =>
+      "at {it.at} s, {it.equipment} has to be {it.needed}, but is {it.found}"
+    :clash(it) => "at {it.at} s, {it.equipment} is switched to two modes at once"
+    :too_low(it) => "at {it.at} s, {it.resource} is {it.level}, which is under {it.limit}"
+    :too_high(it) => "at {it.at} s, {it.resource} is {it.level}, which is over {it.limit}"
+  }
+}
+
+data FailedReplay is Json { error: Text = "replay_failed", message: Text, failure: FailureView }
+
+pub fn of_failure(failure: Failure) -> Response {
+  view = failure_view(failure)
+  http.json(409, json.encode(FailedReplay { message: view.message(), failure: view }))
+}

@@ -1,0 +1,39 @@
+// These tests break each rule in `State.rules` on purpose. The routes never do, so nothing else
+// would notice if a rule were weakened or removed.
+import ./activity { Second, Team, Work }
+
+fn idle(team: Team, start: Second) -> Activity {
+  Activity { team, start, work: Work { duration: 10 } }
+}
+
+// Returns the rule that this change breaks, starting from a plan with a photo at 100.
+fn broken_rule(user_id: Str, change: fn(edit State)) -> Text? {
+  var before = State {}
+  before.activities.put("photo", idle(:imaging, 100))
+  var after = copy before, tx = saved_state.fake_tx(user_id, Moment.epoch())
+  change(edit after)
+  saved_state.run_rules(before, after, edit tx)
+  tx.broken_rule.map(failure => "{failure.text()}")
+}
+
+// The same, for a change that replaces or removes one activity.
+fn broken_by_edit(team: Team, name: Name, after: Activity?) -> Text? {
+  broken_rule(team.name, state => {
+    state.save(Map.of_pairs([(name, Change { before: state.activities.get(name), after })]))
+  })
+}
+
+test "a plan that fails its replay isn't saved" {
+  drain = Activity { ..idle(:power, 0), work: Work { duration: 99, battery_rate: -10_000 } }
+  expect broken_by_edit(:power, "drain", drain) == "the plan replays with no failure"
+  expect broken_by_edit(:power, "rest", idle(:power, 0)) is none
+}
+
+test "a team changes only its own activities" {
+  rule = "a team changes only its own activities"
+  expect broken_by_edit(:imaging, "photo", none) is none
+  expect broken_by_edit(:power, "photo", none) == rule
+  expect broken_by_edit(:power, "photo", idle(:imaging, 200)) == rule
+  expect broken_by_edit(:power, "photo", idle(:power, 100)) == rule
+  expect broken_by_edit(:power, "forged", idle(:imaging, 200)) == rule
+}
