@@ -6,14 +6,13 @@ import ./access
 import ./plan { Operation }
 import ./refusals
 import ./replay
-import ./state { database }
-import ./views { ChangeView }
+import ./state { database, Edit, Note }
+import ./views
 
 pub fn add_routes(edit router: http.Router<Text>) { router.write("POST /edits", submit) }
 
 type Operations = List<Operation> where 1 <= it.size <= 100, "must have 1 to 100 operations"
-data Proposal is Json { operations: Operations }
-data Accepted is Json { changes: List<ChangeView> }
+data Proposal is Json { note: Note = "", operations: Operations }
 
 // The replay and the save are in one change, so no other edit can come between them.
 fn submit(caller: SignedIn<Text>, request: Request, proposal: Proposal) -> Response {
@@ -28,8 +27,8 @@ fn submit(caller: SignedIn<Text>, request: Request, proposal: Proposal) -> Respo
       return refusals.of_failure(failure)
     }
 
-    changes = plan.changes(current, edited)
-    state.save(changes)
-    Created(Accepted { changes: changes.map(views.change_view) }).respond()
+    accepted = Edit { team, accepted_at: tx.now, note: proposal.note }
+    state.save(accepted, plan.changes(current, edited))
+    Created(views.edit_view(state, state.revision(), accepted)).respond()
   })
 }

@@ -93,3 +93,24 @@ test "a malformed edit gets 400, so a misspelled requirement is never dropped" {
     for operation in malformed { expect submit("imaging", [operation]).status() == 400 }
   })
 }
+
+test "the history has each accepted edit, with what it changed" {
+  with_server(() => {
+    imaging = client("imaging")
+    accept("imaging", [add("photo", 100, 30)])
+    expect submit("power", [remove("photo")]).status() == 403
+    moved = imaging.post("/edits", `{"note":"clouds","operations":[` + move("photo", 200) + "]}")
+    expect moved.int_at("revision") == 2 and moved.text_at("note") == "clouds"
+    expect moved.int_at("changes.0.before.start") == 100
+    expect moved.int_at("changes.0.after.start") == 200
+    accept("power", [add("rest", 0, 1)])
+
+    expect imaging.get("/plan").int_at("revision") == 3
+    expect imaging.get("/edits/2").body == moved.body
+    expect imaging.get("/edits/1").json_at("changes.0.before") == "null"
+    expect imaging.get("/edits/4").status() == 404
+    expect imaging.get("/edits").text_at("edits.2.team") == "power"
+    page = imaging.get("/edits?after=1&limit=1")
+    expect page.int_at("edits.size") == 1 and page.int_at("edits.0.revision") == 2
+  })
+}

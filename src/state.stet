@@ -2,20 +2,37 @@
 // synced to a log on disk before its response is sent.
 import server/saved_state { Tx }
 import server/store
-import ./activity { Activity, Name }
+import ./activity { Activity, Name, Team }
 import ./plan { Change, Plan }
 import ./replay
 
+// The empty plan is revision 0, and each accepted edit makes the next one.
+pub type Revision = Size
+
+pub type Note = Text where it.char_count() <= 1000, "must have at most 1000 characters"
+pub data Edit { team: Team, accepted_at: Moment, note: Note }
+
 // Everyone who is signed in may read all of this.
-pub type State { pub activities: store.Table<Name, Activity> = store.Table() }
+pub type State {
+  pub activities: store.Table<Name, Activity> = store.Table(),
+  pub edits: store.Table<Revision, Edit> = store.Table(),
+  pub changes: store.Table<(Revision, Name), Change> = store.Table(),
+}
+
 pub State is store.Tables
 
 pub const database = saved_state.Database<State>.new()
 
 pub fn State.plan(self) -> Plan { Plan { activities: @activities.all().to_map() } }
 
-pub fn State.save(edit self, changes: Map<Name, Change>) {
+pub fn State.revision(self) -> Revision { @edits.size() }
+
+// Makes the next revision.
+pub fn State.save(edit self, accepted: Edit, changes: Map<Name, Change>) {
+  revision = @revision() + 1
+  @edits.insert(revision, accepted)
   for name, change in changes {
+    @changes.insert((revision, name), change)
     match change.after {
       some(activity) => @activities.put(name, activity)
       none => @activities.remove(name)
@@ -27,7 +44,7 @@ pub State is saved_state.Stored {
   // This runs after every change, whichever route made it. If a rule is broken, nothing is saved.
   fn rules(before: State, after: State, edit tx: Tx) {
     // A new table won't compile until it's listed here.
-    State { activities } = after
+    State { activities, edits, changes } = after
 
     is_same_plan = activities.all_changes(before.activities, (_, _, _) => false)
     is_sound = is_same_plan or replay.first_failure(activities.all().values()) is none
@@ -38,5 +55,18 @@ pub State is saved_state.Stored {
     })
 
     tx.guard_rule("a team changes only its own activities", only_own)
+
+    // Merging and blame go by the history, so it has to be whole.
+    is_recorded = activities.all_changes(before.activities, (name, was, now) => {
+      changes.get((before.revision() + 1, name)) == Change { before: was, after: now }
+        and after.revision() == before.revision() + 1
+    })
+
+    tx.guard_rule("each change to an activity is in the history", is_recorded)
+
+    only_grows = edits.all_old_rows(before.edits, _ => false)
+      and changes.all_old_rows(before.changes, _ => false)
+
+    tx.guard_rule("the history is never rewritten", only_grows)
   }
 }

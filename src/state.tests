@@ -6,10 +6,15 @@ fn idle(team: Team, start: Second) -> Activity {
   Activity { team, start, work: Work { duration: 10 } }
 }
 
+fn State.edit_one(edit self, team: Team, name: Name, after: Activity?) {
+  change = Change { before: @activities.get(name), after }
+  @save(Edit { team, accepted_at: Moment.epoch(), note: "" }, Map.of_pairs([(name, change)]))
+}
+
 // Returns the rule that this change breaks, starting from a plan with a photo at 100.
 fn broken_rule(user_id: Str, change: fn(edit State)) -> Text? {
   var before = State {}
-  before.activities.put("photo", idle(:imaging, 100))
+  before.edit_one(:imaging, "photo", idle(:imaging, 100))
   var after = copy before, tx = saved_state.fake_tx(user_id, Moment.epoch())
   change(edit after)
   saved_state.run_rules(before, after, edit tx)
@@ -18,9 +23,7 @@ fn broken_rule(user_id: Str, change: fn(edit State)) -> Text? {
 
 // The same, for a change that replaces or removes one activity.
 fn broken_by_edit(team: Team, name: Name, after: Activity?) -> Text? {
-  broken_rule(team.name, state => {
-    state.save(Map.of_pairs([(name, Change { before: state.activities.get(name), after })]))
-  })
+  broken_rule(team.name, state => state.edit_one(team, name, after))
 }
 
 test "a plan that fails its replay isn't saved" {
@@ -36,4 +39,15 @@ test "a team changes only its own activities" {
   expect broken_by_edit(:power, "photo", idle(:imaging, 200)) == rule
   expect broken_by_edit(:power, "photo", idle(:power, 100)) == rule
   expect broken_by_edit(:power, "forged", idle(:imaging, 200)) == rule
+}
+
+test "each change to an activity is in the history" {
+  expect broken_rule("imaging", state => state.activities.remove("photo"))
+    == "each change to an activity is in the history"
+}
+
+test "the history is never rewritten" {
+  rule = "the history is never rewritten"
+  expect broken_rule("imaging", state => state.edits.remove(1)) == rule
+  expect broken_rule("imaging", state => state.changes.remove((1, "photo"))) == rule
 }
