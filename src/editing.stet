@@ -3,21 +3,28 @@ import json { Json }
 import server/http { Created, Reply, Request, Response, SignedIn }
 import server/verbs { Verbs }
 import ./access
+import ./merging
 import ./plan { Operation }
 import ./refusals
 import ./replay
-import ./state { database, Edit, Note }
+import ./state { database, Edit, Note, Revision }
 import ./views
 
 pub fn add_routes(edit router: http.Router<Text>) { router.write("POST /edits", submit) }
 
 type Operations = List<Operation> where 1 <= it.size <= 100, "must have 1 to 100 operations"
-data Proposal is Json { note: Note = "", operations: Operations }
+
+// `base` is the revision that the author was looking at.
+data Proposal is Json { base: Revision, note: Note = "", operations: Operations }
 
 // The replay and the save are in one change, so no other edit can come between them.
 fn submit(caller: SignedIn<Text>, request: Request, proposal: Proposal) -> Response {
   database.write(request, caller, (state, tx) => {
     team = access.team_of(tx.user_id)
+    state.check_revision(proposal.base)
+    conflicts = merging.conflicts(state, proposal.base, proposal.operations)
+    if not conflicts.edits.is_empty() { return refusals.of_conflict(state, conflicts) }
+
     current = state.plan()
     edited = current.edited(team, proposal.operations) catch refusal {
       return refusals.of_operation(refusal)

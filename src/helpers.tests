@@ -35,8 +35,15 @@ pub const heater_on: Str = `"on_end":{"heater":"on"}`
 pub const heater_off: Str = `"on_start":{"heater":"off"}`
 pub const needs_heater: Str = `"requires":{"heater":"on"}`
 
-pub fn submit(team: Str, operations: [Text]) -> Reply {
-  client(team).post("/edits", "\{\"operations\":[{operations.join(",")}]}")
+pub fn proposal(base: Int, operations: [Text]) -> Text {
+  "\{\"base\":{base},\"operations\":[{operations.join(",")}]}"
+}
+
+pub fn revision() -> Int { client("director").get("/plan").int_at("revision") }
+
+// The edit is based on the latest revision, unless `base` gives another.
+pub fn submit(team: Str, operations: [Text], base: Int? = none) -> Reply {
+  client(team).post("/edits", proposal(base else revision(), operations))
 }
 
 // Submits an edit that has to be accepted.
@@ -53,4 +60,15 @@ pub fn timeline() -> Text {
       "{shown.text_at("activities.{i}.name")}@{shown.int_at("activities.{i}.start")}"
     })
     .join(" ")
+}
+
+// The accepted edits that a refusal lists, as in "2 power: save, 1 imaging: photo".
+pub fn edits_behind(reply: Reply) -> Text {
+  List
+    .filled_by(reply.int_at("edits.size"), i => {
+      count = reply.int_at("edits.{i}.activities.size")
+      names = List.filled_by(count, j => reply.text_at("edits.{i}.activities.{j}"))
+      "{reply.int_at("edits.{i}.revision")} {reply.text_at("edits.{i}.team")}: {names.join(" ")}"
+    })
+    .join(", ")
 }

@@ -99,7 +99,8 @@ test "the history has each accepted edit, with what it changed" {
     imaging = client("imaging")
     accept("imaging", [add("photo", 100, 30)])
     expect submit("power", [remove("photo")]).status() == 403
-    moved = imaging.post("/edits", `{"note":"clouds","operations":[` + move("photo", 200) + "]}")
+    moved =
+      imaging.post("/edits", `{"base":1,"note":"clouds","operations":[` + move("photo", 200) + "]}")
     expect moved.int_at("revision") == 2 and moved.text_at("note") == "clouds"
     expect moved.int_at("changes.0.before.start") == 100
     expect moved.int_at("changes.0.after.start") == 200

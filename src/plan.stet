@@ -16,6 +16,14 @@ pub data Named { name: Name }
 pub type Operation = add(Add) | move(Move) | revise(Revise) | remove(Named)
 pub Operation is Json { tag = :member("op") }
 
+// The activity that an operation changes.
+pub fn Operation.name(self) -> Name {
+  match self {
+    :add(Add { name, .. }) | :move(Move { name, .. }) | :revise(Revise { name, .. }) => name
+    :remove(Named { name }) => name
+  }
+}
+
 pub table Reason   | words: Str {
   name_taken       | "is already in the plan"
   no_such_activity | "isn't in the plan"

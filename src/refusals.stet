@@ -1,13 +1,17 @@
 // The responses to an edit that isn't accepted. Like every other error, each has a code and a
 // message.
+import format { Flat }
 import json { Json }
 import server/http { Response }
 import ./activity { Name }
+import ./history { Matches }
 import ./levels { Breach }
 import ./modes { Fault, Unmet }
 import ./plan { Refusal }
 import ./replay { Failure }
 import ./satellite { Equipment, Mode, Resource }
+import ./state { State }
+import ./views { EditSummary }
 
 data RefusalView is Json { error: Text, message: Text, activity: Name }
 
@@ -15,6 +19,26 @@ pub fn of_operation(refusal: Refusal) -> Response {
   Refusal { reason, activity } = refusal
   view = RefusalView { error: reason.name, message: "{activity} {reason.words}", activity }
   http.json(if reason is :not_yours { 403 } else { 409 }, json.encode(view))
+}
+
+data MatchView is Json { summary: Flat<EditSummary>, activities: List<Name> }
+data MatchesView is Json { edits: List<MatchView>, has_more_edits: Bool }
+
+fn matches_view(saved: State, matches: Matches) -> MatchesView {
+  edits = matches.edits.map(found => {
+    accepted = saved.edits.get(found.revision) else panic("every change belongs to an edit")
+    summary = views.edit_summary(found.revision, accepted)
+    MatchView { summary: Flat(summary), activities: found.activities }
+  })
+
+  MatchesView { edits, has_more_edits: matches.has_more }
+}
+
+data Conflict is Json { error: Text = "conflict", message: Text, unseen: Flat<MatchesView> }
+
+pub fn of_conflict(saved: State, unseen: Matches) -> Response {
+  message = "these edits were accepted after the revision that you saw"
+  http.json(409, json.encode(Conflict { message, unseen: Flat(matches_view(saved, unseen)) }))
 }
 
 data UnmetView { at: Int, equipment: Equipment, needed: Mode, found: Mode, since: Int }

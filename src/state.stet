@@ -1,5 +1,6 @@
 // The stored data, and the rules that it follows. Rows are kept in memory, and each change is
 // synced to a log on disk before its response is sent.
+import error
 import server/saved_state { Tx }
 import server/store
 import ./activity { Activity, Name, Team }
@@ -26,6 +27,13 @@ pub const database = saved_state.Database<State>.new()
 pub fn State.plan(self) -> Plan { Plan { activities: @activities.all().to_map() } }
 
 pub fn State.revision(self) -> Revision { @edits.size() }
+
+// Refuses a revision that a client can't have seen.
+pub fn State.check_revision(self, seen: Revision) {
+  if seen > @revision() {
+    fail error.conflict("the latest revision is {@revision()}", code: "no_such_revision")
+  }
+}
 
 // Makes the next revision.
 pub fn State.save(edit self, accepted: Edit, changes: Map<Name, Change>) {

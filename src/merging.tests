@@ -1,0 +1,73 @@
+import tasks
+import server/scenarios
+import ./helpers {
+  accept, add, client, edits_behind, heater_off, heater_on, move, needs_heater, refusal, remove,
+  revise, revision, submit, timeline, with_server,
+}
+
+with scenarios
+
+test "edits from the same base are merged if they don't touch the same thing" {
+  with_server(() => {
+    accept("imaging", [add("photo", 100, 30)])
+    expect submit("power", [add("rest", 0, 5)], base: 1).status() == 201
+    expect submit("imaging", [move("photo", 200)], base: 1).status() == 201
+    expect submit("imaging", [revise("photo", 45)], base: 1).status() == 201
+    expect timeline() == "rest@0 photo@200"
+    expect client("power").get("/plan").int_at("activities.1.duration") == 45
+  })
+}
+
+test "an edit never overwrites one that its author hadn't seen" {
+  (unseen, late) = each(
+    (move("photo", 200), move("photo", 300)),
+    (move("photo", 200), remove("photo")),
+    (revise("photo", 5), revise("photo", 6)),
+    (revise("photo", 5), remove("photo")),
+    (remove("photo"), move("photo", 300)),
+    (remove("photo"), revise("photo", 6)),
+  )
+
+  with_server(() => {
+    accept("imaging", [add("photo", 100, 30)])
+    accept("imaging", [add("other", 0, 1), unseen])
+    reply = submit("imaging", [late], base: 1)
+    expect refusal(reply) == "409 conflict" and edits_behind(reply) == "2 imaging: photo"
+    expect revision() == 2
+  })
+}
+
+test "a name that was used again isn't taken for the old activity" {
+  with_server(() => {
+    accept("imaging", [add("photo", 100, 30)])
+    accept("imaging", [remove("photo")])
+    accept("imaging", [add("photo", 100, 30)])
+    expect edits_behind(submit("imaging", [move("photo", 5)], base: 1))
+      == "3 imaging: photo, 2 imaging: photo"
+  })
+}
+
+test "a base that doesn't exist yet is refused" {
+  with_server(() => {
+    expect refusal(submit("power", [add("rest", 0, 5)], base: 1)) == "409 no_such_revision"
+  })
+}
+
+test "of two edits at once that undermine each other, just one is accepted" {
+  with_server(() => {
+    accept("power", [add("warm", 0, 60, heater_on)])
+    rivals: List<(Text, Text)> = [
+      ("power", add("save", 90, 1, heater_off)),
+      ("imaging", add("photo", 100, 30, needs_heater)),
+      ("communications", add("listen", 500, 30)),
+    ]
+
+    statuses = simulate(only: [], () => {
+      tasks.map(rivals, ((team, operation)) => submit(team, [operation], base: 1).status())
+    })
+
+    expect statuses == [201, 409, 201] or statuses == [409, 201, 201]
+    expect timeline()
+      == "warm@0 {if statuses[0] == 201 { "save@90" } else { "photo@100" }} listen@500"
+  })
+}
