@@ -3,7 +3,7 @@ import error
 import server/config
 import ./activity { Team }
 
-const director = "director"
+pub const director = "director"
 
 // Reads TOKENS, which is a list of name:token pairs.
 pub fn read_tokens() -> config.Tokens {
@@ -23,4 +23,10 @@ pub fn read_tokens() -> config.Tokens {
 pub fn team_of(caller_id: Str) -> Team {
   Team.from_name(caller_id)
     else fail error.forbidden("only a team edits the plan", code: "not_a_team")
+}
+
+pub fn check_director(caller_id: Str) {
+  if caller_id != director {
+    fail error.forbidden("only the flight director freezes the plan", code: "not_the_director")
+  }
 }

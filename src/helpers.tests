@@ -49,6 +49,11 @@ pub fn submit(team: Str, operations: [Text], base: Int? = none) -> Reply {
 // Submits an edit that has to be accepted.
 pub fn accept(team: Str, operations: [Text]) { expect submit(team, operations).status() == 201 }
 
+pub fn freeze(until: Int, base: Int? = none, by: Str = "director") -> Reply {
+  body = json.object().put("base", base else revision()).put("until", until).finish()
+  client(by).post("/freeze", body)
+}
+
 // The status and the code of a refusal, as in "409 name_taken".
 pub fn refusal(reply: Reply) -> Text { "{reply.status()} {reply.text_at("error")}" }
 

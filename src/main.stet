@@ -10,11 +10,13 @@ import server/http
 import server/saved_state
 import ./access
 import ./editing
+import ./freezing
 import ./reading
 import ./state { database }
 
 fn add_routes(edit router: http.Router<Text>) {
   editing.add_routes(edit router)
+  freezing.add_routes(edit router)
   reading.add_routes(edit router)
   router.health("/healthz", () => true)
 }

@@ -6,7 +6,8 @@ import ./activity { Activity, Name, Second, Team, Work }
 // Every edit replays the whole plan, so this keeps edits quick.
 pub const max_activities = 50_000
 
-pub data Plan { activities: Map<Name, Activity> = Map() }
+// An activity is frozen, as a whole, if it starts before `frozen_until`.
+pub data Plan { activities: Map<Name, Activity> = Map(), frozen_until: Second = 0 }
 
 pub data Add { name: Name, start: Second, work: Flat<Work> }
 pub data Move { name: Name, start: Second }
@@ -28,6 +29,7 @@ pub table Reason   | words: Str {
   name_taken       | "is already in the plan"
   no_such_activity | "isn't in the plan"
   not_yours        | "belongs to another team"
+  frozen           | "is in the frozen portion, or would be"
   plan_full        | "doesn't fit, since the plan has as many activities as it can"
 }
 
@@ -58,17 +60,25 @@ fn Plan.find(self, name: Name) -> Activity {
 fn Plan.editable(self, team: Team, name: Name) -> Activity {
   activity = @find(name)
   if activity.team != team { fail Refusal { reason: :not_yours, activity: name } }
+  @check_open(name, activity.start)
   activity
+}
+
+fn Plan.check_open(self, name: Name, start: Second) {
+  if start < @frozen_until { fail Refusal { reason: :frozen, activity: name } }
 }
 
 fn Plan.add(edit self, name: Name, activity: Activity) {
   if @activities.has(name) { fail Refusal { reason: :name_taken, activity: name } }
+  @check_open(name, activity.start)
   if @activities.size >= max_activities { fail Refusal { reason: :plan_full, activity: name } }
   @activities[name] = activity
 }
 
 fn Plan.move(edit self, team: Team, name: Name, start: Second) {
-  @activities[name] = Activity { ..@editable(team, name), start }
+  activity = @editable(team, name)
+  @check_open(name, start)
+  @activities[name] = Activity { ..activity, start }
 }
 
 fn Plan.revise(edit self, team: Team, name: Name, work: Work) {
@@ -82,6 +92,12 @@ fn Plan.remove(edit self, team: Team, name: Name) {
 
 // What an edit did to one activity. A side is none if the activity wasn't in the plan.
 pub data Change { before: Activity?, after: Activity? }
+
+// Whether it adds, removes, moves or revises something that starts before this second.
+pub fn Change.alters_before(self, until: Second) -> Bool {
+  (@before?.start != @after?.start or @before?.work != @after?.work)
+    and [@before?.start, @after?.start].any(side => side is some(start) and start < until)
+}
 
 // Whether `found` has just what happened to this name.
 spec fn is_listed(found: Map<Name, Change>, before: Plan, after: Plan, name: Name) -> Bool {

@@ -44,3 +44,14 @@ test "changes lists what differs, and nothing else" {
   starts = changes(before, after).map((name, it) => (name, it.before?.start, it.after?.start))
   expect starts == [("b", 0, 1), ("c", 0, none), ("d", none, 4)]
 }
+
+test "nothing is changed in the frozen portion, or put there" {
+  open = Plan {}.edited(:power, [add("sent", 99), add("next", 100)])
+  plan = Plan { ..open, frozen_until: 100 }
+  expect outcome(plan, :power, [each(move("sent", 200), lengthen("sent", 20), remove("sent"))])
+    == "sent: frozen"
+
+  expect outcome(plan, :power, [move("next", 99)]) == "next: frozen"
+  expect outcome(plan, :power, [add("late", 99)]) == "late: frozen"
+  expect outcome(plan, :power, [remove("next"), add("late", 100)]) == "late 100-110, sent 99-109"
+}

@@ -3,6 +3,7 @@ import error
 import json { Json }
 import server/http { Request, SignedIn }
 import server/verbs { Verbs }
+import ./activity { Second }
 import ./state { database, Revision }
 import ./views { ActivityView, EditSummary, EditView }
 
@@ -12,13 +13,13 @@ pub fn add_routes(edit router: http.Router<Text>) {
   router.read("GET /edits/:revision", show_edit)
 }
 
-data PlanView is Json { revision: Revision, activities: List<ActivityView> }
+data PlanView is Json { revision: Revision, frozen_until: Second, activities: List<ActivityView> }
 
 fn show_plan(_: SignedIn<Text>, request: Request) -> PlanView {
   database.read(request, state => {
     var activities = state.activities.all().map(row => views.activity_view(row.key(), row.value()))
     activities.sort_by_int(activity => activity.start)
-    PlanView { revision: state.revision(), activities }
+    PlanView { revision: state.revision(), frozen_until: state.frozen_until, activities }
   })
 }
 

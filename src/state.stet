@@ -3,7 +3,8 @@
 import error
 import server/saved_state { Tx }
 import server/store
-import ./activity { Activity, Name, Team }
+import ./access
+import ./activity { Activity, Name, Second, Team }
 import ./plan { Change, Plan }
 import ./replay
 
@@ -18,13 +19,16 @@ pub type State {
   pub activities: store.Table<Name, Activity> = store.Table(),
   pub edits: store.Table<Revision, Edit> = store.Table(),
   pub changes: store.Table<(Revision, Name), Change> = store.Table(),
+  pub frozen_until: Second = 0,
 }
 
 pub State is store.Tables
 
 pub const database = saved_state.Database<State>.new()
 
-pub fn State.plan(self) -> Plan { Plan { activities: @activities.all().to_map() } }
+pub fn State.plan(self) -> Plan {
+  Plan { activities: @activities.all().to_map(), frozen_until: @frozen_until }
+}
 
 pub fn State.revision(self) -> Revision { @edits.size() }
 
@@ -52,7 +56,7 @@ pub State is saved_state.Stored {
   // This runs after every change, whichever route made it. If a rule is broken, nothing is saved.
   fn rules(before: State, after: State, edit tx: Tx) {
     // A new table won't compile until it's listed here.
-    State { activities, edits, changes } = after
+    State { activities, edits, changes, frozen_until } = after
 
     is_same_plan = activities.all_changes(before.activities, (_, _, _) => false)
     is_sound = is_same_plan or replay.first_failure(activities.all().values()) is none
@@ -63,6 +67,17 @@ pub State is saved_state.Stored {
     })
 
     tx.guard_rule("a team changes only its own activities", only_own)
+
+    keeps_frozen = activities.all_changes(before.activities, (_, was, now) => {
+      [was, now].all(side => if side is some(it) { it.start >= before.frozen_until } else { true })
+    })
+
+    tx.guard_rule("the frozen portion never changes", keeps_frozen)
+
+    is_fair_freeze = frozen_until == before.frozen_until
+      or (frozen_until > before.frozen_until and tx.user_id == access.director)
+
+    tx.guard_rule("only the flight director freezes, and nobody thaws", is_fair_freeze)
 
     // Merging and blame go by the history, so it has to be whole.
     is_recorded = activities.all_changes(before.activities, (name, was, now) => {

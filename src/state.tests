@@ -11,10 +11,13 @@ fn State.edit_one(edit self, team: Team, name: Name, after: Activity?) {
   @save(Edit { team, accepted_at: Moment.epoch(), note: "" }, Map.of_pairs([(name, change)]))
 }
 
-// Returns the rule that this change breaks, starting from a plan with a photo at 100.
+// Returns the rule that this change breaks, starting from a plan with a photo at 100, and a
+// test shot at 49 that's frozen.
 fn broken_rule(user_id: Str, change: fn(edit State)) -> Text? {
   var before = State {}
   before.edit_one(:imaging, "photo", idle(:imaging, 100))
+  before.edit_one(:imaging, "shot", idle(:imaging, 49))
+  before.frozen_until = 50
   var after = copy before, tx = saved_state.fake_tx(user_id, Moment.epoch())
   change(edit after)
   saved_state.run_rules(before, after, edit tx)
@@ -27,9 +30,9 @@ fn broken_by_edit(team: Team, name: Name, after: Activity?) -> Text? {
 }
 
 test "a plan that fails its replay isn't saved" {
-  drain = Activity { ..idle(:power, 0), work: Work { duration: 99, battery_rate: -10_000 } }
+  drain = Activity { ..idle(:power, 50), work: Work { duration: 99, battery_rate: -10_000 } }
   expect broken_by_edit(:power, "drain", drain) == "the plan replays with no failure"
-  expect broken_by_edit(:power, "rest", idle(:power, 0)) is none
+  expect broken_by_edit(:power, "rest", idle(:power, 50)) is none
 }
 
 test "a team changes only its own activities" {
@@ -50,4 +53,24 @@ test "the history is never rewritten" {
   rule = "the history is never rewritten"
   expect broken_rule("imaging", state => state.edits.remove(1)) == rule
   expect broken_rule("imaging", state => state.changes.remove((1, "photo"))) == rule
+}
+
+test "the frozen portion never changes" {
+  rule = "the frozen portion never changes"
+  expect broken_by_edit(:imaging, "shot", none) == rule
+  expect broken_by_edit(:imaging, "shot", idle(:imaging, 200)) == rule
+  expect broken_by_edit(:imaging, "shot", Activity {
+    ..idle(:imaging, 49),
+    work: Work { duration: 1 },
+  }) == rule
+
+  expect broken_by_edit(:imaging, "photo", idle(:imaging, 49)) == rule
+  expect broken_by_edit(:imaging, "late", idle(:imaging, 49)) == rule
+}
+
+test "only the flight director freezes, and nobody thaws" {
+  rule = "only the flight director freezes, and nobody thaws"
+  expect broken_rule("director", state => state.frozen_until = 51) is none
+  expect broken_rule("power", state => state.frozen_until = 51) == rule
+  expect broken_rule("director", state => state.frozen_until = 49) == rule
 }

@@ -1,0 +1,63 @@
+import tasks
+import server/scenarios { power_loss, start }
+import ./helpers {
+  accept, add, client, edits_behind, freeze, heater_off, heater_on, move, needs_heater, refusal,
+  remove, submit, timeline, with_server,
+}
+
+with scenarios
+
+test "a freeze outlasts a power failure, and holds against an edit written before it" {
+  with_server(() => {
+    accept("imaging", [add("photo", 100, 30)])
+    expect freeze(101).int_at("frozen_until") == 101
+    power_loss()
+    start([])
+    expect client("power").get("/plan").int_at("frozen_until") == 101
+    expect refusal(submit("imaging", [remove("photo")], base: 1)) == "409 frozen"
+  })
+}
+
+test "only the flight director freezes, and only forward" {
+  with_server(() => {
+    expect refusal(freeze(100, by: "power")) == "403 not_the_director"
+    expect refusal(freeze(100, base: 1)) == "409 no_such_revision"
+    expect freeze(100).status() == 200 and freeze(100).status() == 200
+    expect refusal(freeze(99)) == "409 cannot_thaw"
+  })
+}
+
+test "a frozen activity that's still running keeps what it needs" {
+  with_server(() => {
+    accept("imaging", [add("warm", 0, 60, heater_on), add("photo", 100, 30, needs_heater)])
+    expect freeze(110).status() == 200
+    expect refusal(submit("power", [add("save", 120, 1, heater_off)])) == "409 replay_failed"
+  })
+}
+
+test "a freeze is refused if its portion has changed since the revision that was sent" {
+  with_server(() => {
+    accept("imaging", [add("photo", 100, 30)])
+    accept("power", [add("rest", 500, 5)])
+    accept("imaging", [move("photo", 900)])
+    reply = freeze(101, base: 1)
+    expect refusal(reply) == "409 conflict" and edits_behind(reply) == "3 imaging: photo"
+    expect edits_behind(freeze(501, base: 1)) == "3 imaging: photo, 2 power: rest"
+    expect freeze(100, base: 1).status() == 200
+  })
+}
+
+test "when a freeze and a move race, just one of them wins" {
+  with_server(() => {
+    accept("imaging", [add("photo", 100, 30)])
+    (frozen, moved) = simulate(only: [], () => {
+      tasks.all(
+        () => freeze(200, base: 1).status(),
+        () => submit("imaging", [move("photo", 150)], base: 1).status(),
+      )
+    })
+
+    expect (frozen, moved) == (200, 409) or (frozen, moved) == (409, 201)
+    expect timeline() == if frozen == 200 { "photo@100" } else { "photo@150" }
+  })
+}
