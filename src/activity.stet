@@ -29,7 +29,9 @@ pub data Work {
 
 pub Work is Json
 
-pub data Activity { team: Team, start: Second, work: Work }
+// `prepares` links a preparation to the activity that it's for. The link isn't sent to the
+// spacecraft, so it's no part of what gets frozen.
+pub data Activity { team: Team, start: Second, work: Work, prepares: Name? = none }
 
 pub fn Activity.end(self) -> Int { @start + @work.duration }
 

@@ -31,6 +31,12 @@ pub fn revise(name: Str, duration: Int, more: Str = "") -> Text {
 
 pub fn remove(name: Str) -> Text { json.object().put("op", "remove").put("name", name).finish() }
 
+pub fn link(name: Str, prepares: Str) -> Text {
+  json.object().put("op", "link").put("name", name).put("prepares", prepares).finish()
+}
+
+pub fn unlink(name: Str) -> Text { json.object().put("op", "unlink").put("name", name).finish() }
+
 pub const heater_on: Str = `"on_end":{"heater":"on"}`
 pub const heater_off: Str = `"on_start":{"heater":"off"}`
 pub const needs_heater: Str = `"requires":{"heater":"on"}`

@@ -7,19 +7,24 @@ import ./state { Revision, State }
 // Returns the edits since `base` that these operations would overwrite.
 pub fn conflicts(saved: State, base: Revision, operations: [Operation]) -> Matches {
   by_name = operations.group_by(operation => operation.name())
+
+  // Once an activity has been removed, its name may mean another one.
+  link_targets = Set.of(operations.filter_map(operation => operation.link_target()))
   history.search(saved, base, (name, unseen) => {
-    by_name.get(name) is some(ours) and ours.any(operation => overwrites(operation, unseen))
+    (by_name.get(name) is some(ours) and ours.any(operation => overwrites(operation, unseen)))
+      or (unseen.after is none and link_targets.has(name))
   })
 }
 
-// `unseen` is a change to the activity that the operation names. Its time and its work are merged
-// separately, so one person can move it while another revises it.
+// `unseen` is a change to the activity that the operation names. Its time, its work and its link
+// are merged separately, so one person can move it while another revises it.
 fn overwrites(operation: Operation, unseen: Change) -> Bool {
   Change { before, after } = unseen
   match operation {
     :add(_) => false  // It's refused anyway if the name is still in use.
     :move(_) => before?.start != after?.start
     :revise(_) => before?.work != after?.work
+    :link(_) | :unlink(_) => after is none or before?.prepares != after?.prepares
     :remove(_) => true
   }
 }

@@ -1,8 +1,8 @@
 import tasks
 import server/scenarios
 import ./helpers {
-  accept, add, client, edits_behind, heater_off, heater_on, move, needs_heater, refusal, remove,
-  revise, revision, submit, timeline, with_server,
+  accept, add, client, edits_behind, heater_off, heater_on, link, unlink, move, needs_heater,
+  refusal, remove, revise, revision, submit, timeline, with_server,
 }
 
 with scenarios
@@ -69,5 +69,26 @@ test "of two edits at once that undermine each other, just one is accepted" {
     expect statuses == [201, 409, 201] or statuses == [409, 201, 201]
     expect timeline()
       == "warm@0 {if statuses[0] == 201 { "save@90" } else { "photo@100" }} listen@500"
+  })
+}
+
+test "a move carries a preparation that was linked and revised since its base" {
+  with_server(() => {
+    accept("imaging", [add("photo", 100, 30)])
+    accept("power", [add("warm", 0, 60), link("warm", "photo")])
+    expect submit("imaging", [move("photo", 150)], base: 1).status() == 201
+    expect submit("power", [revise("warm", 70)], base: 2).status() == 201
+    expect timeline() == "warm@50 photo@150"
+    expect edits_behind(submit("power", [move("warm", 5)], base: 2)) == "3 imaging: warm"
+  })
+}
+
+test "a link isn't changed, or pointed at a removed activity, without seeing that" {
+  with_server(() => {
+    accept("power", [add("warm", 0, 60), add("a", 100, 1), add("b", 100, 1), add("c", 0, 1)])
+    accept("power", [link("warm", "a"), remove("b")])
+    accept("power", [add("b", 900, 1)])
+    expect edits_behind(submit("power", [unlink("warm")], base: 1)) == "2 power: warm"
+    expect edits_behind(submit("power", [link("c", "b")], base: 1)) == "2 power: b"
   })
 }

@@ -2,6 +2,7 @@
 import format { Flat }
 import json { Json }
 import ./activity { Activity, Name, Second, Team, Work }
+import ./links
 
 // Every edit replays the whole plan, so this keeps edits quick.
 pub const max_activities = 50_000
@@ -12,25 +13,40 @@ pub data Plan { activities: Map<Name, Activity> = Map(), frozen_until: Second = 
 pub data Add { name: Name, start: Second, work: Flat<Work> }
 pub data Move { name: Name, start: Second }
 pub data Revise { name: Name, work: Flat<Work> }
+pub data Link { name: Name, prepares: Name }
 pub data Named { name: Name }
 
-pub type Operation = add(Add) | move(Move) | revise(Revise) | remove(Named)
+pub type Operation =
+  | add(Add)
+  | move(Move)
+  | revise(Revise)
+  | remove(Named)
+  | link(Link)
+  | unlink(Named)
+
 pub Operation is Json { tag = :member("op") }
 
 // The activity that an operation changes.
 pub fn Operation.name(self) -> Name {
   match self {
     :add(Add { name, .. }) | :move(Move { name, .. }) | :revise(Revise { name, .. }) => name
-    :remove(Named { name }) => name
+    :remove(Named { name }) | :link(Link { name, .. }) | :unlink(Named { name }) => name
   }
 }
 
-pub table Reason   | words: Str {
-  name_taken       | "is already in the plan"
-  no_such_activity | "isn't in the plan"
-  not_yours        | "belongs to another team"
-  frozen           | "is in the frozen portion, or would be"
-  plan_full        | "doesn't fit, since the plan has as many activities as it can"
+pub fn Operation.link_target(self) -> Name? {
+  if self is :link(link) { link.prepares } else { none }
+}
+
+pub table Reason     | words: Str {
+  name_taken         | "is already in the plan"
+  no_such_activity   | "isn't in the plan"
+  not_yours          | "belongs to another team"
+  frozen             | "is in the frozen portion, or would be"
+  frozen_preparation | "is a preparation, and carrying it along would alter the frozen portion"
+  out_of_range       | "is a preparation, and would be carried outside the sequence's times"
+  late_preparation   | "has to end before the activity that it prepares starts"
+  plan_full          | "doesn't fit, since the plan has as many activities as it can"
 }
 
 // Why an operation can't be done, and the activity that's in its way.
@@ -46,8 +62,12 @@ pub fn Plan.edited(self, team: Team, operations: [Operation]) -> Plan {
       :move(Move { name, start }) => draft.move(team, name, start)
       :revise(Revise { name, work }) => draft.revise(team, name, work.value)
       :remove(Named { name }) => draft.remove(team, name)
+      :link(Link { name, prepares }) => draft.link(team, name, prepares)
+      :unlink(Named { name }) => draft.unlink(team, name)
     }
   }
+
+  draft.check_links()
 
   draft
 }
@@ -56,10 +76,15 @@ fn Plan.find(self, name: Name) -> Activity {
   @activities.get(name) else fail Refusal { reason: :no_such_activity, activity: name }
 }
 
-// Returns the activity, if this team may change it.
-fn Plan.editable(self, team: Team, name: Name) -> Activity {
+fn Plan.owned(self, team: Team, name: Name) -> Activity {
   activity = @find(name)
   if activity.team != team { fail Refusal { reason: :not_yours, activity: name } }
+  activity
+}
+
+// Returns the activity, if this team may change it.
+fn Plan.editable(self, team: Team, name: Name) -> Activity {
+  activity = @owned(team, name)
   @check_open(name, activity.start)
   activity
 }
@@ -76,9 +101,21 @@ fn Plan.add(edit self, name: Name, activity: Activity) {
 }
 
 fn Plan.move(edit self, team: Team, name: Name, start: Second) {
-  activity = @editable(team, name)
+  distance = start - @editable(team, name).start
   @check_open(name, start)
-  @activities[name] = Activity { ..activity, start }
+  if distance == 0 { return }
+  for each in links.with_preparations(@activities, name) { @carry(each, distance) }
+}
+
+fn Plan.carry(edit self, name: Name, distance: Int) {
+  edit activity = @activities[name]
+  start = Second.of(activity.start + distance)
+    else fail Refusal { reason: :out_of_range, activity: name }
+  if min(start, activity.start) < @frozen_until {
+    fail Refusal { reason: :frozen_preparation, activity: name }
+  }
+
+  activity.start = start
 }
 
 fn Plan.revise(edit self, team: Team, name: Name, work: Work) {
@@ -88,6 +125,33 @@ fn Plan.revise(edit self, team: Team, name: Name, work: Work) {
 fn Plan.remove(edit self, team: Team, name: Name) {
   _ = @editable(team, name)
   @activities.swap_remove(name)
+  for _, edit activity in @activities {
+    if activity.prepares == name { activity.prepares = none }
+  }
+}
+
+// A link lets another team carry the preparation about, so only the preparation's team makes one.
+fn Plan.link(edit self, team: Team, name: Name, prepares: Name) {
+  preparation = @owned(team, name)
+  _ = @find(prepares)
+  @activities[name] = Activity { ..preparation, prepares }
+}
+
+// The team at either end may undo a link.
+fn Plan.unlink(edit self, team: Team, name: Name) {
+  preparation = @find(name)
+  is_for_us = preparation.prepares is some(target) and @find(target).team == team
+  if not is_for_us { _ = @owned(team, name) }
+  @activities[name] = Activity { ..preparation, prepares: none }
+}
+
+// Since time only goes forward, this also rules out a circle of links.
+fn Plan.check_links(self) {
+  for name, activity in @activities {
+    if activity.prepares is some(target) and activity.end() > @find(target).start {
+      fail Refusal { reason: :late_preparation, activity: name }
+    }
+  }
 }
 
 // What an edit did to one activity. A side is none if the activity wasn't in the plan.

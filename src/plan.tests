@@ -4,6 +4,8 @@ fn add(name: Name, start: Second) -> Operation {
 
 fn move(name: Name, start: Second) -> Operation { :move(Move { name, start }) }
 fn remove(name: Name) -> Operation { :remove(Named { name }) }
+fn link(name: Name, prepares: Name) -> Operation { :link(Link { name, prepares }) }
+fn unlink(name: Name) -> Operation { :unlink(Named { name }) }
 
 fn lengthen(name: Name, duration: activity.Length) -> Operation {
   :revise(Revise { name, work: Flat(Work { duration }) })
@@ -54,4 +56,57 @@ test "nothing is changed in the frozen portion, or put there" {
   expect outcome(plan, :power, [move("next", 99)]) == "next: frozen"
   expect outcome(plan, :power, [add("late", 99)]) == "late: frozen"
   expect outcome(plan, :power, [remove("next"), add("late", 100)]) == "late 100-110, sent 99-109"
+}
+
+// Power warms up for imaging's focusing, which prepares its photo.
+fn linked_plan(frozen_until: Second) -> Plan {
+  plan = Plan {}
+    .edited(:imaging, [
+      add("focus", 70),
+      add("photo", 100),
+      add("spare", 70),
+      link("focus", "photo"),
+    ])
+    .edited(:power, [add("warm", 50), link("warm", "focus")])
+
+  Plan { ..plan, frozen_until }
+}
+
+test "a move carries its preparations and theirs, but not what it prepares" {
+  expect outcome(linked_plan(0), :imaging, [move("photo", 300)])
+    == "focus 270-280, photo 300-310, spare 70-80, warm 250-260"
+
+  expect outcome(linked_plan(0), :imaging, [move("focus", 20)])
+    == "focus 20-30, photo 100-110, spare 70-80, warm 0-10"
+
+  expect outcome(linked_plan(0), :imaging, [move("focus", 19)]) == "warm: out_of_range"
+}
+
+test "a preparation isn't carried out of the frozen portion, or into it" {
+  expect outcome(linked_plan(51), :imaging, [move("photo", 300)]) == "warm: frozen_preparation"
+  expect outcome(linked_plan(50), :imaging, [move("photo", 99)]) == "warm: frozen_preparation"
+  expect linked_plan(51).edited(:imaging, [move("photo", 100)]) == linked_plan(51)
+  expect outcome(linked_plan(51), :imaging, [unlink("warm"), move("photo", 300)])
+    == "focus 270-280, photo 300-310, spare 70-80, warm 50-60"
+}
+
+test "a preparation ends before its activity starts, so links can't go round" {
+  plan = linked_plan(0)
+  expect plan.edited(:power, [lengthen("warm", 20)]) succeeds
+  expect outcome(plan, :power, [each(lengthen("warm", 21), move("warm", 61))])
+    == "warm: late_preparation"
+  expect outcome(plan, :imaging, [link("spare", "spare")]) == "spare: late_preparation"
+  expect outcome(plan, :imaging, [link("photo", "focus"), move("photo", 200)])
+    == "photo: late_preparation"
+  expect outcome(plan, :imaging, [link("spare", "ghost")]) == "ghost: no_such_activity"
+}
+
+test "only a preparation's team links it, and a third team can't unlink it" {
+  expect outcome(linked_plan(0), :imaging, [link("warm", "photo")]) == "warm: not_yours"
+  expect outcome(linked_plan(0), :communications, [unlink("warm")]) == "warm: not_yours"
+}
+
+test "removing an activity leaves its preparations, unlinked" {
+  plan = linked_plan(51).edited(:imaging, [remove("focus")])
+  expect plan.activities["warm"].start == 50 and plan.activities["warm"].prepares is none
 }

@@ -64,12 +64,13 @@ pub State is saved_state.Stored {
 
     only_own = activities.all_changes(before.activities, (_, was, now) => {
       [was, now].all(side => side is none or side?.team.name == tx.user_id)
+        or is_carried_or_unlinked(was, now)
     })
 
     tx.guard_rule("a team changes only its own activities", only_own)
 
     keeps_frozen = activities.all_changes(before.activities, (_, was, now) => {
-      [was, now].all(side => if side is some(it) { it.start >= before.frozen_until } else { true })
+      as_sent(was, before.frozen_until) == as_sent(now, before.frozen_until)
     })
 
     tx.guard_rule("the frozen portion never changes", keeps_frozen)
@@ -92,4 +93,19 @@ pub State is saved_state.Stored {
 
     tx.guard_rule("the history is never rewritten", only_grows)
   }
+}
+
+// This is all that may happen to a linked preparation in another team's edit.
+fn is_carried_or_unlinked(was: Activity?, now: Activity?) -> Bool {
+  linked = was else return false
+  changed = now else return false
+  linked.prepares is not none
+    and (changed.team, changed.work) == (linked.team, linked.work)
+    and (changed.prepares is none or changed.prepares == linked.prepares)
+}
+
+// What the spacecraft has of this activity, if anything.
+fn as_sent(activity: Activity?, frozen_until: Second) -> Activity? {
+  found = try activity
+  if found.start < frozen_until { Activity { ..found, prepares: none } } else { none }
 }

@@ -11,12 +11,13 @@ fn State.edit_one(edit self, team: Team, name: Name, after: Activity?) {
   @save(Edit { team, accepted_at: Moment.epoch(), note: "" }, Map.of_pairs([(name, change)]))
 }
 
-// Returns the rule that this change breaks, starting from a plan with a photo at 100, and a
-// test shot at 49 that's frozen.
+// Returns the rule that this change breaks, starting from a plan with a photo at 100, its
+// warm-up, and a test shot at 49 that's frozen.
 fn broken_rule(user_id: Str, change: fn(edit State)) -> Text? {
   var before = State {}
   before.edit_one(:imaging, "photo", idle(:imaging, 100))
   before.edit_one(:imaging, "shot", idle(:imaging, 49))
+  before.edit_one(:power, "warm", Activity { ..idle(:power, 60), prepares: "photo" })
   before.frozen_until = 50
   var after = copy before, tx = saved_state.fake_tx(user_id, Moment.epoch())
   change(edit after)
@@ -73,4 +74,16 @@ test "only the flight director freezes, and nobody thaws" {
   expect broken_rule("director", state => state.frozen_until = 51) is none
   expect broken_rule("power", state => state.frozen_until = 51) == rule
   expect broken_rule("director", state => state.frozen_until = 49) == rule
+}
+
+test "another team may carry or unlink a linked preparation, and no more" {
+  rule = "a team changes only its own activities"
+  carried = Activity { ..idle(:power, 70), prepares: "photo" }
+  expect broken_by_edit(:imaging, "warm", carried) is none
+  expect broken_by_edit(:imaging, "warm", idle(:power, 60)) is none
+  expect broken_by_edit(:imaging, "warm", none) == rule
+  expect broken_by_edit(:imaging, "warm", Activity { ..carried, prepares: "shot" }) == rule
+  expect broken_by_edit(:imaging, "warm", Activity { ..carried, team: :imaging }) == rule
+  expect broken_by_edit(:imaging, "warm", Activity { ..carried, work: Work { duration: 1 } })
+    == rule
 }

@@ -5,10 +5,17 @@ import ./activity { Activity, Name, Second, Team, Work }
 import ./plan { Change }
 import ./state { Edit, Revision, State }
 
-pub data ActivityView is Json { name: Name, team: Team, start: Second, work: Flat<Work> }
+pub data ActivityView is Json {
+  name: Name,
+  team: Team,
+  start: Second,
+  work: Flat<Work>,
+  prepares: Name?,
+}
 
 pub fn activity_view(name: Name, activity: Activity) -> ActivityView {
-  ActivityView { name, team: activity.team, start: activity.start, work: Flat(activity.work) }
+  Activity { team, start, work, prepares } = activity
+  ActivityView { name, team, start, work: Flat(work), prepares }
 }
 
 pub data ChangeView { name: Name, before: ActivityView?, after: ActivityView? }
