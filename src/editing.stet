@@ -3,6 +3,7 @@ import json { Json }
 import server/http { Created, Reply, Request, Response, SignedIn }
 import server/verbs { Verbs }
 import ./access
+import ./blame
 import ./merging
 import ./plan { Operation }
 import ./refusals
@@ -30,12 +31,13 @@ fn submit(caller: SignedIn<Text>, request: Request, proposal: Proposal) -> Respo
       return refusals.of_operation(refusal)
     }
 
+    changes = plan.changes(current, edited)
     if replay.first_failure(edited.activities.values()) is some(failure) {
-      return refusals.of_failure(failure)
+      return refusals.of_failure(state, edited, failure, blame.find(state, changes, failure))
     }
 
     accepted = Edit { team, accepted_at: tx.now, note: proposal.note }
-    state.save(accepted, plan.changes(current, edited))
+    state.save(accepted, changes)
     Created(views.edit_view(state, state.revision(), accepted)).respond()
   })
 }

@@ -17,6 +17,13 @@ pub spec fn is_within_limits(activities: [Activity], resource: Resource, second:
   resource.lowest <= level(activities, resource, second) <= resource.highest
 }
 
+// What one activity has added to the level when `second` seconds have passed.
+pub fn added_by(activity: Activity, resource: Resource, second: Size) -> Int {
+  claim result == added(activity, resource, second)
+
+  activity.rate(resource) * (second - activity.start).clamp(0, activity.work.duration)
+}
+
 // A level that's outside its limits.
 pub data Breach { resource: Resource, second: Size, level: Int }
 

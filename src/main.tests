@@ -37,11 +37,12 @@ test "an edit that fails the replay gets the first failure, and none of it is sa
     cases: List<(Text, Text)> = [
       (
         add("save", 129, 1, heater_off),
-        `{"kind":"unmet_requirement","at":129,"equipment":"heater","needed":"on","found":"off","since":129}`,
+        `{"kind":"unmet_requirement","at":129,"equipment":"heater","needed":"on","found":"off",`
+          + `"since":129,"needed_by":["photo"],"switched_by":["save"]}`,
       ),
       (
         add("cool", 50, 10, `"on_end":{"heater":"off"}`),
-        `{"kind":"clash","at":60,"equipment":"heater"}`,
+        `{"kind":"clash","at":60,"equipment":"heater","switched_by":["cool","warm"]}`,
       ),
       (
         add("drain", 0, 99, `"battery_rate":-10000`),

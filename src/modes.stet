@@ -11,6 +11,15 @@ pub fn start_instant(activity: Activity) -> Int { 3 * activity.start + 1 }
 pub fn first_needed_instant(activity: Activity) -> Int { 3 * activity.start + 2 }
 pub fn second_of(instant: Int) -> Int { instant / 3 }
 
+// The two instants at which an activity can switch the equipment, and the mode that it sets, if
+// any.
+pub fn switches(activity: Activity, equipment: Equipment) -> [(Int, Mode?); 2] {
+  [
+    (start_instant(activity), activity.work.on_start.of(equipment)),
+    (end_instant(activity), activity.work.on_end.of(equipment)),
+  ]
+}
+
 // The claims use the definitions from here to `is_fine`.
 
 spec fn sets(activity: Activity, equipment: Equipment, mode: Mode, instant: Int) -> Bool {

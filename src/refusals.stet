@@ -4,10 +4,11 @@ import format { Flat }
 import json { Json }
 import server/http { Response }
 import ./activity { Name }
+import ./blame { Blame, Part }
 import ./history { Matches }
 import ./levels { Breach }
 import ./modes { Fault, Unmet }
-import ./plan { Refusal }
+import ./plan { Plan, Refusal }
 import ./replay { Failure }
 import ./satellite { Equipment, Mode, Resource }
 import ./state { State }
@@ -41,8 +42,17 @@ pub fn of_conflict(saved: State, unseen: Matches) -> Response {
   http.json(409, json.encode(Conflict { message, unseen: Flat(matches_view(saved, unseen)) }))
 }
 
-data UnmetView { at: Int, equipment: Equipment, needed: Mode, found: Mode, since: Int }
-data ClashView { at: Int, equipment: Equipment }
+data UnmetView {
+  at: Int,
+  equipment: Equipment,
+  needed: Mode,
+  found: Mode,
+  since: Int,
+  needed_by: List<Name>,
+  switched_by: List<Name>,
+}
+
+data ClashView { at: Int, equipment: Equipment, switched_by: List<Name> }
 data BreachView { at: Int, resource: Resource, level: Int, limit: Int }
 
 type FailureView =
@@ -53,7 +63,11 @@ type FailureView =
 
 FailureView is Json { tag = :member("kind") }
 
-fn failure_view(failure: Failure) -> FailureView {
+fn names_playing(edited: Plan, failure: Failure, part: Part) -> List<Name> {
+  edited.activities.filter((_, each) => blame.share(failure, part, each) > 0).keys().sorted()
+}
+
+fn failure_view(edited: Plan, failure: Failure) -> FailureView {
   at = modes.second_of(failure.instant())
   match failure {
     :breach(Breach { resource, level, .. }) => if level < resource.lowest {
@@ -62,8 +76,17 @@ fn failure_view(failure: Failure) -> FailureView {
       :too_high(BreachView { at, resource, level, limit: resource.highest })
     }
     :fault(Fault { equipment, trouble: :unmet(Unmet { needed, found, since }), .. }) =>
-      :unmet_requirement(UnmetView { at, equipment, needed, found, since: modes.second_of(since) })
-    :fault(Fault { equipment, trouble: :clash, .. }) => :clash(ClashView { at, equipment })
+      :unmet_requirement(UnmetView {
+        at,
+        equipment,
+        needed,
+        found,
+        since: modes.second_of(since),
+        needed_by: names_playing(edited, failure, :need),
+        switched_by: names_playing(edited, failure, :switch),
+      })
+    :fault(Fault { equipment, trouble: :clash, .. }) =>
+      :clash(ClashView { at, equipment, switched_by: names_playing(edited, failure, :switch) })
   }
 }
 
@@ -77,9 +100,22 @@ fn FailureView.message(self) -> Text {
   }
 }
 
-data FailedReplay is Json { error: Text = "replay_failed", message: Text, failure: FailureView }
+data FailedReplay is Json {
+  error: Text = "replay_failed",
+  message: Text,
+  failure: FailureView,
+  in_this_edit: List<Name>,
+  accepted: Flat<MatchesView>,
+}
 
-pub fn of_failure(failure: Failure) -> Response {
-  view = failure_view(failure)
-  http.json(409, json.encode(FailedReplay { message: view.message(), failure: view }))
+pub fn of_failure(saved: State, edited: Plan, failure: Failure, behind: Blame) -> Response {
+  view = failure_view(edited, failure)
+  body = FailedReplay {
+    message: view.message(),
+    failure: view,
+    in_this_edit: behind.proposed,
+    accepted: Flat(matches_view(saved, behind.accepted)),
+  }
+
+  http.json(409, json.encode(body))
 }
