@@ -24,6 +24,12 @@ pub fn added_by(activity: Activity, resource: Resource, second: Size) -> Int {
   activity.rate(resource) * (second - activity.start).clamp(0, activity.work.duration)
 }
 
+pub fn level_at(activities: [Activity], resource: Resource, second: Size) -> Int {
+  claim result == level(activities, resource, second)
+
+  resource.initial + activities.sum(activity => added_by(activity, resource, second))
+}
+
 // A level that's outside its limits.
 pub data Breach { resource: Resource, second: Size, level: Int }
 

@@ -116,3 +116,31 @@ test "the history has each accepted edit, with what it changed" {
     expect page.int_at("edits.size") == 1 and page.int_at("edits.0.revision") == 2
   })
 }
+
+test "the status shows the modes and levels at any second" {
+  with_server(() => {
+    turn = `"on_start":{"pointing":"slewing"},"on_end":{"pointing":"target"},"battery_rate":-100`
+    accept("imaging", [add("turn", 10, 20, turn), add("photo", 30, 10, `"storage_rate":500`)])
+    power = client("power")
+    expect power.get("/status?at=9").body
+      == `{"revision":1,"at":9,"modes":{"heater":"off","camera":"off","radio":"off","pointing":"sun"},`
+        + `"battery":{"level":400000,"lowest":100000,"highest":500000},`
+        + `"storage":{"level":0,"lowest":0,"highest":64000},"running":[]}`
+
+    shown = [10, 29, 30, 99].map(at => {
+      status = power.get("/status?at={at}")
+      ["modes.pointing", "battery.level", "storage.level", "running"]
+        .map(path => status.json_at(path))
+        .join(" ")
+    })
+
+    expect shown == [
+      `"slewing" 400000 0 ["turn"]`,
+      `"slewing" 398100 0 ["turn"]`,
+      `"target" 398000 0 ["photo"]`,
+      `"target" 398000 5000 []`,
+    ]
+
+    expect power.get("/status?at=-1").status() == 400 and power.get("/status").status() == 400
+  })
+}

@@ -145,6 +145,17 @@ fn events_in_order(activities: [Activity], equipment: Equipment) -> List<Event> 
   events
 }
 
+// The mode once that second's switches have been made.
+pub fn mode_at(activities: [Activity], equipment: Equipment, second: Size) -> Mode {
+  var mode = equipment.initial
+  for event in events_in_order(activities, equipment) {
+    if second_of(event.instant) > second { break }
+    if event.needed_until is none { mode = event.mode }
+  }
+
+  mode
+}
+
 pub fn first_fault(activities: [Activity], equipment: Equipment) -> Fault? {
   claim every instant: Int {
     instant < 0

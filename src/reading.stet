@@ -3,12 +3,16 @@ import error
 import json { Json }
 import server/http { Request, SignedIn }
 import server/verbs { Verbs }
-import ./activity { Second }
+import ./activity { Activity, Name, Second }
+import ./levels
+import ./modes
+import ./satellite { Equipment, Mode, Resource }
 import ./state { database, Revision }
 import ./views { ActivityView, EditSummary, EditView }
 
 pub fn add_routes(edit router: http.Router<Text>) {
   router.read("GET /plan", show_plan)
+  router.read("GET /status", show_status)
   router.read("GET /edits", list_edits)
   router.read("GET /edits/:revision", show_edit)
 }
@@ -21,6 +25,40 @@ fn show_plan(_: SignedIn<Text>, request: Request) -> PlanView {
     activities.sort_by_int(activity => activity.start)
     PlanView { revision: state.revision(), frozen_until: state.frozen_until, activities }
   })
+}
+
+data When is http.Query { at: Second }
+data Gauge is Json { level: Int, lowest: Int, highest: Int }
+
+data StatusView is Json {
+  revision: Revision,
+  at: Second,
+  modes: Map<Text, Mode>,
+  battery: Gauge,
+  storage: Gauge,
+  running: List<Name>,
+}
+
+// The satellite as the accepted plan has it at one second.
+fn show_status(_: SignedIn<Text>, request: Request, when: When) -> StatusView {
+  database.read(request, state => {
+    at = when.at
+    named = state.plan().activities
+    activities = named.values()
+    StatusView {
+      revision: state.revision(),
+      at,
+      modes: Map.of(Equipment.all, each => (Text(each.name), modes.mode_at(activities, each, at))),
+      battery: gauge(activities, :battery, at),
+      storage: gauge(activities, :storage, at),
+      running: named.filter((_, activity) => activity.start <= at < activity.end()).keys(),
+    }
+  })
+}
+
+fn gauge(activities: [Activity], resource: Resource, at: Second) -> Gauge {
+  level = levels.level_at(activities, resource, at)
+  Gauge { level, lowest: resource.lowest, highest: resource.highest }
 }
 
 type PageSize = Int where 1 <= it <= 1000
