@@ -11,7 +11,10 @@ import ./replay
 import ./state { database, Edit, Note, Revision }
 import ./views
 
-pub fn add_routes(edit router: http.Router<Text>) { router.write("POST /edits", submit) }
+pub fn add_routes(edit router: http.Router<Text>) {
+  // An edit to a full plan may carry every activity, many times over.
+  router.with(http.Options { cpu: 20s }, group => group.write("POST /edits", submit))
+}
 
 type Operations = List<Operation> where 1 <= it.size <= 100, "must have 1 to 100 operations"
 

@@ -2,10 +2,10 @@
 import format { Flat }
 import json { Json }
 import ./activity { Activity, Name, Second, Team, Work }
-import ./links
+import ./links { Links }
 
 // Every edit replays the whole plan, so this keeps edits quick.
-pub const max_activities = 50_000
+pub const max_activities = 20_000
 
 // An activity is frozen, as a whole, if it starts before `frozen_until`.
 pub data Plan { activities: Map<Name, Activity> = Map(), frozen_until: Second = 0 }
@@ -55,7 +55,12 @@ pub data Refusal { reason: Reason, activity: Name }
 // Returns the plan as it is after the operations, in order. It has yet to be replayed, and only
 // that result has to be sound, so one operation may break what a later one mends.
 pub fn Plan.edited(self, team: Team, operations: [Operation]) -> Plan {
-  var draft = copy self
+  var draft = Draft {
+    activities: @activities,
+    frozen_until: @frozen_until,
+    links: Links.of(@activities),
+  }
+
   for operation in operations {
     match operation {
       :add(Add { name, start, work }) => draft.add(name, Activity { team, start, work: work.value })
@@ -69,45 +74,48 @@ pub fn Plan.edited(self, team: Team, operations: [Operation]) -> Plan {
 
   draft.check_links()
 
-  draft
+  Plan { activities: take draft.activities, frozen_until: @frozen_until }
 }
 
-fn Plan.find(self, name: Name) -> Activity {
+// A plan in the middle of an edit.
+type Draft { activities: Map<Name, Activity>, frozen_until: Second, links: Links }
+
+fn Draft.find(self, name: Name) -> Activity {
   @activities.get(name) else fail Refusal { reason: :no_such_activity, activity: name }
 }
 
-fn Plan.owned(self, team: Team, name: Name) -> Activity {
+fn Draft.owned(self, team: Team, name: Name) -> Activity {
   activity = @find(name)
   if activity.team != team { fail Refusal { reason: :not_yours, activity: name } }
   activity
 }
 
 // Returns the activity, if this team may change it.
-fn Plan.editable(self, team: Team, name: Name) -> Activity {
+fn Draft.editable(self, team: Team, name: Name) -> Activity {
   activity = @owned(team, name)
   @check_open(name, activity.start)
   activity
 }
 
-fn Plan.check_open(self, name: Name, start: Second) {
+fn Draft.check_open(self, name: Name, start: Second) {
   if start < @frozen_until { fail Refusal { reason: :frozen, activity: name } }
 }
 
-fn Plan.add(edit self, name: Name, activity: Activity) {
+fn Draft.add(edit self, name: Name, activity: Activity) {
   if @activities.has(name) { fail Refusal { reason: :name_taken, activity: name } }
   @check_open(name, activity.start)
   if @activities.size >= max_activities { fail Refusal { reason: :plan_full, activity: name } }
   @activities[name] = activity
 }
 
-fn Plan.move(edit self, team: Team, name: Name, start: Second) {
+fn Draft.move(edit self, team: Team, name: Name, start: Second) {
   distance = start - @editable(team, name).start
   @check_open(name, start)
   if distance == 0 { return }
-  for each in links.with_preparations(@activities, name) { @carry(each, distance) }
+  for each in @links.with_preparations(@activities, name) { @carry(each, distance) }
 }
 
-fn Plan.carry(edit self, name: Name, distance: Int) {
+fn Draft.carry(edit self, name: Name, distance: Int) {
   edit activity = @activities[name]
   start = Second.of(activity.start + distance)
     else fail Refusal { reason: :out_of_range, activity: name }
@@ -118,27 +126,26 @@ fn Plan.carry(edit self, name: Name, distance: Int) {
   activity.start = start
 }
 
-fn Plan.revise(edit self, team: Team, name: Name, work: Work) {
+fn Draft.revise(edit self, team: Team, name: Name, work: Work) {
   @activities[name] = Activity { ..@editable(team, name), work }
 }
 
-fn Plan.remove(edit self, team: Team, name: Name) {
+fn Draft.remove(edit self, team: Team, name: Name) {
   _ = @editable(team, name)
   @activities.swap_remove(name)
-  for _, edit activity in @activities {
-    if activity.prepares == name { activity.prepares = none }
-  }
+  for each in @links.preparations_of(@activities, name) { @activities[each].prepares = none }
 }
 
 // A link lets another team carry the preparation about, so only the preparation's team makes one.
-fn Plan.link(edit self, team: Team, name: Name, prepares: Name) {
+fn Draft.link(edit self, team: Team, name: Name, prepares: Name) {
   preparation = @owned(team, name)
   _ = @find(prepares)
   @activities[name] = Activity { ..preparation, prepares }
+  @links.add(name, prepares)
 }
 
 // The team at either end may undo a link.
-fn Plan.unlink(edit self, team: Team, name: Name) {
+fn Draft.unlink(edit self, team: Team, name: Name) {
   preparation = @find(name)
   is_for_us = preparation.prepares is some(target) and @find(target).team == team
   if not is_for_us { _ = @owned(team, name) }
@@ -146,7 +153,7 @@ fn Plan.unlink(edit self, team: Team, name: Name) {
 }
 
 // Since time only goes forward, this also rules out a circle of links.
-fn Plan.check_links(self) {
+fn Draft.check_links(self) {
   for name, activity in @activities {
     if activity.prepares is some(target) and activity.end() > @find(target).start {
       fail Refusal { reason: :late_preparation, activity: name }

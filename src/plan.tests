@@ -110,3 +110,12 @@ test "removing an activity leaves its preparations, unlinked" {
   plan = linked_plan(51).edited(:imaging, [remove("focus")])
   expect plan.activities["warm"].start == 50 and plan.activities["warm"].prepares is none
 }
+
+test "a move goes by the links as they are at that point in the edit" {
+  expect outcome(linked_plan(0), :imaging, [
+    move("spare", 90),
+    link("focus", "spare"),
+    move("spare", 200),
+    move("photo", 5),
+  ]) == "focus 180-190, photo 5-15, spare 200-210, warm 160-170"
+}
