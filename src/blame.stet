@@ -3,19 +3,35 @@
 // An activity can have a share in a failure, and an edit is behind the failure if it raised such a
 // share and later edits haven't taken all of that back. So removing a warm-up or a charge counts,
 // just as adding a switch-off or a drain does.
+//
+// An edit that the author hadn't seen is also behind the failure if it altered what their own edit
+// does, as by unlinking a preparation that they expected to carry.
 import ./activity { Activity, Name }
 import ./history { Matches }
 import ./levels { Breach }
 import ./modes { Fault }
 import ./plan { Change }
 import ./replay { Failure }
-import ./state { State }
+import ./satellite { Mode }
+import ./state { Revision, State }
 
 // The ways to have a share in a failure. A `remedy` is a switch that would have prevented it, so
 // its share is negative.
-pub type Part = level | need | switch | remedy
+type Part = level | need | switch(Mode) | remedy
 
-pub fn share(failure: Failure, part: Part, activity: Activity?) -> Int {
+const parts: List<Part> = all_parts()
+
+fn all_parts() -> List<Part> {
+  [Part.level, :need, :remedy] + Mode.all.map(mode => Part.switch(mode))
+}
+
+pub fn needs(failure: Failure, activity: Activity) -> Bool { share(failure, :need, activity) > 0 }
+
+pub fn switches(failure: Failure, activity: Activity) -> Bool {
+  Mode.all.any(mode => share(failure, :switch(mode), activity) > 0)
+}
+
+fn share(failure: Failure, part: Part, activity: Activity?) -> Int {
   present = activity else return 0
   match failure {
     :breach(breach) => if part is :level { share_of_breach(breach, present) } else { 0 }
@@ -37,13 +53,12 @@ fn share_of_breach(breach: Breach, activity: Activity) -> Int {
 
 fn plays(fault: Fault, part: Part, activity: Activity) -> Bool {
   Fault { equipment, instant, trouble } = fault
-  switches = modes.switches(activity, equipment)
+  made = modes.switches(activity, equipment)
   match (trouble, part) {
-    (:clash, :switch) => switches.any(((at, mode)) => at == instant and mode is not none)
-    (:unmet(unmet), :switch) =>
-      switches.any(((at, mode)) => at == unmet.since and mode == unmet.found)
+    (:clash, :switch(mode)) => made.has((instant, mode))
+    (:unmet(unmet), :switch(mode)) => mode == unmet.found and made.has((unmet.since, mode))
     (:unmet(unmet), :remedy) =>
-      switches.any(((at, mode)) => unmet.since < at <= instant and mode == unmet.needed)
+      made.any(((at, mode)) => unmet.since < at <= instant and mode == unmet.needed)
     (:unmet(unmet), :need) => activity.work.requires.of(equipment) == unmet.needed
       and modes.first_needed_instant(activity) <= instant < modes.end_instant(activity)
     (:clash, :need | :remedy) | (_, :level) => false
@@ -56,7 +71,7 @@ type Tracer { failure: Failure, lowest: Map<(Name, Part), Int> = Map() }
 
 fn Tracer.is_behind(edit self, name: Name, change: Change) -> Bool {
   var is_behind = false
-  for part in Part.all {
+  for part in parts {
     (before, after) = (share(@failure, part, change.before), share(@failure, part, change.after))
     if before == after { continue }
     edit lowest = @lowest.get_or_insert((name, part), after)
@@ -70,9 +85,20 @@ fn Tracer.is_behind(edit self, name: Name, change: Change) -> Bool {
 // The activities of the refused edit that are behind its failure, and the accepted edits that are.
 pub data Blame { proposed: List<Name>, accepted: Matches }
 
-pub fn find(saved: State, proposed: Map<Name, Change>, failure: Failure) -> Blame {
+pub fn find(saved: State, base: Revision, proposed: Map<Name, Change>, failure: Failure) -> Blame {
   var tracer = Tracer { failure }
   names = proposed.filter((name, change) => tracer.is_behind(name, change)).keys().sorted()
-  accepted = history.search(saved, 0, (name, change) => tracer.is_behind(name, change))
+  accepted = history.search(saved, 0, (revision, name, change) => {
+    tracer.is_behind(name, change) or (revision > base and redirects(name, change, proposed))
+  })
+
   Blame { proposed: names, accepted }
+}
+
+// Whether a change was to an activity that the refused edit changes too, or to a link to one.
+fn redirects(name: Name, change: Change, proposed: Map<Name, Change>) -> Bool {
+  targets = [change.before?.prepares, change.after?.prepares]
+  proposed.has(name)
+    or (targets[0] != targets[1]
+      and targets.any(end => end is some(target) and proposed.has(target)))
 }

@@ -1,7 +1,7 @@
 import server/scenarios { Reply }
 import ./helpers {
   accept, add, edits_behind, heater_off, heater_on, link, move, needs_heater, remove, revise,
-  submit, with_server,
+  submit, unlink, with_server,
 }
 
 with scenarios
@@ -53,6 +53,34 @@ test "a carried preparation that clashes is named" {
     accept("imaging", [add("warm", 0, 60, heater_on), photo(), link("warm", "photo")])
     accept("power", [add("cool", 250, 10, `"on_end":{"heater":"off"}`)])
     expect blamed(submit("imaging", [move("photo", 300)])) == `["warm"] 2 power: cool`
+  })
+}
+
+test "a switch that's revised to disagree with another is named" {
+  with_server(() => {
+    accept("imaging", [add("warm", 0, 60, heater_on)])
+    accept("power", [add("spare", 0, 60, heater_on)])
+    expect blamed(submit("power", [revise("spare", 60, `"on_end":{"heater":"off"}`)]))
+      == `["spare"] 1 imaging: warm`
+  })
+}
+
+test "an unseen move is behind a failure in the revision that it was merged with" {
+  with_server(() => {
+    accept("imaging", [add("warm", 0, 60, heater_on), add("photo", 100, 30)])
+    accept("imaging", [move("photo", 10)])
+    expect blamed(submit("imaging", [revise("photo", 30, needs_heater)], base: 1))
+      == `["photo"] 2 imaging: photo`
+  })
+}
+
+test "an unseen unlinking is behind a move that left its preparation" {
+  with_server(() => {
+    accept("imaging", [add("photo", 100, 30)])
+    accept("power", [add("warm", 90, 5, heater_on), link("warm", "photo")])
+    accept("imaging", [revise("photo", 30, needs_heater)])
+    accept("power", [unlink("warm")])
+    expect blamed(submit("imaging", [move("photo", 50)], base: 3)) == `["photo"] 4 power: warm`
   })
 }
 

@@ -36,7 +36,12 @@ fn submit(caller: SignedIn<Text>, request: Request, proposal: Proposal) -> Respo
 
     changes = plan.changes(current, edited)
     if replay.first_failure(edited.activities.values()) is some(failure) {
-      return refusals.of_failure(state, edited, failure, blame.find(state, changes, failure))
+      return refusals.of_failure(
+        state,
+        edited,
+        failure,
+        blame.find(state, proposal.base, changes, failure),
+      )
     }
 
     accepted = Edit { team, accepted_at: tx.now, note: proposal.note }

@@ -27,7 +27,7 @@ fn freeze_plan(caller: SignedIn<Text>, request: Request, sent: Freeze) -> Respon
     }
 
     // Otherwise the frozen portion wouldn't be what the spacecraft has.
-    unsent = history.search(state, sent.base, (_, change) => change.alters_before(sent.until))
+    unsent = history.search(state, sent.base, (_, _, change) => change.alters_before(sent.until))
     if not unsent.edits.is_empty() { return refusals.of_conflict(state, unsent) }
 
     state.frozen_until = sent.until

@@ -13,11 +13,11 @@ pub data Match { revision: Revision, activities: List<Name> }
 pub data Matches { edits: List<Match> = [], has_more: Bool = false }
 
 // Offers `picks` the changes made after the revision `after`, from the newest to the oldest.
-pub fn search(saved: State, after: Revision, picks: fn(Name, Change) -> Bool) -> Matches {
+pub fn search(saved: State, after: Revision, picks: fn(Revision, Name, Change) -> Bool) -> Matches {
   var found = Matches {}
   for row in saved.changes.all().after(after).reversed() {
     (revision, name) = row.key()
-    if not picks(name, row.value()) { continue }
+    if not picks(revision, name, row.value()) { continue }
     if found.edits.last()?.revision != revision {
       if found.edits.size == max_listed {
         found.has_more = true

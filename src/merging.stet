@@ -10,7 +10,7 @@ pub fn conflicts(saved: State, base: Revision, operations: [Operation]) -> Match
 
   // Once an activity has been removed, its name may mean another one.
   link_targets = Set.of(operations.filter_map(operation => operation.link_target()))
-  history.search(saved, base, (name, unseen) => {
+  history.search(saved, base, (_, name, unseen) => {
     (by_name.get(name) is some(ours) and ours.any(operation => overwrites(operation, unseen)))
       or (unseen.after is none and link_targets.has(name))
   })

@@ -4,7 +4,7 @@ import format { Flat }
 import json { Json }
 import server/http { Response }
 import ./activity { Name }
-import ./blame { Blame, Part }
+import ./blame { Blame }
 import ./history { Matches }
 import ./levels { Breach }
 import ./modes { Fault, Unmet }
@@ -63,12 +63,10 @@ type FailureView =
 
 FailureView is Json { tag = :member("kind") }
 
-fn names_playing(edited: Plan, failure: Failure, part: Part) -> List<Name> {
-  edited.activities.filter((_, each) => blame.share(failure, part, each) > 0).keys().sorted()
-}
-
 fn failure_view(edited: Plan, failure: Failure) -> FailureView {
   at = modes.second_of(failure.instant())
+  needed_by = edited.activities.filter((_, each) => blame.needs(failure, each)).keys().sorted()
+  switched_by = edited.activities.filter((_, each) => blame.switches(failure, each)).keys().sorted()
   match failure {
     :breach(Breach { resource, level, .. }) => if level < resource.lowest {
       :too_low(BreachView { at, resource, level, limit: resource.lowest })
@@ -82,11 +80,11 @@ fn failure_view(edited: Plan, failure: Failure) -> FailureView {
         needed,
         found,
         since: modes.second_of(since),
-        needed_by: names_playing(edited, failure, :need),
-        switched_by: names_playing(edited, failure, :switch),
+        needed_by,
+        switched_by,
       })
     :fault(Fault { equipment, trouble: :clash, .. }) =>
-      :clash(ClashView { at, equipment, switched_by: names_playing(edited, failure, :switch) })
+      :clash(ClashView { at, equipment, switched_by })
   }
 }
 

@@ -1,0 +1,150 @@
+// Sends random edits and freezes to both the server and the model, and compares them after each.
+import json
+import random { Rng }
+import server/scenarios { Reply, kill, start }
+import ./helpers { client, freeze, refusal, submit, with_server }
+import ./model { Item, Items, Job, Step }
+
+with scenarios
+
+fn random_mode(edit rng: Rng) -> Text? {
+  match rng.below(7) {
+    0 | 1 => "on"
+    2 => "off"
+    else => none
+  }
+}
+
+fn random_job(edit rng: Rng) -> Job {
+  Job {
+    duration: 4 * (1 + rng.below(3)),
+    needs: random_mode(edit rng),
+    on_start: random_mode(edit rng),
+    on_end: random_mode(edit rng),
+    rate: [0, 0, 7000, -10_000][rng.below(4)],
+  }
+}
+
+// Most steps name one of the team's own activities, so that most get as far as the replay.
+fn random_step(edit rng: Rng, seen: Items, team: Str, earliest: Int) -> Step {
+  names = ["a", "b", "c", "d", "e", "f", "g", "h", "i"]
+  (any_name, target) = (names[rng.below(9)], names[rng.below(9)])
+  own = seen.filter((_, item) => item.team == team and item.start >= earliest).keys()
+  name = if own.is_empty() or rng.below(8) == 0 { any_name } else { own[rng.below(own.size)] }
+  start = earliest + 4 * rng.below(10)
+  match rng.below(14) {
+    0..=3 => :add(any_name, start, random_job(edit rng))
+    4..=6 => :move(name, start)
+    7 | 8 => :revise(name, random_job(edit rng))
+    9 => :remove(name)
+    10..=12 => :link(name, target)
+    else => :unlink(target)
+  }
+}
+
+fn fields(job: Job) -> Text {
+  modes = [("requires", job.needs), ("on_start", job.on_start), ("on_end", job.on_end)]
+  named = modes.filter_map(((field, mode)) => "\"{field}\":\{\"heater\":\"{try mode}\"}")
+  (named + ["\"battery_rate\":{job.rate}"]).join(",")
+}
+
+fn step_json(step: Step) -> Text {
+  match step {
+    :add(name, start, job) => helpers.add(name, start, job.duration, fields(job))
+    :move(name, start) => helpers.move(name, start)
+    :revise(name, job) => helpers.revise(name, job.duration, fields(job))
+    :remove(name) => helpers.remove(name)
+    :link(name, target) => helpers.link(name, target)
+    :unlink(name) => helpers.unlink(name)
+  }
+}
+
+fn served_items() -> Items {
+  var items = Map<Text, Item>()
+  shown = json.parse(client("power").get("/plan").body)
+  for it in shown.at("activities").items() {
+    job = Job {
+      duration: it.at("duration").int(),
+      needs: it.at("requires").at("heater").opt_text(),
+      on_start: it.at("on_start").at("heater").opt_text(),
+      on_end: it.at("on_end").at("heater").opt_text(),
+      rate: it.at("battery_rate").int(),
+    }
+
+    (team, prepares) = (it.at("team").text(), it.at("prepares").opt_text())
+    items[it.at("name").text()] = Item { team, start: it.at("start").int(), job, prepares }
+  }
+
+  items
+}
+
+type World { revisions: List<Items> = [Map()], frozen_until: Int = 0 }
+
+fn World.latest(self) -> Int { @revisions.size - 1 }
+
+fn World.try_freeze(edit self, base: Int, until: Int) {
+  sent = model.sent(@revisions[base], until)
+  is_as_sent = @revisions[base..].all(items => model.sent(items, until) == sent)
+  expect freeze(until, base).status() == if is_as_sent { 200 } else { 409 }
+  if is_as_sent { @frozen_until = until }
+}
+
+fn World.try_edit(edit self, team: Str, base: Int, steps: [Step]) {
+  reply = submit(team, steps.map(step_json), base)
+  for at in base..@latest() {
+    if steps.any(step => model.overwrites(step, @revisions[at], @revisions[at + 1])) {
+      expect refusal(reply) == "409 conflict"
+      return
+    }
+  }
+
+  merged = model.apply(@revisions[@latest()], @frozen_until, team, steps) else {
+    expect reply.status() is 403 | 409
+      and not reply.text_at("error") is "conflict" | "replay_failed"
+    return
+  }
+
+  if model.first_bad_second(merged) is some(second) {
+    expect refusal(reply) == "409 replay_failed" and reply.int_at("failure.at") == second
+
+    // The accepted plan is sound, so this edit has a part in the failure. If it would have been
+    // fine on its own base, so does an edit that its author hadn't seen.
+    expect reply.int_at("in_this_edit.size") > 0
+    if model.apply(@revisions[base], 0, team, steps) is some(alone) {
+      expect model.first_bad_second(alone) is not none or reply.int_at("edits.0.revision") > base
+    }
+
+    return
+  }
+
+  expect reply.status() == 201
+  @revisions.push(merged)
+}
+
+test "the server agrees with the model" (seed: u64) {
+  set_time_limit(5m)
+  with_server(() => {
+    var rng = random.new(seed), world = World {}
+    for turn in 1..=150 {
+      base = max(world.latest() - [0, 1, 2, 5][rng.below(4)], 0)
+      if turn % 40 == 0 {
+        world.try_freeze(base, world.frozen_until + rng.below(10))
+      } else {
+        team = ["imaging", "power"][rng.below(2)]
+        earliest = max(world.frozen_until - 1, 0).round_up(4)
+        steps = List.filled_by(1 + rng.below(5) / 3, _ => {
+          random_step(edit rng, world.revisions[base], team, earliest)
+        })
+
+        world.try_edit(team, base, steps)
+      }
+
+      if turn == 100 {
+        kill()
+        start([])
+      }
+
+      expect served_items() == world.revisions[world.latest()]
+    }
+  })
+}
