@@ -1,0 +1,63 @@
+// Crashes, a bad disk, generated requests and callers who shouldn't get in.
+import tasks
+import server/access_test { Customer }
+import server/request_search
+import server/scenarios { Reply }
+import ./helpers {
+  accept, add, client, freeze, heater_on, link, move, needs_heater, proposal, remove, unlink,
+  revise, revision, timeline, with_server,
+}
+
+with scenarios
+
+fn send_once(team: Str, operation: Text) -> Reply {
+  client(team).with_header("idempotency-key", "once").post("/edits", proposal(2, [operation]))
+}
+
+test "whatever fails, an edit is saved whole or not at all, and a retry doesn't repeat it" {
+  with_server(() => {
+    accept("imaging", [add("photo", 100, 30)])
+    accept("power", [add("warm", 0, 60, heater_on), link("warm", "photo")])
+    edits: List<(Text, Text)> = [
+      ("imaging", move("photo", 150)),
+      ("communications", add("talk", 500, 5)),
+    ]
+
+    replies = simulate(() => tasks.map(edits, ((team, operation)) => send_once(team, operation)))
+
+    saved = timeline()
+    expect saved.starts_with("warm@0 photo@100") or saved.starts_with("warm@50 photo@150")
+    if replies[0].end is :status(201) { expect saved.contains("photo@150") }
+    if replies[1].end is :status(201) { expect saved.contains("talk@500") }
+
+    for (team, operation) in edits { expect send_once(team, operation).status() == 201 }
+    expect timeline() == "warm@50 photo@150 talk@500" and revision() == 4
+  })
+}
+
+// There's one plan, so both of the library's "customers" are the same people. Their requests give
+// the searches something to vary.
+fn set_up(name: Str) -> Customer {
+  (photo, warm) = ("photo-{name}", "warm-{name}")
+  accept("imaging", [add(photo, 100, 30)])
+  accept("power", [add(warm, 10, 60, heater_on), link(warm, photo)])
+  accept("imaging", [revise(photo, 30, needs_heater), move(photo, 110)])
+  accept("imaging", [add("turn", 70, 5, `"on_end":{"pointing":"target"}`), link("turn", photo)])
+  accept("imaging", [unlink("turn"), remove("turn")])
+  expect freeze(5).status() == 200
+  (imaging, power, director) = (client("imaging"), client("power"), client("director"))
+  Customer {
+    people: [imaging, power, director],
+    refused: [(imaging, "POST /freeze"), (power, "POST /freeze"), (director, "POST /edits")],
+  }
+}
+
+test "each route refuses strangers, and callers with the wrong job" {
+  set_time_limit(5m)
+  access_test.run(with_server, set_up, [:shared("/*")])
+}
+
+test "no sequence of requests breaks a rule or causes a panic" (seed: request_search.Seed) {
+  set_time_limit(5m)
+  request_search.run(with_server, seed, set_up)
+}
