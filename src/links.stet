@@ -5,7 +5,19 @@ import ./activity { Activity, Name }
 // is checked against the plan when it's followed.
 pub type Links { by_target: Map<Name, Set<Name>> = Map() }
 
+pub spec fn Links.lists(self, name: Name, target: Name) -> Bool {
+  @by_target.get(target) is some(names) and names.has(name)
+}
+
+pub spec fn Links.covers(self, activities: Map<Name, Activity>) -> Bool {
+  every name, activity in activities {
+    if activity.prepares is some(target) { @lists(name, target) }
+  }
+}
+
 pub fn Links.of(activities: Map<Name, Activity>) -> Links {
+  claim result.covers(activities)
+
   var links = Links {}
   for name, activity in activities {
     if activity.prepares is some(target) { links.add(name, target) }
@@ -15,6 +27,13 @@ pub fn Links.of(activities: Map<Name, Activity>) -> Links {
 }
 
 pub fn Links.add(edit self, name: Name, target: Name) {
+  claim @lists(name, target)
+  claim every other: Name {
+    every to: Name {
+      if (old self).lists(other, to) { @lists(other, to) }
+    }
+  }
+
   @by_target.get_or_insert(target, Set()).add(name)
 }
 
@@ -23,11 +42,36 @@ pub fn Links.preparations_of(self, activities: Map<Name, Activity>, target: Name
   listed.keys().filter(name => activities.get(name)?.prepares == target)
 }
 
+spec fn prepares_one_of(activities: Map<Name, Activity>, name: Name, targets: Set<Name>) -> Bool {
+  activities.get(name)?.prepares is some(target) and targets.has(target)
+}
+
 // Returns the activity, its preparations, their preparations and so on.
 pub fn Links.with_preparations(self, activities: Map<Name, Activity>, root: Name) -> Set<Name> {
+  proved require @covers(activities)
+  claim result.has(root)
+  claim every name: Name {
+    name == root or result.has(name) == prepares_one_of(activities, name, result)
+  }
+
   var found = Set.of([root]), waiting: List<Name> = [root]
   while waiting.pop() is some(target) {
-    for name in @by_target.get(target) else continue {
+    invariant found.has(root) and every name in waiting { found.has(name) }
+    invariant every name in found { name == root or prepares_one_of(activities, name, found) }
+    invariant every name, activity in activities {
+      if activity.prepares is some(to) and found.has(to) { found.has(name) or waiting.has(to) }
+    }
+
+    listed = @by_target.get(target) else continue
+    for name in listed {
+      invariant found.has(root) and found.has(target) and every each in waiting { found.has(each) }
+      invariant every each in found { each == root or prepares_one_of(activities, each, found) }
+      invariant every each, activity in activities {
+        if activity.prepares is some(to) and found.has(to) {
+          found.has(each) or waiting.has(to) or (to == target and _rest.has(each))
+        }
+      }
+
       if activities.get(name)?.prepares == target and found.add(name) { waiting.push(name) }
     }
   }

@@ -52,9 +52,43 @@ pub table Reason     | words: Str {
 // Why an operation can't be done, and the activity that's in its way.
 pub data Refusal { reason: Reason, activity: Name }
 
+// Whatever starts before `until` in either plan is in the other too, with the same time and work.
+spec fn same_before(until: Int, one: Map<Name, Activity>, other: Map<Name, Activity>) -> Bool {
+  every name: Name {
+    (a, b) = (one.get(name), other.get(name))
+    if (a is some(it) and it.start < until) or (b is some(it) and it.start < until) {
+      a?.start == b?.start and a?.work == b?.work and a?.team == b?.team
+    }
+  }
+}
+
+// Other teams' activities are still there and do the same work, and only a linked one has moved.
+spec fn keeps_others(team: Team, before: Map<Name, Activity>, after: Map<Name, Activity>) -> Bool {
+  every name: Name {
+    if before.get(name) is some(was) and was.team != team {
+      after.get(name) is some(now)
+        and now.team == was.team
+        and now.work == was.work
+        and (was.prepares is not none or now == was)
+    }
+  }
+}
+
 // Returns the plan as it is after the operations, in order. It has yet to be replayed, and only
 // that result has to be sound, so one operation may break what a later one mends.
 pub fn Plan.edited(self, team: Team, operations: [Operation]) -> Plan {
+  claim if succeeds { result.frozen_until == @frozen_until }
+  claim if succeeds { same_before(@frozen_until, @activities, result.activities) }
+  claim if succeeds { keeps_others(team, @activities, result.activities) }
+  claim if succeeds {
+    every _, activity in result.activities {
+      if activity.prepares is some(name) {
+        result.activities.get(name) is some(target)
+          and activity.start + activity.work.duration <= target.start
+      }
+    }
+  }
+
   var draft = Draft {
     activities: @activities,
     frozen_until: @frozen_until,
@@ -62,8 +96,12 @@ pub fn Plan.edited(self, team: Team, operations: [Operation]) -> Plan {
   }
 
   for operation in operations {
+    invariant draft.frozen_until == @frozen_until
+    invariant same_before(@frozen_until, @activities, draft.activities)
+    invariant keeps_others(team, @activities, draft.activities)
+
     match operation {
-      :add(Add { name, start, work }) => draft.add(name, Activity { team, start, work: work.value })
+      :add(Add { name, start, work }) => draft.add(team, name, start, work.value)
       :move(Move { name, start }) => draft.move(team, name, start)
       :revise(Revise { name, work }) => draft.revise(team, name, work.value)
       :remove(Named { name }) => draft.remove(team, name)
@@ -79,6 +117,7 @@ pub fn Plan.edited(self, team: Team, operations: [Operation]) -> Plan {
 
 // A plan in the middle of an edit.
 type Draft { activities: Map<Name, Activity>, frozen_until: Second, links: Links }
+  claim @links.covers(@activities)
 
 fn Draft.find(self, name: Name) -> Activity {
   @activities.get(name) else fail Refusal { reason: :no_such_activity, activity: name }
@@ -101,18 +140,59 @@ fn Draft.check_open(self, name: Name, start: Second) {
   if start < @frozen_until { fail Refusal { reason: :frozen, activity: name } }
 }
 
-fn Draft.add(edit self, name: Name, activity: Activity) {
+fn Draft.add(edit self, team: Team, name: Name, start: Second, work: Work) {
   if @activities.has(name) { fail Refusal { reason: :name_taken, activity: name } }
-  @check_open(name, activity.start)
+  @check_open(name, start)
   if @activities.size >= max_activities { fail Refusal { reason: :plan_full, activity: name } }
-  @activities[name] = activity
+  @activities[name] = Activity { team, start, work }
+}
+
+// How far an activity has moved. One that isn't in both plans hasn't.
+spec fn shift(before: Map<Name, Activity>, after: Map<Name, Activity>, name: Name?) -> Int {
+  if name is some(it) and before.get(it) is some(was) and after.get(it) is some(now) {
+    now.start - was.start
+  } else {
+    0
+  }
+}
+
+spec fn differ_only_in_times(before: Map<Name, Activity>, after: Map<Name, Activity>) -> Bool {
+  every name: Name {
+    (was, now) = (before.get(name), after.get(name))
+    was?.team == now?.team and was?.work == now?.work and was?.prepares == now?.prepares
+  }
 }
 
 fn Draft.move(edit self, team: Team, name: Name, start: Second) {
+  claim if succeeds { @activities.get(name)?.start == start }
+
+  // Each other activity moves just as far as the one that it prepares, or else stays put.
+  claim if succeeds {
+    every other, was in old @activities {
+      other == name
+        or shift(old @activities, @activities, other)
+          == shift(old @activities, @activities, was.prepares)
+    }
+  }
+
+  claim differ_only_in_times(old @activities, @activities)
+  claim same_before(@frozen_until, old @activities, @activities)
+  claim keeps_others(team, old @activities, @activities)
+
   distance = start - @editable(team, name).start
   @check_open(name, start)
   if distance == 0 { return }
-  for each in @links.with_preparations(@activities, name) { @carry(each, distance) }
+  carried = @links.with_preparations(@activities, name)
+  for each in carried {
+    invariant differ_only_in_times(old @activities, @activities)
+    invariant same_before(@frozen_until, old @activities, @activities)
+    invariant every other: Name {
+      shift(old @activities, @activities, other)
+        == if carried.has(other) and not _rest.has(other) { distance } else { 0 }
+    }
+
+    @carry(each, distance)
+  }
 }
 
 fn Draft.carry(edit self, name: Name, distance: Int) {
@@ -140,8 +220,8 @@ fn Draft.remove(edit self, team: Team, name: Name) {
 fn Draft.link(edit self, team: Team, name: Name, prepares: Name) {
   preparation = @owned(team, name)
   _ = @find(prepares)
-  @activities[name] = Activity { ..preparation, prepares }
   @links.add(name, prepares)
+  @activities[name] = Activity { ..preparation, prepares }
 }
 
 // The team at either end may undo a link.

@@ -81,9 +81,9 @@ pub State is saved_state.Stored {
     tx.guard_rule("only the flight director freezes, and nobody thaws", is_fair_freeze)
 
     // Merging and blame go by the history, so it has to be whole.
+    next = Revision(before.revision() + 1)
     is_recorded = activities.all_changes(before.activities, (name, was, now) => {
-      changes.get((before.revision() + 1, name)) == Change { before: was, after: now }
-        and after.revision() == before.revision() + 1
+      changes.get((next, name)) == Change { before: was, after: now } and after.revision() == next
     })
 
     tx.guard_rule("each change to an activity is in the history", is_recorded)
