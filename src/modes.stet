@@ -147,12 +147,27 @@ fn events_in_order(activities: [Activity], equipment: Equipment) -> List<Event> 
 
 // The mode once that second's switches have been made.
 pub fn mode_at(activities: [Activity], equipment: Equipment, second: Size) -> Mode {
+  claim is_in(activities, equipment, result, 3 * second + 2)
+
+  events = events_in_order(activities, equipment)
   var mode = equipment.initial
-  for event in events_in_order(activities, equipment) {
+  spec var since = 0
+  for done, event in events {
+    invariant 0 <= since <= 3 * second + 2 and is_set(activities, equipment, mode, since)
+    invariant every i in 0..done {
+      events[i].needed_until is not none or events[i].instant <= since
+    }
+
+    invariant every i in done..events.size { since <= events[i].instant }
+
     if second_of(event.instant) > second { break }
-    if event.needed_until is none { mode = event.mode }
+    if event.needed_until is none {
+      mode = event.mode
+      spec since = event.instant
+    }
   }
 
+  prove every at in since..=3 * second + 2 { is_in(activities, equipment, mode, at) }
   mode
 }
 
