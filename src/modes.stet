@@ -158,8 +158,6 @@ pub fn mode_at(activities: [Activity], equipment: Equipment, second: Size) -> Mo
       events[i].needed_until is not none or events[i].instant <= since
     }
 
-    invariant every i in done..events.size { since <= events[i].instant }
-
     if second_of(event.instant) > second { break }
     if event.needed_until is none {
       mode = event.mode

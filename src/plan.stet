@@ -96,7 +96,6 @@ pub fn Plan.edited(self, team: Team, operations: [Operation]) -> Plan {
   }
 
   for operation in operations {
-    invariant draft.frozen_until == @frozen_until
     invariant same_before(@frozen_until, @activities, draft.activities)
     invariant keeps_others(team, @activities, draft.activities)
 

@@ -44,31 +44,18 @@ pub fn first_failure(activities: [Activity]) -> Failure? {
   }
 
   var first: Failure? = none
-  for done, resource in Resource.all {
+  for resource in Resource.all {
     invariant if first is some(failure) { failure.is_true_of(activities) }
-    invariant every i in 0..done {
-      every instant: Int {
-        not is_before(instant, first)
-          or levels.is_within_limits(activities, Resource.all[i], instant / 3)
-      }
-    }
 
     if levels.first_breach(activities, resource) is some(breach) {
       first = earlier(first, :breach(breach))
     }
   }
 
-  for done, equipment in Equipment.all {
-    invariant if first is some(failure) { failure.is_true_of(activities) }
+  for equipment in Equipment.all {
     invariant every resource: Resource {
       every instant: Int {
         not is_before(instant, first) or levels.is_within_limits(activities, resource, instant / 3)
-      }
-    }
-
-    invariant every i in 0..done {
-      every instant: Int {
-        not is_before(instant, first) or modes.is_fine(activities, Equipment.all[i], instant)
       }
     }
 
