@@ -4,6 +4,7 @@
 - **What should a move do if its preparation is frozen?** SPEC.md says that the preparation is carried along "unless that would alter the frozen portion". That could mean that the move is refused, or that the activity goes alone. It's refused here, so that nobody is parted from a preparation without knowing. To go alone, unlink the preparation in the same edit.
 - **Is overcharging a failure?** It is here, and so is sending down more data than is stored. A real battery would stop charging when full, but SPEC.md only says that both stay within their limits.
 - **Can a freeze be undone?** Not here, since what was sent can't be called back. So a freeze with a mistyped time is final too.
+- **Is the sequence finite?** It's taken to be. Frozen activities count toward the plan's 20,000 and are never archived, so a longer mission needs a new sequence, which begins from the satellite's first state.
 
 ## What must always hold
 1. Every activity in the accepted plan has the equipment modes that it requires, from its start to its end.
@@ -13,3 +14,38 @@
 5. An accepted edit is never lost, or overwritten by someone who hadn't seen it. A refused edit changes nothing.
 6. A refusal names the first failure, and the edits behind it.
 7. A team edits only its own activities, and only the flight director freezes.
+
+## Other rules
+**The replay**
+- In one second, the activities that end make their switches first, then those that start make theirs, and then the starters' requirements apply. So an activity may switch on what it needs itself.
+- Switching off and back on in one second interrupts an activity that's running through that second.
+- Two activities that both start, or both end, in one second clash if they switch the same equipment to different modes.
+- A level's failure is at the first whole second at which it's outside its limits. In a tie, levels come before equipment, each in the order of README.md's table.
+- Equipment draws nothing by being on, and pointing at the sun charges nothing. Only rates change the levels.
+- Only the plan at the end of an edit is replayed, so one operation may break what a later one mends.
+
+**Merging**
+- An activity's time, its work and its link are merged separately. An operation conflicts if the one that it sets has changed since `base`, even if it was changed back, or by the same team. A removal conflicts with any change, and a link with the removal of its target.
+- A move carries the preparations that are linked in the latest plan, even those that its author hadn't seen.
+
+**The edits behind a failure**
+- An accepted edit is listed if it added a need or a switch that's at fault, took away a switch that would have helped, or pushed the level toward the limit that it passed. It isn't if that has since been undone.
+- An edit since `base` is also listed if it changed an activity that the refused edit changes, or a link to one.
+- A refusal lists the latest 50 such edits, newest first, and `has_more_edits` says if there are others.
+
+**Links**
+- A preparation is for one activity, which may be another team's, and has to end by the time that one starts.
+- Only the preparation's team links it, and either team may unlink it.
+- Removing an activity leaves its preparations in the plan, unlinked.
+
+**Freezing**
+- An activity is frozen, as a whole, if it starts before `frozen_until`. Its link isn't sent to the spacecraft, and can still change.
+- A freeze is refused if something that starts before `until` has changed since `base`, since the spacecraft wouldn't have that.
+- A freeze makes no revision. It's written in the server's log.
+- The flight director doesn't edit. Everyone with a token reads everything.
+
+**Sizes**
+- A plan has at most 20,000 activities, an edit 100 operations, and a note 1,000 characters.
+- A name is 1 to 64 lower-case letters, digits, hyphens or underscores.
+- A start is 0 to 10,000,000,000, a duration 1 to 100,000,000, and a rate -10,000 to 10,000.
+- An edit with an unknown field gets 400.

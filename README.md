@@ -1,3 +1,97 @@
 # Satellite activity sequence
 
-An HTTP service where the imaging, power and communications teams edit one timed plan for a made-up satellite.
+An HTTP service where the imaging, power and communications teams edit one timed plan for a made-up satellite. It merges each edit into the latest plan, and replays the satellite's modes, battery and storage. If something would fail, it refuses the edit, and returns the first failure and the edits behind it. The flight director freezes what has been sent to the spacecraft.
+
+## Running it
+
+`stet build` writes tmp/main. TOKENS gives each team, and the director, one or more secret tokens. The server listens on HOST and PORT (127.0.0.1:8080), and saves its data in DATA (data/).
+
+    TOKENS=imaging:imaging-demo-token,power:power-demo-token,communications:radio-demo-token,director:director-demo-token tmp/main
+
+Power warms the heater, and imaging plans a photo that needs it:
+
+    call() { curl -s -H "Authorization: Bearer $1-demo-token" "127.0.0.1:8080$2" ${3:+--json "$3"}; echo; }
+    call power /edits '{"base":0,"operations":[{"op":"add","name":"warm","start":0,"duration":60,"on_end":{"heater":"on"},"battery_rate":-40}]}'
+    call imaging /edits '{"base":1,"operations":[{"op":"add","name":"photo","start":100,"duration":30,"requires":{"heater":"on"},"storage_rate":200}]}'
+
+Power hasn't seen the photo, and switches the heater off:
+
+    call power /edits '{"base":1,"operations":[{"op":"add","name":"save","start":110,"duration":1,"on_start":{"heater":"off"}}]}'
+
+That gets 409, and nothing is saved:
+
+    {"error":"replay_failed","message":"at 110 s, heater has to be on, but is off",
+     "failure":{"kind":"unmet_requirement","at":110,"equipment":"heater","needed":"on","found":"off",
+                "since":110,"needed_by":["photo"],"switched_by":["save"]},
+     "in_this_edit":["save"],
+     "edits":[{"revision":2,"team":"imaging","accepted_at":"…","note":"","activities":["photo"]}],
+     "has_more_edits":false}
+
+Once the warm-up is linked to the photo, it moves with it, until it's frozen:
+
+    call power /edits '{"base":2,"operations":[{"op":"link","name":"warm","prepares":"photo"}]}'
+    call imaging /edits '{"base":3,"operations":[{"op":"move","name":"photo","start":400}]}'
+    call director /freeze '{"base":4,"until":360}'
+    call imaging /edits '{"base":4,"operations":[{"op":"move","name":"photo","start":500}]}'
+    call radio '/status?at=410'
+
+## The satellite
+
+| Part | Modes or limits | At first |
+|-|-|-|
+| `heater`, `camera`, `radio` | `off`, `on` | `off` |
+| `pointing` | `sun`, `target`, `ground`, `slewing` | `sun` |
+| battery | 100,000 to 500,000 joules | 400,000 |
+| storage | 0 to 64,000 megabytes | 0 |
+
+An activity has a `name`, a `start` and a `duration`, in whole seconds from the start of the sequence. It may have:
+- `requires`: the modes that it needs from its start to its end.
+- `on_start` and `on_end`: the modes that it switches to. They last until the next switch.
+- `battery_rate` and `storage_rate`: what it adds in each second. A negative rate takes away.
+
+## Routes
+
+| Route | What it does |
+|-|-|
+| `GET /plan` | The `revision`, `frozen_until`, and the activities in order of time |
+| `GET /status?at=SECOND` | The modes, the levels and what's running then |
+| `POST /edits` | A team sends `base` (the revision that it saw), `operations` and an optional `note`. Returns the new revision and its changes |
+| `GET /edits?after=0&limit=100` | The accepted edits, oldest first |
+| `GET /edits/REVISION` | One edit, with each activity before and after |
+| `POST /freeze` | The director sends `base` (the revision that was sent) and `until` |
+| `GET /healthz` | Whether it's up. Only this needs no token |
+
+Each operation has an `op` and an activity's `name`. An edit's operations take effect in order, all or none. To retry one safely, send an `idempotency-key` header.
+
+| `op` | Other fields |
+|-|-|
+| `add` | All of the activity's |
+| `move` | `start`. Its preparations move just as far, and so do theirs |
+| `revise` | All of the activity's but `start`. Those left out are cleared |
+| `link` | `prepares`, the name of the activity that this one is for |
+| `unlink`, `remove` | None |
+
+A refusal has an `error` and a `message`:
+
+| Status | `error` | It also has |
+|-|-|-|
+| 409 | `replay_failed` | `failure`, whose `kind` is `unmet_requirement`, `clash`, `too_low` or `too_high`. `in_this_edit` and `edits` say what's behind it |
+| 409 | `conflict` | `edits`, the ones since `base` that are in the way |
+| 409 | `frozen`, `frozen_preparation`, `late_preparation`, `out_of_range`, `name_taken`, `no_such_activity`, `plan_full` | `activity` |
+| 409 | `no_such_revision`, `cannot_thaw` | |
+| 403 | `not_yours`, `not_a_team`, `not_the_director` | `activity`, for the first |
+
+NOTES.md has the finer rules, and the open questions.
+
+## What's proved, and what isn't
+
+**Proved,** for any plan, of the calls that return:
+- The replay passes a plan exactly when every requirement is met for its whole duration, no switches clash, and battery and storage are always within their limits. A failure that it reports is real, and there's none earlier.
+- An edit's operations, if they're allowed, leave the times and the work in the frozen portion as they were, and add nothing to it. They remove or revise no other team's activity, and move one only if it was linked. Each preparation then ends by the time that its activity starts.
+- A move that's allowed puts the activity at the time that was asked for. Every other activity moves just as far as the one that it prepares, and one that prepares nothing stays put.
+- The changes that are worked out for the history are exactly the differences between the plans before and after.
+- The modes and levels that are worked out for `/status` are those of the replay.
+
+**Checked on every save,** whichever route makes it: the stored plan passes that replay, the frozen portion is unchanged, only the director freezes and nobody thaws, a team changes only its own activities and linked preparations, and the history has every change and is never rewritten.
+
+**Only tested:** merging and conflicts, finding the edits behind a failure, that each operation asked for is carried out and an allowed edit isn't refused, sign-in, reading and writing JSON, and surviving crashes, retries and races. The server is compared with a plain model on random edits, and a script runs the built program on a full plan. There an ordinary edit takes about 0.02 s, and 100 moves that each carry the whole plan about 2 s.
