@@ -63,7 +63,19 @@ pub spec fn is_fine(activities: [Activity], equipment: Equipment, instant: Int) 
   }
 }
 
-// An activity needs one mode, but the equipment was switched to another at the instant `since`.
+// Nothing switches the equipment after `since`, up to and including `until`.
+spec fn is_left_alone(
+  activities: [Activity],
+  equipment: Equipment,
+  since: Int,
+  until: Int,
+) -> Bool {
+  every at in since + 1..=until {
+    every mode: Mode { not is_set(activities, equipment, mode, at) }
+  }
+}
+
+// An activity needs one mode, but the latest switch, at the instant `since`, was to another.
 pub data Unmet { needed: Mode, found: Mode, since: Int }
 
 // In a clash, the equipment is switched to two modes at the same instant.
@@ -77,6 +89,8 @@ pub spec fn Fault.is_true_of(self, activities: [Activity]) -> Bool {
       and is_needed(activities, @equipment, needed, @instant)
       and is_in(activities, @equipment, found, @instant)
       and is_set(activities, @equipment, found, since)
+      and since <= @instant
+      and is_left_alone(activities, @equipment, since, @instant)
     :clash => any one: Mode {
       is_set(activities, @equipment, one, @instant) and any other: Mode {
         other != one and is_set(activities, @equipment, other, @instant)
@@ -247,10 +261,7 @@ proof fn stays(activities: [Activity], equipment: Equipment, mode: Mode, since: 
     is_set(activities, equipment, other, since) == (other == mode)
   }
 
-  require every at in since + 1..=until {
-    every other: Mode { not is_set(activities, equipment, other, at) }
-  }
-
+  require is_left_alone(activities, equipment, since, until)
   claim every other: Mode {
     is_in(activities, equipment, other, until) == (other == mode)
   }

@@ -31,6 +31,11 @@ test "a requirement has to hold from an activity's start to its end" {
   expect heater_fault([photo(10, 5), heating(2, 8)]) == "off at 10, since 10"
 }
 
+test "a failure dates from the latest switch, even one that changed nothing" {
+  expect heater_fault([switch(2, :off), switch(6, :off), switch(20, :off), photo(10, 5)])
+    == "off at 10, since 6"
+}
+
 test "a short activity doesn't hide a longer one's need" {
   expect heater_fault([switch(0, :on), photo(1, 50), photo(2, 1), switch(30, :off)])
     == "off at 30, since 30"

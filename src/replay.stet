@@ -35,13 +35,31 @@ spec fn Failure.is_true_of(self, activities: [Activity]) -> Bool {
   }
 }
 
-// Of failures at the same instant, it returns the one whose resource or equipment is listed first.
+// Levels come before equipment, and each is in the order of its table.
+spec fn Failure.wins_ties(self, activities: [Activity]) -> Bool {
+  match self {
+    :breach(breach) => every resource: Resource {
+      Int(resource) >= Int(breach.resource)
+        or levels.is_within_limits(activities, resource, breach.second)
+    }
+    :fault(fault) => (every resource: Resource {
+      levels.is_within_limits(activities, resource, fault.instant / 3)
+    })
+      and every equipment: Equipment {
+        Int(equipment) >= Int(fault.equipment)
+          or modes.is_fine(activities, equipment, fault.instant)
+      }
+  }
+}
+
 pub fn first_failure(activities: [Activity]) -> Failure? {
   claim (result is none) == is_sound(activities)
   claim if result is some(failure) {
     failure.is_true_of(activities)
       and every instant in 0..failure.instant() { is_sound_at(activities, instant) }
   }
+
+  claim if result is some(failure) { failure.wins_ties(activities) }
 
   var first: Failure? = none
   for resource in Resource.all {
