@@ -3,39 +3,47 @@ import json
 import random { Rng }
 import server/scenarios { Reply, kill, start }
 import ./helpers { client, freeze, refusal, submit, with_server }
-import ./model { Item, Items, Job, Step }
+import ./model { Item, Items, Job, Modes, Step }
+import ./model_replay
 
 with scenarios
 
-fn random_mode(edit rng: Rng) -> Text? {
-  match rng.below(7) {
-    0 | 1 => "on"
-    2 => "off"
-    else => none
+// Each run mostly uses two pieces of equipment, so that its activities keep colliding.
+fn random_modes(edit rng: Rng, busy: [Int]) -> Modes {
+  var modes = Map<Text, Text>()
+  for index, (part, choices) in model_replay.equipment {
+    if rng.below(40) < if busy.has(index) { 12 } else { 1 } {
+      modes[part] = choices[rng.below(choices.size)]
+    }
   }
+
+  modes
 }
 
-fn random_job(edit rng: Rng) -> Job {
+fn random_job(edit rng: Rng, busy: [Int]) -> Job {
   Job {
     duration: 4 * (1 + rng.below(3)),
-    needs: random_mode(edit rng),
-    on_start: random_mode(edit rng),
-    on_end: random_mode(edit rng),
-    rate: [0, 0, 7000, -10_000][rng.below(4)],
+    needs: random_modes(edit rng, busy),
+    on_start: random_modes(edit rng, busy),
+    on_end: random_modes(edit rng, busy),
+    rates: Map.of_pairs([
+      ("battery", [0, 0, 7000, -10_000][rng.below(4)]),
+      ("storage", [0, 0, 0, 0, 2000, 4000, -1000][rng.below(7)]),
+    ]),
   }
 }
 
 // Most steps name one of the team's own activities, so that most get as far as the replay.
-fn random_step(edit rng: Rng, seen: Items, team: Str, earliest: Int) -> Step {
+fn random_step(edit rng: Rng, seen: Items, team: Str, earliest: Int, busy: [Int]) -> Step {
   names = ["a", "b", "c", "d", "e", "f", "g", "h", "i"]
   (any_name, target) = (names[rng.below(9)], names[rng.below(9)])
   own = seen.filter((_, item) => item.team == team and item.start >= earliest).keys()
   name = if own.is_empty() or rng.below(8) == 0 { any_name } else { own[rng.below(own.size)] }
   start = earliest + 4 * rng.below(10)
   match rng.below(14) {
-    0..=3 => :add(any_name, start, random_job(edit rng))
+    0..=3 => :add(any_name, start, random_job(edit rng, busy))
     4..=6 => :move(name, start)
-    7 | 8 => :revise(name, random_job(edit rng))
+    7 | 8 => :revise(name, random_job(edit rng, busy))
     9 => :remove(name)
     10..=12 => :link(name, target)
     else => :unlink(target)
@@ -44,8 +52,8 @@ fn random_step(edit rng: Rng, seen: Items, team: Str, earliest: Int) -> Step {
 
 fn fields(job: Job) -> Text {
   modes = [("requires", job.needs), ("on_start", job.on_start), ("on_end", job.on_end)]
-  named = modes.filter_map(((field, mode)) => "\"{field}\":\{\"heater\":\"{try mode}\"}")
-  (named + ["\"battery_rate\":{job.rate}"]).join(",")
+  named = modes.map(((field, chosen)) => "\"{field}\":{json.encode(chosen)}")
+  (named + job.rates.map((resource, rate) => "\"{resource}_rate\":{rate}")).join(",")
 }
 
 fn step_json(step: Step) -> Text {
@@ -65,10 +73,10 @@ fn served_items() -> Items {
   for it in shown.at("activities").items() {
     job = Job {
       duration: it.at("duration").int(),
-      needs: it.at("requires").at("heater").opt_text(),
-      on_start: it.at("on_start").at("heater").opt_text(),
-      on_end: it.at("on_end").at("heater").opt_text(),
-      rate: it.at("battery_rate").int(),
+      needs: it.at("requires").decode<Modes>(),
+      on_start: it.at("on_start").decode<Modes>(),
+      on_end: it.at("on_end").decode<Modes>(),
+      rates: Map.of(["battery", "storage"], each => (Text(each), it.at("{each}_rate").int())),
     }
 
     (team, prepares) = (it.at("team").text(), it.at("prepares").opt_text())
@@ -104,14 +112,17 @@ fn World.try_edit(edit self, team: Str, base: Int, steps: [Step]) {
     return
   }
 
-  if model.first_bad_second(merged) is some(second) {
-    expect refusal(reply) == "409 replay_failed" and reply.int_at("failure.at") == second
+  failures = model_replay.first_failures(merged)
+  if not failures.is_empty() {
+    expect refusal(reply) == "409 replay_failed"
+    expect failures.map(failure => failure.json(merged)).has(reply.json_at("failure"))
 
     // The accepted plan is sound, so this edit has a part in the failure. If it would have been
     // fine on its own base, so does an edit that its author hadn't seen.
     expect reply.int_at("in_this_edit.size") > 0
     if model.apply(@revisions[base], 0, team, steps) is some(alone) {
-      expect model.first_bad_second(alone) is not none or reply.int_at("edits.0.revision") > base
+      expect not model_replay.first_failures(alone).is_empty()
+        or reply.int_at("edits.0.revision") > base
     }
 
     return
@@ -125,15 +136,16 @@ test "the server agrees with the model" (seed: u64) {
   set_time_limit(5m)
   with_server(() => {
     var rng = random.new(seed), world = World {}
+    busy = [rng.below(4), rng.below(4)]
     for turn in 1..=150 {
       base = max(world.latest() - [0, 1, 2, 5][rng.below(4)], 0)
       if turn % 40 == 0 {
         world.try_freeze(base, world.frozen_until + rng.below(10))
       } else {
-        team = ["imaging", "power"][rng.below(2)]
+        team = ["imaging", "power", "communications"][rng.below(3)]
         earliest = max(world.frozen_until - 1, 0).round_up(4)
         steps = List.filled_by(1 + rng.below(5) / 3, _ => {
-          random_step(edit rng, world.revisions[base], team, earliest)
+          random_step(edit rng, world.revisions[base], team, earliest, busy)
         })
 
         world.try_edit(team, base, steps)

@@ -1,9 +1,15 @@
 // A slow, plain version of the service, written from SPEC.md and NOTES.md. It shares no code with
-// the real one. To keep things colliding, it has only a heater and a battery.
+// the real one. model_replay.tests has the rest of it.
 
-pub data Job { duration: Int, needs: Text?, on_start: Text?, on_end: Text?, rate: Int }
+// A mode for each piece of equipment that's named.
+pub type Modes = Map<Text, Text>
+
+// `rates` has one for the battery and one for storage.
+pub data Job { duration: Int, needs: Modes, on_start: Modes, on_end: Modes, rates: Map<Text, Int> }
 pub data Item { team: Text, start: Int, job: Job, prepares: Text? = none }
 pub type Items = Map<Text, Item>
+
+pub fn Item.end(self) -> Int { @start + @job.duration }
 
 pub type Step =
   | add(Text, Int, Job)
@@ -12,27 +18,6 @@ pub type Step =
   | remove(Text)
   | link(Text, Text)
   | unlink(Text)
-
-// Steps through every second, and returns the first in which something is wrong.
-pub fn first_bad_second(items: Items) -> Int? {
-  all = items.values()
-  var battery = 400_000, heater = "off"
-  for now in 0..=(all.map(it => it.start + it.job.duration).max() else 0) {
-    if not (100_000 <= battery <= 500_000) { return now }
-    ending = all.filter(it => it.start + it.job.duration == now).filter_map(it => it.job.on_end)
-    starting = all.filter(it => it.start == now).filter_map(it => it.job.on_start)
-    running = all.filter(it => it.start <= now < it.start + it.job.duration)
-    for (switches, users) in [(ending, running.filter(it => it.start < now)), (starting, running)] {
-      for mode in switches { heater = mode }
-      if switches.any(mode => mode != heater) { return now }
-      if users.any(it => it.job.needs is some(mode) and mode != heater) { return now }
-    }
-
-    battery += running.sum(it => it.job.rate)
-  }
-
-  none
-}
 
 fn leads_to(items: Items, name: Text, target: Text) -> Bool {
   var at = copy name

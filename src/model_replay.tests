@@ -1,0 +1,133 @@
+// The model's replay, which looks at every moment of the plan afresh.
+import json
+import ./model { Item, Items }
+
+// These are in the order of README.md's table, and a piece of equipment starts in its first mode.
+pub const equipment: List<(Text, List<Text>)> = [
+  ("heater", ["off", "on"]),
+  ("camera", ["off", "on"]),
+  ("radio", ["off", "on"]),
+  ("pointing", ["sun", "target", "ground", "slewing"]),
+]
+
+data Gauge { resource: Text, lowest: Int, initial: Int, highest: Int }
+
+const gauges: List<Gauge> = [
+  Gauge { resource: "battery", lowest: 100_000, initial: 400_000, highest: 500_000 },
+  Gauge { resource: "storage", lowest: 0, initial: 0, highest: 64_000 },
+]
+
+// A second, and one of its three phases.
+pub type When = (Int, Int)
+
+const ends = 0
+const starts = 1
+const needs = 2
+
+pub data Unmet { needed: Text, found: Text, since: When }
+pub data Breach { level: Int, limit: Int }
+pub type Kind = unmet(Unmet) | clash | breach(Breach)
+
+// `part` is a piece of equipment or a resource.
+pub data Failure { when: When, part: Text, kind: Kind }
+
+pub fn switches(item: Item, part: Str) -> List<(When, Text)> {
+  var made = List<(When, Text)>()
+  if item.job.on_start.get(part) is some(mode) { made.push(((item.start, starts), mode)) }
+  if item.job.on_end.get(part) is some(mode) { made.push(((item.end(), ends), mode)) }
+  made
+}
+
+pub fn need(item: Item, part: Str, when: When) -> Text? {
+  if (item.start, needs) <= when < (item.end(), ends) { item.job.needs.get(part) } else { none }
+}
+
+pub fn added(item: Item, resource: Str, second: Int) -> Int {
+  var total = 0
+  for _ in item.start..min(item.end(), second) { total += item.job.rates[resource] }
+  total
+}
+
+// All that's wrong with one part at one moment, whatever went wrong before.
+pub fn failures_at(items: [Item], part: Str, when: When) -> List<Kind> {
+  if gauges.first_where(it => it.resource == part) is some(gauge) {
+    level = gauge.initial + items.sum(it => added(it, part, when.0))
+    limit = level.clamp(gauge.lowest, gauge.highest)
+    return if level == limit { [] } else { [:breach(Breach { level, limit })] }
+  }
+
+  (_, modes) = equipment.first_where(it => it.0 == part) else panic("there's no such part")
+  made = [((0, ends), modes[0])] + items.flat_map(it => switches(it, part))
+  since = made.map(it => it.0).filter(at => at <= when).max() else panic("it has a first mode")
+  found_modes = Set.of(made.filter(it => it.0 == since).map(it => it.1))
+  var wrong = List<Kind>()
+  if found_modes.size > 1 and since == when { wrong.push(:clash) }
+  for needed in items.filter_map(it => need(it, part, when)) {
+    for found in found_modes {
+      if found != needed { wrong.push(:unmet(Unmet { needed, found, since })) }
+    }
+  }
+
+  wrong
+}
+
+// One piece of equipment can fail in several ways at once, and a refusal may give any of them.
+pub fn first_failures(items: Items) -> List<Failure> {
+  all = items.values()
+  parts = gauges.map(it => it.resource) + equipment.map(it => it.0)
+  for second in 0..=(all.map(it => it.end()).max() else 0) {
+    for phase in [ends, starts, needs] {
+      for part in parts {
+        kinds = failures_at(all, part, (second, phase))
+        if not kinds.is_empty() {
+          return kinds.map(kind => Failure { when: (second, phase), part, kind })
+        }
+      }
+    }
+  }
+
+  []
+}
+
+pub fn Failure.is_needed_by(self, item: Item) -> Bool {
+  @kind is :unmet(unmet) and need(item, @part, @when) == unmet.needed
+}
+
+// The modes that this activity switches to, of the switches that are at fault.
+pub fn Failure.switched_to(self, item: Item) -> List<Text> {
+  switches(item, @part).filter_map(((when, mode)) => {
+    is_at_fault = match @kind {
+      :unmet(unmet) => when == unmet.since and mode == unmet.found
+      :clash => when == @when
+      :breach(_) => false
+    }
+
+    if is_at_fault { mode } else { none }
+  })
+}
+
+// A refusal's `failure` field.
+pub fn Failure.json(self, items: Items) -> Text {
+  needed_by = items.filter((_, it) => @is_needed_by(it)).keys().sorted()
+  switched_by = items.filter((_, it) => not @switched_to(it).is_empty()).keys().sorted()
+  kind = match @kind {
+    :unmet(_) => "unmet_requirement"
+    :clash => "clash"
+    :breach(breach) => if breach.level < breach.limit { "too_low" } else { "too_high" }
+  }
+
+  head = json.object().put("kind", kind).put("at", @when.0)
+  match @kind {
+    :unmet(unmet) => head
+      .put("equipment", @part)
+      .put("needed", unmet.needed)
+      .put("found", unmet.found)
+      .put("since", unmet.since.0)
+      .put("needed_by", needed_by)
+      .put("switched_by", switched_by)
+      .finish()
+    :clash => head.put("equipment", @part).put("switched_by", switched_by).finish()
+    :breach(Breach { level, limit }) =>
+      head.put("resource", @part).put("level", level).put("limit", limit).finish()
+  }
+}
