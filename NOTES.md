@@ -20,9 +20,15 @@
 - In one second, the activities that end make their switches first, then those that start make theirs, and then the starters' requirements apply. So an activity may switch on what it needs itself.
 - Switching off and back on in one second interrupts an activity that's running through that second.
 - Two activities that both start, or both end, in one second clash if they switch the same equipment to different modes.
+- A failure's `since` is the latest switch of its equipment, even one to the mode that it was already in.
 - A level's failure is at the first whole second at which it's outside its limits. In a tie, levels come before equipment, each in the order of README.md's table.
 - Equipment draws nothing by being on, and pointing at the sun charges nothing. Only rates change the levels.
 - Only the plan at the end of an edit is replayed, so one operation may break what a later one mends.
+
+**Which refusal**
+- A conflict comes first, then the first operation that can't be done, then a late preparation, and last the replay.
+- An operation is refused first for its name, then for its team, then for the frozen portion, and last for a full plan or a preparation that can't be carried.
+- If several preparations are in the way, or one piece of equipment fails in several ways at once, the refusal gives one of them.
 
 **Merging**
 - An activity's time, its work and its link are merged separately. An operation conflicts if the one that it sets has changed since `base`, even if it was changed back, or by the same team. A removal conflicts with any change, and a link with the removal of its target.

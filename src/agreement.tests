@@ -2,7 +2,7 @@
 import json
 import random { Rng }
 import server/scenarios { Reply, kill, start }
-import ./helpers { client, freeze, refusal, submit, with_server }
+import ./helpers { client, edits_behind, freeze, refusal, submit, with_server }
 import ./model { Item, Items, Job, Modes, Step }
 import ./model_replay
 
@@ -86,29 +86,59 @@ fn served_items() -> Items {
   items
 }
 
-type World { revisions: List<Items> = [Map()], frozen_until: Int = 0 }
+// `authors` has the team that made each revision.
+type World { revisions: List<Items> = [Map()], authors: List<Text> = [""], frozen_until: Int = 0 }
 
 fn World.latest(self) -> Int { @revisions.size - 1 }
 
+// The edits since `base` in which `picks` picks a changed activity, as `edits_behind` shows them.
+fn World.edits_since(self, base: Int, picks: fn(Int, Text) -> Bool) -> List<Text> {
+  var listed = List<Text>()
+  for revision in reverse base + 1..@revisions.size {
+    changed = model.changed(@revisions[revision - 1], @revisions[revision])
+    names = changed.filter(name => picks(revision, name))
+    if not names.is_empty() {
+      listed.push("{revision} {@authors[revision]}: {names.join(" ")}")
+    }
+  }
+
+  listed
+}
+
+fn expect_listed(reply: Reply, edits: [Text]) {
+  expect edits_behind(reply) == edits.first_items(50).join(", ")
+  expect reply.json_at("has_more_edits") == "{edits.size > 50}"
+}
+
 fn World.try_freeze(edit self, base: Int, until: Int) {
-  sent = model.sent(@revisions[base], until)
-  is_as_sent = @revisions[base..].all(items => model.sent(items, until) == sent)
-  expect freeze(until, base).status() == if is_as_sent { 200 } else { 409 }
-  if is_as_sent { @frozen_until = until }
+  reply = freeze(until, base)
+  unsent = @edits_since(base, (revision, name) => {
+    model.sent(@revisions[revision - 1], until).get(name)
+      != model.sent(@revisions[revision], until).get(name)
+  })
+
+  if unsent.is_empty() {
+    expect reply.status() == 200
+    @frozen_until = until
+  } else {
+    expect refusal(reply) == "409 conflict"
+    expect_listed(reply, unsent)
+  }
 }
 
 fn World.try_edit(edit self, team: Str, base: Int, steps: [Step]) {
   reply = submit(team, steps.map(step_json), base)
-  for at in base..@latest() {
-    if steps.any(step => model.overwrites(step, @revisions[at], @revisions[at + 1])) {
-      expect refusal(reply) == "409 conflict"
-      return
-    }
+  overwritten = @edits_since(base, (revision, name) => {
+    steps.any(step => model.overwrites(step, name, @revisions[revision - 1], @revisions[revision]))
+  })
+
+  if not overwritten.is_empty() {
+    expect refusal(reply) == "409 conflict"
+    return expect_listed(reply, overwritten)
   }
 
-  merged = model.apply(@revisions[@latest()], @frozen_until, team, steps) else {
-    expect reply.status() is 403 | 409
-      and not reply.text_at("error") is "conflict" | "replay_failed"
+  merged = model.apply(@revisions[@latest()], @frozen_until, team, steps) catch refused {
+    expect refused.answers.has("{refusal(reply)} {reply.text_at("activity")}")
     return
   }
 
@@ -120,16 +150,19 @@ fn World.try_edit(edit self, team: Str, base: Int, steps: [Step]) {
     // The accepted plan is sound, so this edit has a part in the failure. If it would have been
     // fine on its own base, so does an edit that its author hadn't seen.
     expect reply.int_at("in_this_edit.size") > 0
-    if model.apply(@revisions[base], 0, team, steps) is some(alone) {
-      expect not model_replay.first_failures(alone).is_empty()
-        or reply.int_at("edits.0.revision") > base
+    alone = model.apply(@revisions[base], 0, team, steps) catch _ { return }
+    if model_replay.first_failures(alone).is_empty() {
+      expect reply.int_at("edits.0.revision") > base
     }
 
     return
   }
 
-  expect reply.status() == 201
+  expect reply.status() == 201 and reply.int_at("revision") == @latest() + 1
+  shown = List.filled_by(reply.int_at("changes.size"), i => reply.text_at("changes.{i}.name"))
+  expect shown == model.changed(@revisions[@latest()], merged)
   @revisions.push(merged)
+  @authors.push(team)
 }
 
 test "the server agrees with the model" (seed: u64) {

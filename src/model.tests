@@ -1,5 +1,5 @@
 // A slow, plain version of the service, written from SPEC.md and NOTES.md. It shares no code with
-// the real one. model_replay.tests has the rest of it.
+// the real one. model_replay.tests has its replay.
 
 // A mode for each piece of equipment that's named.
 pub type Modes = Map<Text, Text>
@@ -29,62 +29,114 @@ fn leads_to(items: Items, name: Text, target: Text) -> Bool {
   false
 }
 
-// Returns none if a step isn't allowed.
-pub fn apply(before: Items, frozen_until: Int, team: Str, steps: [Step]) -> Items? {
-  var items = copy before
-  for step in steps {
-    was = copy items
-    match step {
-      :add(name, start, job) => {
-        if items.has(name) or start < frozen_until { return none }
-        items[name] = Item { team, start, job }
-      }
-      :move(name, _) | :revise(name, _) | :remove(name)
-        if not (items.get(name) is some(it) and it.team == team and it.start >= frozen_until) =>
-          return none
-      :move(name, start) => for other, item in was {
-        if not leads_to(was, other, name) or start == was[name].start { continue }
-        items[other].start += start - was[name].start
-        if item.start < frozen_until or items[other].start < frozen_until { return none }
-      }
-      :revise(name, job) => items[name].job = job
-      :remove(name) => {
-        for other, item in was {
-          if item.prepares == name { items[other].prepares = none }
-        }
+// Each is a status, a code and an activity, as in "409 frozen photo". If several preparations are
+// in the way, a refusal may give any of them.
+pub data Refused { answers: List<Text> }
 
-        items.swap_remove(name)
+fn refused(code: Str, name: Str) -> Refused {
+  Refused { answers: ["{if code == "not_yours" { 403 } else { 409 }} {code} {name}"] }
+}
+
+fn check_own(items: Items, team: Str, name: Text) {
+  item = items.get(name) else fail refused("no_such_activity", name)
+  if item.team != team { fail refused("not_yours", name) }
+}
+
+fn check_step(items: Items, frozen_until: Int, team: Str, step: Step) {
+  match step {
+    :add(name, start, _) => {
+      if items.has(name) { fail refused("name_taken", name) }
+      if start < frozen_until { fail refused("frozen", name) }
+    }
+    :move(name, start) => {
+      check_own(items, team, name)
+      if min(start, items[name].start) < frozen_until { fail refused("frozen", name) }
+    }
+    :revise(name, _) | :remove(name) => {
+      check_own(items, team, name)
+      if items[name].start < frozen_until { fail refused("frozen", name) }
+    }
+    :link(name, target) => {
+      check_own(items, team, name)
+      if not items.has(target) { fail refused("no_such_activity", target) }
+    }
+    :unlink(name) => {
+      if items.get(name)?.prepares is some(target) and items[target].team == team { return }
+      check_own(items, team, name)
+    }
+  }
+}
+
+fn after_step(before: Items, team: Str, step: Step) -> Items {
+  var items = copy before
+  match step {
+    :add(name, start, job) => items[name] = Item { team, start, job }
+    :move(name, start) => for other, _ in before {
+      if leads_to(before, other, name) { items[other].start += start - before[name].start }
+    }
+    :revise(name, job) => items[name].job = job
+    :remove(name) => {
+      for other, item in before {
+        if item.prepares == name { items[other].prepares = none }
       }
-      :link(name, target) => {
-        if items.get(name)?.team != team or not items.has(target) { return none }
-        items[name].prepares = target
-      }
-      :unlink(name) => {
-        item = try was.get(name)
-        if item.team != team and was[try item.prepares].team != team { return none }
-        items[name].prepares = none
-      }
+
+      items.swap_remove(name)
+    }
+    :link(name, target) => items[name].prepares = target
+    :unlink(name) => items[name].prepares = none
+  }
+
+  items
+}
+
+fn check_carried(before: Items, after: Items, frozen_until: Int) {
+  var answers = List<Text>()
+  for name, was in before {
+    now = after.get(name) else continue
+    if now.start == was.start { continue }
+    if not (0 <= now.start <= 10_000_000_000) {
+      answers += refused("out_of_range", name).answers
+    } else if was.start < frozen_until or now.start < frozen_until {
+      answers += refused("frozen_preparation", name).answers
     }
   }
 
-  is_late = items.values().any(it => {
-    it.prepares is some(target) and it.start + it.job.duration > items[target].start
-  })
-
-  if is_late { none } else { items }
+  if not answers.is_empty() { fail Refused { answers } }
 }
 
-// Whether the step would overwrite the edit that turned `was` into `now`.
-pub fn overwrites(step: Step, was: Items, now: Items) -> Bool {
+pub fn apply(before: Items, frozen_until: Int, team: Str, steps: [Step]) -> Items {
+  var items = copy before
+  for step in steps {
+    check_step(items, frozen_until, team, step)
+    next = after_step(items, team, step)
+    check_carried(items, next, frozen_until)
+    items = next
+  }
+
+  late = items.filter((_, it) => it.prepares is some(target) and it.end() > items[target].start)
+  answers = late.keys().flat_map(name => refused("late_preparation", name).answers)
+  if not answers.is_empty() { fail Refused { answers } }
+  items
+}
+
+// The activities that differ between two plans, in order of name.
+pub fn changed(was: Items, now: Items) -> List<Text> {
+  Set.of(was.keys() + now.keys()).keys().filter(name => was.get(name) != now.get(name)).sorted()
+}
+
+// Whether the step would overwrite what happened to `name` in the edit that turned `was` into
+// `now`.
+pub fn overwrites(step: Step, name: Text, was: Items, now: Items) -> Bool {
+  (before, after) = (was.get(name), now.get(name))
+  is_relinked = before?.prepares != after?.prepares
   match step {
     :add(_, _, _) => false
-    :move(name, _) => was.get(name)?.start != now.get(name)?.start
-    :revise(name, _) => was.get(name)?.job != now.get(name)?.job
-    :remove(name) => was.get(name) != now.get(name)
-    :link(name, target) =>
-      overwrites(:unlink(name), was, now) or (was.has(target) and not now.has(target))
-    :unlink(name) =>
-      (was.has(name) and not now.has(name)) or was.get(name)?.prepares != now.get(name)?.prepares
+    :move(ours, _) => ours == name and before?.start != after?.start
+    :revise(ours, _) => ours == name and before?.job != after?.job
+    :remove(ours) => ours == name
+    :link(ours, target) =>
+      (ours == name and (is_relinked or after is none)) or (target == name and after is none)
+    :unlink(ours) => ours == name and (is_relinked or after is none)
   }
 }
 
