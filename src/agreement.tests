@@ -4,7 +4,8 @@ import random { Rng }
 import server/scenarios { Reply, kill, start }
 import ./helpers { client, edits_behind, freeze, refusal, submit, with_server }
 import ./model { Item, Items, Job, Modes, Step }
-import ./model_replay
+import ./model_blame
+import ./model_replay { Failure }
 
 with scenarios
 
@@ -33,20 +34,34 @@ fn random_job(edit rng: Rng, busy: [Int]) -> Job {
   }
 }
 
-// Most steps name one of the team's own activities, so that most get as far as the replay.
+const names: List<Text> = ["a", "b", "c", "d", "e", "f", "g", "h", "i", "j", "k", "l"]
+
+// It's usually one of the likely names, so that most steps get as far as the replay.
+fn random_name(edit rng: Rng, likely: [Text]) -> Text {
+  if likely.is_empty() or rng.below(12) == 0 {
+    names[rng.below(names.size)]
+  } else {
+    likely[rng.below(likely.size)]
+  }
+}
+
 fn random_step(edit rng: Rng, seen: Items, team: Str, earliest: Int, busy: [Int]) -> Step {
-  names = ["a", "b", "c", "d", "e", "f", "g", "h", "i"]
-  (any_name, target) = (names[rng.below(9)], names[rng.below(9)])
   own = seen.filter((_, item) => item.team == team and item.start >= earliest).keys()
-  name = if own.is_empty() or rng.below(8) == 0 { any_name } else { own[rng.below(own.size)] }
+  name = random_name(edit rng, own)
   start = earliest + 4 * rng.below(10)
-  match rng.below(14) {
-    0..=3 => :add(any_name, start, random_job(edit rng, busy))
-    4..=6 => :move(name, start)
-    7 | 8 => :revise(name, random_job(edit rng, busy))
-    9 => :remove(name)
-    10..=12 => :link(name, target)
-    else => :unlink(target)
+  match rng.below(if own.is_empty() { 4 } else { 17 }) {
+    0..=3 => {
+      unused = names.filter(each => not seen.has(each))
+      :add(random_name(edit rng, unused), start, random_job(edit rng, busy))
+    }
+    4..=7 => :move(name, start)
+    8..=10 => :revise(name, random_job(edit rng, busy))
+    11 | 12 => :remove(name)
+    13..=15 => {
+      later = seen.filter((_, item) => item.start >= (seen.get(name)?.end() else 0)).keys()
+      :link(name, random_name(edit rng, later))
+    }
+    else => :unlink(random_name(edit rng, seen.filter((_, it) => it.prepares is not none).keys()))
   }
 }
 
@@ -86,8 +101,20 @@ fn served_items() -> Items {
   items
 }
 
-// `authors` has the team that made each revision.
-type World { revisions: List<Items> = [Map()], authors: List<Text> = [""], frozen_until: Int = 0 }
+// The kind of reply, as in "frozen" or "clash of radio".
+fn outcome(reply: Reply) -> Text {
+  body = json.parse(reply.body)
+  failure = body.at("failure")
+  kind = failure.at("kind").as_text() else return body.at("error").opt_text() else "accepted"
+  "{kind} of {failure.at("equipment").opt_text() else failure.at("resource").text()}"
+}
+
+type World {
+  revisions: List<Items> = [Map()],
+  authors: List<Text> = [""],  // the team that made each revision
+  frozen_until: Int = 0,
+  outcomes: Set<Text> = Set(),
+}
 
 fn World.latest(self) -> Int { @revisions.size - 1 }
 
@@ -96,9 +123,9 @@ fn World.edits_since(self, base: Int, picks: fn(Int, Text) -> Bool) -> List<Text
   var listed = List<Text>()
   for revision in reverse base + 1..@revisions.size {
     changed = model.changed(@revisions[revision - 1], @revisions[revision])
-    names = changed.filter(name => picks(revision, name))
-    if not names.is_empty() {
-      listed.push("{revision} {@authors[revision]}: {names.join(" ")}")
+    picked = changed.filter(name => picks(revision, name))
+    if not picked.is_empty() {
+      listed.push("{revision} {@authors[revision]}: {picked.join(" ")}")
     }
   }
 
@@ -126,8 +153,45 @@ fn World.try_freeze(edit self, base: Int, until: Int) {
   }
 }
 
+fn World.expect_blame(self, reply: Reply, base: Int, merged: Items, failure: Failure) {
+  plans = @revisions + [merged]
+  ours = model.changed(@revisions[@latest()], merged)
+  guilty = ours.filter(name => model_blame.is_behind(failure, name, plans[@latest()], [merged]))
+  expect reply.json_at("in_this_edit") == json.encode(guilty)
+
+  behind = @edits_since(0, (revision, name) => {
+    model_blame.is_behind(failure, name, plans[revision - 1], plans[revision..])
+      or (revision > base
+        and model_blame.is_in_the_way(name, plans[revision - 1], plans[revision], ours))
+  })
+
+  expect_listed(reply, behind)
+}
+
+fn World.expect_not_misled(self, reply: Reply, base: Int, merged: Items, failure: Failure) {
+  body = json.parse(reply.body)
+  guilty = body.at("in_this_edit").decode<List<Text>>()
+  latest = @revisions[@latest()]
+
+  // Taking back what's named gets rid of this failure, and nothing that's named is a bystander.
+  expect not model_blame.outlasts_undoing(failure, guilty, latest, merged)
+  for name in guilty {
+    expect [latest, merged].any(items => model_blame.is_involved(failure, items.get(name)))
+  }
+
+  for listed in body.at("edits").items() {
+    revision = listed.at("revision").int()
+    if revision > base { continue }
+    for name in listed.at("activities").decode<List<Text>>() {
+      sides = @revisions[revision - 1..revision + 1]
+      expect sides.any(items => model_blame.is_involved(failure, items.get(name)))
+    }
+  }
+}
+
 fn World.try_edit(edit self, team: Str, base: Int, steps: [Step]) {
   reply = submit(team, steps.map(step_json), base)
+  @outcomes.add(outcome(reply))
   overwritten = @edits_since(base, (revision, name) => {
     steps.any(step => model.overwrites(step, name, @revisions[revision - 1], @revisions[revision]))
   })
@@ -145,11 +209,13 @@ fn World.try_edit(edit self, team: Str, base: Int, steps: [Step]) {
   failures = model_replay.first_failures(merged)
   if not failures.is_empty() {
     expect refusal(reply) == "409 replay_failed"
-    expect failures.map(failure => failure.json(merged)).has(reply.json_at("failure"))
+    shown = failures.map(failure => failure.json(merged))
+    expect shown.has(reply.json_at("failure"))
+    failure = failures[shown.find(reply.json_at("failure")) else panic("it's there")]
+    @expect_blame(reply, base, merged, failure)
+    @expect_not_misled(reply, base, merged, failure)
 
-    // The accepted plan is sound, so this edit has a part in the failure. If it would have been
-    // fine on its own base, so does an edit that its author hadn't seen.
-    expect reply.int_at("in_this_edit.size") > 0
+    // If it would have been fine on its own base, an edit that its author hadn't seen is behind it.
     alone = model.apply(@revisions[base], 0, team, steps) catch _ { return }
     if model_replay.first_failures(alone).is_empty() {
       expect reply.int_at("edits.0.revision") > base
@@ -165,19 +231,19 @@ fn World.try_edit(edit self, team: Str, base: Int, steps: [Step]) {
   @authors.push(team)
 }
 
-test "the server agrees with the model" (seed: u64) {
-  set_time_limit(5m)
+// Returns the kinds of reply that came up.
+fn compare(seed: u64) -> Set<Text> {
+  var rng = random.new(seed), world = World {}
+  busy = [rng.below(4), rng.below(4)]
   with_server(() => {
-    var rng = random.new(seed), world = World {}
-    busy = [rng.below(4), rng.below(4)]
     for turn in 1..=150 {
-      base = max(world.latest() - [0, 1, 2, 5][rng.below(4)], 0)
+      base = max(world.latest() - [0, 0, 1, 2, 5][rng.below(5)], 0)
       if turn % 40 == 0 {
         world.try_freeze(base, world.frozen_until + rng.below(10))
       } else {
         team = ["imaging", "power", "communications"][rng.below(3)]
         earliest = max(world.frozen_until - 1, 0).round_up(4)
-        steps = List.filled_by(1 + rng.below(5) / 3, _ => {
+        steps = List.filled_by([1, 1, 1, 1, 2, 2, 4][rng.below(7)], _ => {
           random_step(edit rng, world.revisions[base], team, earliest, busy)
         })
 
@@ -192,4 +258,40 @@ test "the server agrees with the model" (seed: u64) {
       expect served_items() == world.revisions[world.latest()]
     }
   })
+
+  world.outcomes
+}
+
+test "the server agrees with the model" (seed: u64) {
+  set_time_limit(5m)
+  _ = compare(seed)
+}
+
+// A full plan is the one refusal that's left out, and plan.tests has that.
+test "the model's random edits get every kind of reply" {
+  set_time_limit(5m)
+  var seen = Set<Text>()
+  for seed in 0..8 { seen.add_all(compare(u64(seed))) }
+
+  var expected: List<Text> = [
+    "accepted",
+    "conflict",
+    "name_taken",
+    "no_such_activity",
+    "not_yours",
+    "frozen",
+    "frozen_preparation",
+    "out_of_range",
+    "late_preparation",
+    "too_low of battery",
+    "too_high of battery",
+    "too_low of storage",
+    "too_high of storage",
+  ]
+
+  for (part, _) in model_replay.equipment {
+    expected += ["unmet_requirement of {part}", "clash of {part}"]
+  }
+
+  expect seen.keys().sorted() == expected.sorted()
 }

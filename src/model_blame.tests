@@ -1,0 +1,66 @@
+// The model's account of the edits behind a failure, from NOTES.md. It compares whole plans, where
+// the server follows a history of changes.
+import ./model { Item, Items }
+import ./model_replay { Failure }
+
+// Whether an edit is behind the failure by what it did to one activity. `before` is the plan that
+// it was made to, and `since` has the plan that it left, and each later one up to the refused one.
+pub fn is_behind(failure: Failure, name: Text, before: Items, since: [Items]) -> Bool {
+  was = before.get(name)
+  later = since.map(items => items.get(name))
+  if failure.kind is :breach(breach) {
+    toward_limit = if breach.level > breach.limit { 1 } else { -1 }
+    return later.all(now => toward_limit * (added(failure, now) - added(failure, was)) > 0)
+  }
+
+  added_need = not needs(failure, was) and later.all(now => needs(failure, now))
+  added_switch = switched_to(failure, later[0]).any(mode => {
+    not switched_to(failure, was).has(mode)
+      and later.all(now => switched_to(failure, now).has(mode))
+  })
+
+  took_help = would_help(failure, was) and not later.any(now => would_help(failure, now))
+  added_need or added_switch or took_help
+}
+
+fn added(failure: Failure, item: Item?) -> Int {
+  model_replay.added(item else return 0, failure.part, failure.when.0)
+}
+
+fn needs(failure: Failure, item: Item?) -> Bool { item is some(it) and failure.is_needed_by(it) }
+
+fn switched_to(failure: Failure, item: Item?) -> List<Text> {
+  failure.switched_to(item else return [])
+}
+
+fn would_help(failure: Failure, item: Item?) -> Bool {
+  :unmet(unmet) = failure.kind else return false
+  model_replay.switches(item else return false, failure.part)
+    .any(((when, mode)) => { mode == unmet.needed and unmet.since < when <= failure.when })
+}
+
+// Whether an edit that the author hadn't seen changed one of `ours`, or a link to one.
+pub fn is_in_the_way(name: Text, was: Items, now: Items, ours: [Text]) -> Bool {
+  (from, to) = (was.get(name)?.prepares, now.get(name)?.prepares)
+  ours.any(each => each == name or (from == each) != (to == each))
+}
+
+// The rest doesn't go by NOTES.md's rule, but by what would mislead whoever reads a refusal.
+
+// Whether the same failure is still there once these activities are as they were.
+pub fn outlasts_undoing(failure: Failure, names: [Text], was: Items, now: Items) -> Bool {
+  kept = now.filter((name, _) => not names.has(name)).values()
+  undone = kept + names.filter_map(name => was.get(name))
+  left = model_replay.failures_at(undone, failure.part, failure.when)
+  match failure.kind {
+    :breach(breach) => left.any(kind => kind is :breach(it) and it.limit == breach.limit)
+    :unmet(_) | :clash => left.has(failure.kind)
+  }
+}
+
+// Whether the activity had begun by the time of the failure, and has any use for what failed.
+pub fn is_involved(failure: Failure, item: Item?) -> Bool {
+  Item { start, job, .. } = item else return false
+  uses_equipment = [job.needs, job.on_start, job.on_end].any(modes => modes.has(failure.part))
+  start <= failure.when.0 and (uses_equipment or (job.rates.get(failure.part) else 0) != 0)
+}
