@@ -38,12 +38,28 @@ pub fn Links.add(edit self, name: Name, target: Name) {
 }
 
 pub fn Links.preparations_of(self, activities: Map<Name, Activity>, target: Name) -> List<Name> {
+  proved require @covers(activities)
+  claim every name: Name {
+    result.has(name) == (activities.get(name)?.prepares == target)
+  }
+
   listed = @by_target.get(target) else return []
   listed.keys().filter(name => activities.get(name)?.prepares == target)
 }
 
 spec fn prepares_one_of(activities: Map<Name, Activity>, name: Name, targets: Set<Name>) -> Bool {
   activities.get(name)?.prepares is some(target) and targets.has(target)
+}
+
+// Whether following exactly this many links from `name` ends at `root`.
+spec fn leads_in(activities: Map<Name, Activity>, name: Name, root: Name, hops: Int) -> Bool {
+  if hops <= 0 { return name == root }
+  activities.get(name)?.prepares is some(target) and leads_in(activities, target, root, hops - 1)
+}
+
+// Whether it's `root`, or one of its preparations, or one of theirs, and so on.
+pub spec fn leads_to(activities: Map<Name, Activity>, name: Name, root: Name) -> Bool {
+  any hops: Size { leads_in(activities, name, root, hops) }
 }
 
 // Returns the activity, its preparations, their preparations and so on.
@@ -54,9 +70,16 @@ pub fn Links.with_preparations(self, activities: Map<Name, Activity>, root: Name
     name == root or result.has(name) == prepares_one_of(activities, name, result)
   }
 
+  claim every name: Name { result.has(name) == leads_to(activities, name, root) }
+
+  prove leads_in(activities, root, root, 0)
   var found = Set.of([root]), waiting: List<Name> = [root]
   while waiting.pop() is some(target) {
     invariant found.has(root) and every name in waiting { found.has(name) }
+    invariant every each in found {
+      any hops in 0..found.size { leads_in(activities, each, root, hops) }
+    }
+
     invariant every name in found { name == root or prepares_one_of(activities, name, found) }
     invariant every name, activity in activities {
       if activity.prepares is some(to) and found.has(to) { found.has(name) or waiting.has(to) }
@@ -65,6 +88,10 @@ pub fn Links.with_preparations(self, activities: Map<Name, Activity>, root: Name
     listed = @by_target.get(target) else continue
     for name in listed {
       invariant found.has(root) and found.has(target) and every each in waiting { found.has(each) }
+      invariant every each in found {
+        any hops in 0..found.size { leads_in(activities, each, root, hops) }
+      }
+
       invariant every each in found { each == root or prepares_one_of(activities, each, found) }
       invariant every each, activity in activities {
         if activity.prepares is some(to) and found.has(to) {
@@ -76,5 +103,33 @@ pub fn Links.with_preparations(self, activities: Map<Name, Activity>, root: Name
     }
   }
 
+  prove every name: Name {
+    every hops: Size {
+      if leads_in(activities, name, root, hops) { found.has(name) }
+    }
+  } by {
+    misses_none(activities, found, name, root, hops)
+  }
+
   found
+}
+
+proof fn misses_none(
+  activities: Map<Name, Activity>,
+  found: Set<Name>,
+  name: Name,
+  root: Name,
+  hops: Int,
+) {
+  require found.has(root)
+  require every each: Name {
+    if prepares_one_of(activities, each, found) { found.has(each) }
+  }
+
+  claim if leads_in(activities, name, root, hops) { found.has(name) }
+  decreases hops
+
+  if hops > 0 and activities.get(name)?.prepares is some(target) {
+    misses_none(activities, found, target, root, hops - 1)
+  }
 }

@@ -3,6 +3,7 @@ import format { Flat }
 import json { Json }
 import ./activity { Activity, Name, Second, Team, Work }
 import ./links { Links }
+import ./meaning
 
 // Every edit replays the whole plan, so this keeps edits quick.
 pub const max_activities = 20_000
@@ -77,6 +78,14 @@ spec fn keeps_others(team: Team, before: Map<Name, Activity>, after: Map<Name, A
 // Returns the plan as it is after the operations, in order. It has yet to be replayed, and only
 // that result has to be sound, so one operation may break what a later one mends.
 pub fn Plan.edited(self, team: Team, operations: [Operation]) -> Plan {
+  claim if succeeds {
+    meaning.are_steps(@activities, @frozen_until, team, operations, result.activities)
+  }
+
+  claim if fails refusal {
+    meaning.is_fair(refusal, @activities, @frozen_until, team, operations)
+  }
+
   claim if succeeds { result.frozen_until == @frozen_until }
   claim if succeeds { same_before(@frozen_until, @activities, result.activities) }
   claim if succeeds { keeps_others(team, @activities, result.activities) }
@@ -95,18 +104,18 @@ pub fn Plan.edited(self, team: Team, operations: [Operation]) -> Plan {
     links: Links.of(@activities),
   }
 
-  for operation in operations {
+  for done, operation in operations {
+    invariant meaning.are_steps(
+      @activities,
+      @frozen_until,
+      team,
+      operations[..done],
+      draft.activities,
+    )
     invariant same_before(@frozen_until, @activities, draft.activities)
     invariant keeps_others(team, @activities, draft.activities)
 
-    match operation {
-      :add(Add { name, start, work }) => draft.add(team, name, start, work.value)
-      :move(Move { name, start }) => draft.move(team, name, start)
-      :revise(Revise { name, work }) => draft.revise(team, name, work.value)
-      :remove(Named { name }) => draft.remove(team, name)
-      :link(Link { name, prepares }) => draft.link(team, name, prepares)
-      :unlink(Named { name }) => draft.unlink(team, name)
-    }
+    draft.apply(team, operation)
   }
 
   draft.check_links()
@@ -117,6 +126,28 @@ pub fn Plan.edited(self, team: Team, operations: [Operation]) -> Plan {
 // A plan in the middle of an edit.
 type Draft { activities: Map<Name, Activity>, frozen_until: Second, links: Links }
   claim @links.covers(@activities)
+
+fn Draft.apply(edit self, team: Team, operation: Operation) {
+  claim if succeeds {
+    meaning.is_step(old @activities, @frozen_until, team, operation, @activities)
+  }
+
+  claim if fails refusal {
+    meaning.forbids(refusal, old @activities, @frozen_until, team, operation)
+  }
+
+  claim if succeeds { same_before(@frozen_until, old @activities, @activities) }
+  claim if succeeds { keeps_others(team, old @activities, @activities) }
+
+  match operation {
+    :add(Add { name, start, work }) => @add(team, name, start, work.value)
+    :move(Move { name, start }) => @move(team, name, start)
+    :revise(Revise { name, work }) => @revise(team, name, work.value)
+    :remove(Named { name }) => @remove(team, name)
+    :link(Link { name, prepares }) => @link(team, name, prepares)
+    :unlink(Named { name }) => @unlink(team, name)
+  }
+}
 
 fn Draft.find(self, name: Name) -> Activity {
   @activities.get(name) else fail Refusal { reason: :no_such_activity, activity: name }
@@ -163,6 +194,15 @@ spec fn differ_only_in_times(before: Map<Name, Activity>, after: Map<Name, Activ
 }
 
 fn Draft.move(edit self, team: Team, name: Name, start: Second) {
+  spec asked = Operation.move(Move { name, start })
+  claim if succeeds {
+    meaning.is_step(old @activities, @frozen_until, team, asked, @activities)
+  }
+
+  claim if fails refusal {
+    meaning.forbids(refusal, old @activities, @frozen_until, team, asked)
+  }
+
   claim if succeeds { @activities.get(name)?.start == start }
 
   // Each other activity moves just as far as the one that it prepares, or else stays put.
@@ -210,9 +250,31 @@ fn Draft.revise(edit self, team: Team, name: Name, work: Work) {
 }
 
 fn Draft.remove(edit self, team: Team, name: Name) {
+  spec asked = Operation.remove(Named { name })
+  claim if succeeds {
+    meaning.is_step(old @activities, @frozen_until, team, asked, @activities)
+  }
+
+  claim if fails refusal {
+    meaning.forbids(refusal, old @activities, @frozen_until, team, asked)
+  }
+
   _ = @editable(team, name)
   @activities.swap_remove(name)
-  for each in @links.preparations_of(@activities, name) { @activities[each].prepares = none }
+  spec rest = @activities
+  preparations = @links.preparations_of(@activities, name)
+  for done, each in preparations {
+    invariant every other: Name {
+      @activities.get(other)
+        == if rest.get(other) is some(was) and preparations[..done].has(other) {
+          some(Activity { ..was, prepares: none })
+        } else {
+          rest.get(other)
+        }
+    }
+
+    @activities[each].prepares = none
+  }
 }
 
 // A link lets another team carry the preparation about, so only the preparation's team makes one.
@@ -226,7 +288,7 @@ fn Draft.link(edit self, team: Team, name: Name, prepares: Name) {
 // The team at either end may undo a link.
 fn Draft.unlink(edit self, team: Team, name: Name) {
   preparation = @find(name)
-  is_for_us = preparation.prepares is some(target) and @find(target).team == team
+  is_for_us = preparation.prepares is some(target) and @activities.get(target)?.team == team
   if not is_for_us { _ = @owned(team, name) }
   @activities[name] = Activity { ..preparation, prepares: none }
 }
@@ -234,7 +296,8 @@ fn Draft.unlink(edit self, team: Team, name: Name) {
 // Since time only goes forward, this also rules out a circle of links.
 fn Draft.check_links(self) {
   for name, activity in @activities {
-    if activity.prepares is some(target) and activity.end() > @find(target).start {
+    target = activity.prepares else continue
+    if not (@activities.get(target) is some(prepared) and activity.end() <= prepared.start) {
       fail Refusal { reason: :late_preparation, activity: name }
     }
   }
