@@ -63,15 +63,89 @@ spec fn same_before(until: Int, one: Map<Name, Activity>, other: Map<Name, Activ
   }
 }
 
+// How far an activity has moved. One that isn't in both plans hasn't.
+pub spec fn shift(before: Map<Name, Activity>, after: Map<Name, Activity>, name: Name?) -> Int {
+  if name is some(it) and before.get(it) is some(was) and after.get(it) is some(now) {
+    now.start - was.start
+  } else {
+    0
+  }
+}
+
+// The activity has moved just as far as the one that it prepares, or not at all if there's none.
+// The one exception is that the team whose activity it prepared has let it go.
+pub spec fn follows(
+  team: Team,
+  before: Map<Name, Activity>,
+  after: Map<Name, Activity>,
+  name: Name,
+) -> Bool {
+  was = before.get(name) else return false
+  now = after.get(name) else return false
+  target = was.prepares else return now.prepares is none and now.start == was.start
+  if now.prepares is none { return before.get(target)?.team == team }
+  now.prepares == target
+    and after.get(target)?.team == before.get(target)?.team
+    and shift(before, after, name) == shift(before, after, target)
+}
+
 // Other teams' activities are still there and do the same work, and only a linked one has moved.
-spec fn keeps_others(team: Team, before: Map<Name, Activity>, after: Map<Name, Activity>) -> Bool {
+// Any that's new is this team's.
+pub spec fn keeps_others(
+  team: Team,
+  before: Map<Name, Activity>,
+  after: Map<Name, Activity>,
+) -> Bool {
   every name: Name {
     if before.get(name) is some(was) and was.team != team {
       after.get(name) is some(now)
         and now.team == was.team
         and now.work == was.work
         and (was.prepares is not none or now == was)
+    } else {
+      after.get(name) is none or after.get(name)?.team == team
     }
+  }
+}
+
+// Whether the team itself sets this activity's time or its link, or removes it.
+pub spec fn is_placed_by(operations: [Operation], name: Name) -> Bool {
+  any operation in operations { operation.name() == name and operation is not :revise(_) }
+}
+
+// Every activity follows, except the team's own that it has placed itself. This leaves out one
+// that's linked to something that isn't in the plan, which no edit can leave behind.
+pub spec fn carries_the_rest(
+  team: Team,
+  operations: [Operation],
+  before: Map<Name, Activity>,
+  after: Map<Name, Activity>,
+) -> Bool {
+  every name: Name {
+    if before.get(name) is some(was) and not (was.team == team and is_placed_by(operations, name)) {
+      follows(team, before, after, name)
+        or (was.prepares is some(target) and not before.has(target))
+    }
+  }
+}
+
+proof fn carries_on(
+  team: Team,
+  operations: [Operation],
+  done: Int,
+  first: Map<Name, Activity>,
+  second: Map<Name, Activity>,
+  third: Map<Name, Activity>,
+) {
+  require 0 <= done < operations.size
+  require keeps_others(team, first, second)
+  require carries_the_rest(team, operations[..done], first, second)
+  require carries_the_rest(team, [operations[done]], second, third)
+  claim carries_the_rest(team, operations[..done + 1], first, third)
+
+  prove every name: Name {
+    is_placed_by(operations[..done + 1], name)
+      == (is_placed_by(operations[..done], name) or is_placed_by([operations[done]], name))
   }
 }
 
@@ -89,6 +163,10 @@ pub fn Plan.edited(self, team: Team, operations: [Operation]) -> Plan {
   claim if succeeds { result.frozen_until == @frozen_until }
   claim if succeeds { same_before(@frozen_until, @activities, result.activities) }
   claim if succeeds { keeps_others(team, @activities, result.activities) }
+  claim if succeeds {
+    carries_the_rest(team, operations, @activities, result.activities)
+  }
+
   claim if succeeds {
     every _, activity in result.activities {
       if activity.prepares is some(name) {
@@ -114,8 +192,11 @@ pub fn Plan.edited(self, team: Team, operations: [Operation]) -> Plan {
     )
     invariant same_before(@frozen_until, @activities, draft.activities)
     invariant keeps_others(team, @activities, draft.activities)
+    invariant carries_the_rest(team, operations[..done], @activities, draft.activities)
 
+    spec earlier = draft.activities
     draft.apply(team, operation)
+    proof carries_on(team, operations, done, @activities, earlier, draft.activities)
   }
 
   draft.check_links()
@@ -138,6 +219,9 @@ fn Draft.apply(edit self, team: Team, operation: Operation) {
 
   claim if succeeds { same_before(@frozen_until, old @activities, @activities) }
   claim if succeeds { keeps_others(team, old @activities, @activities) }
+  claim if succeeds {
+    carries_the_rest(team, [operation], old @activities, @activities)
+  }
 
   match operation {
     :add(Add { name, start, work }) => @add(team, name, start, work.value)
@@ -175,15 +259,6 @@ fn Draft.add(edit self, team: Team, name: Name, start: Second, work: Work) {
   @check_open(name, start)
   if @activities.size >= max_activities { fail Refusal { reason: :plan_full, activity: name } }
   @activities[name] = Activity { team, start, work }
-}
-
-// How far an activity has moved. One that isn't in both plans hasn't.
-spec fn shift(before: Map<Name, Activity>, after: Map<Name, Activity>, name: Name?) -> Int {
-  if name is some(it) and before.get(it) is some(was) and after.get(it) is some(now) {
-    now.start - was.start
-  } else {
-    0
-  }
 }
 
 spec fn differ_only_in_times(before: Map<Name, Activity>, after: Map<Name, Activity>) -> Bool {
