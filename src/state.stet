@@ -14,9 +14,17 @@ pub type Revision = Size
 pub type Note = Text where it.char_count() <= 1000, "must have at most 1000 characters"
 pub data Edit { team: Team, accepted_at: Moment, note: Note }
 
+pub data ActivityIndexes { prepares: store.Index<Name> }
+
+pub ActivityIndexes is store.Indexes<Name, Activity> {
+  fn add_keys(edit self, _name: Name, activity: Activity) {
+    if activity.prepares is some(target) { @prepares.add(target) }
+  }
+}
+
 // Everyone who is signed in may read all of this.
 pub type State {
-  pub activities: store.Table<Name, Activity> = store.Table(),
+  pub activities: store.Table<Name, Activity, store.InMemory, ActivityIndexes> = store.Table(),
   pub edits: store.Table<Revision, Edit> = store.Table(),
   pub changes: store.Table<(Revision, Name), Change> = store.Table(),
   pub frozen_until: Second = 0,
@@ -92,6 +100,15 @@ pub State is saved_state.Stored {
       and changes.all_old_rows(before.changes, _ => false)
 
     tx.guard_rule("the history is never rewritten", only_grows)
+
+    // A preparation that's left behind hasn't changed, so it's found from what it prepares.
+    is_carried = activities.all_changes(before.activities, (name, _, _) => {
+      preparations = before.activities.all_with_key(it => it.prepares, name).keys()
+      keeps_step(before, after, tx.user_id, name)
+        and preparations.all(each => keeps_step(before, after, tx.user_id, each))
+    })
+
+    tx.guard_rule("another team's preparation moves only with what it prepares", is_carried)
   }
 }
 
@@ -102,6 +119,19 @@ fn is_carried_or_unlinked(was: Activity?, now: Activity?) -> Bool {
   linked.prepares is not none
     and (changed.team, changed.work) == (linked.team, linked.work)
     and (changed.prepares is none or changed.prepares == linked.prepares)
+}
+
+// Another team's preparation moves just as far as what it prepares, unless that's the editor's and
+// they've unlinked it. A team's own may go anywhere, since the team may have asked for that.
+fn keeps_step(before: State, after: State, editor: Str, name: Name) -> Bool {
+  was = before.activities.get(name) else return true
+  target = was.prepares else return true
+  if was.team.name == editor { return true }
+  now = after.activities.get(name) else return false
+  target_was = before.activities.get(target) else return false
+  if now.prepares is none { return target_was.team.name == editor }
+  target_now = after.activities.get(target) else return false
+  now.start - was.start == target_now.start - target_was.start
 }
 
 // What the spacecraft has of this activity, if anything.

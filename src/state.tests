@@ -6,9 +6,15 @@ fn idle(team: Team, start: Second) -> Activity {
   Activity { team, start, work: Work { duration: 10 } }
 }
 
+fn State.edit_each(edit self, team: Team, outcomes: [(Name, Activity?)]) {
+  changes =
+    Map.of(outcomes, ((name, after)) => { (name, Change { before: @activities.get(name), after }) })
+
+  @save(Edit { team, accepted_at: Moment.epoch(), note: "" }, changes)
+}
+
 fn State.edit_one(edit self, team: Team, name: Name, after: Activity?) {
-  change = Change { before: @activities.get(name), after }
-  @save(Edit { team, accepted_at: Moment.epoch(), note: "" }, Map.of_pairs([(name, change)]))
+  @edit_each(team, [(name, after)])
 }
 
 // Returns the rule that this change breaks, starting from a plan with a photo at 100, its
@@ -25,9 +31,13 @@ fn broken_rule(user_id: Str, change: fn(edit State)) -> Text? {
   tx.broken_rule.map(failure => "{failure.text()}")
 }
 
-// The same, for a change that replaces or removes one activity.
+// The same, for a change that replaces or removes activities.
+fn broken_by_edits(team: Team, outcomes: [(Name, Activity?)]) -> Text? {
+  broken_rule(team.name, state => state.edit_each(team, outcomes))
+}
+
 fn broken_by_edit(team: Team, name: Name, after: Activity?) -> Text? {
-  broken_rule(team.name, state => state.edit_one(team, name, after))
+  broken_by_edits(team, [(name, after)])
 }
 
 test "a plan that fails its replay isn't saved" {
@@ -38,7 +48,7 @@ test "a plan that fails its replay isn't saved" {
 
 test "a team changes only its own activities" {
   rule = "a team changes only its own activities"
-  expect broken_by_edit(:imaging, "photo", none) is none
+  expect broken_by_edit(:power, "warm", none) is none
   expect broken_by_edit(:power, "photo", none) == rule
   expect broken_by_edit(:power, "photo", idle(:imaging, 200)) == rule
   expect broken_by_edit(:power, "photo", idle(:power, 100)) == rule
@@ -79,11 +89,29 @@ test "only the flight director freezes, and nobody thaws" {
 test "another team may carry or unlink a linked preparation, and no more" {
   rule = "a team changes only its own activities"
   carried = Activity { ..idle(:power, 70), prepares: "photo" }
-  expect broken_by_edit(:imaging, "warm", carried) is none
+  expect broken_by_edits(:imaging, [("photo", idle(:imaging, 110)), ("warm", carried)]) is none
   expect broken_by_edit(:imaging, "warm", idle(:power, 60)) is none
   expect broken_by_edit(:imaging, "warm", none) == rule
   expect broken_by_edit(:imaging, "warm", Activity { ..carried, prepares: "shot" }) == rule
   expect broken_by_edit(:imaging, "warm", Activity { ..carried, team: :imaging }) == rule
   expect broken_by_edit(:imaging, "warm", Activity { ..carried, work: Work { duration: 1 } })
     == rule
+}
+
+test "another team's preparation moves only with what it prepares" {
+  rule = "another team's preparation moves only with what it prepares"
+  (moved, carried) = (idle(:imaging, 110), Activity { ..idle(:power, 70), prepares: "photo" })
+  expect broken_by_edit(each(Team.imaging, :communications), "warm", carried) == rule
+  expect broken_by_edit(:imaging, "photo", moved) == rule
+  expect broken_by_edits(:imaging, [("photo", idle(:imaging, 111)), ("warm", carried)]) == rule
+  expect broken_by_edit(:power, "warm", carried) is none
+}
+
+test "a preparation is unlinked only by the team at either end, and always when its activity goes" {
+  rule = "another team's preparation moves only with what it prepares"
+  unlinked = idle(:power, 60)
+  expect broken_by_edit(each(Team.imaging, :power), "warm", unlinked) is none
+  expect broken_by_edit(:communications, "warm", unlinked) == rule
+  expect broken_by_edit(:imaging, "photo", none) == rule
+  expect broken_by_edits(:imaging, [("photo", none), ("warm", unlinked)]) is none
 }
