@@ -31,7 +31,7 @@
 - If several preparations are in the way, or one piece of equipment fails in several ways at once, the refusal gives one of them.
 
 **Merging**
-- An activity's time, its work and its link are merged separately. An operation conflicts if the one that it sets has changed since `base`, even if it was changed back, or by the same team. A removal conflicts with any change, and a link with the removal of its target.
+- An activity's time, its work and its link are merged separately. An operation conflicts if the one that it sets has changed since `base`, even if it was changed back, or by the same team. A removal conflicts with any change, and with a new link to the activity, which it would undo. A link conflicts with the removal of its target.
 - A move carries the preparations that are linked in the latest plan, even those that its author hadn't seen.
 
 **The edits behind a failure**

@@ -270,9 +270,6 @@ test "the server agrees with the model" (seed: u64) {
 // A full plan is the one refusal that's left out, and plan.tests has that.
 test "the model's random edits get every kind of reply" {
   set_time_limit(5m)
-  var seen = Set<Text>()
-  for seed in 0..8 { seen.add_all(compare(u64(seed))) }
-
   var expected: List<Text> = [
     "accepted",
     "conflict",
@@ -291,6 +288,12 @@ test "the model's random edits get every kind of reply" {
 
   for (part, _) in model_replay.equipment {
     expected += ["unmet_requirement of {part}", "clash of {part}"]
+  }
+
+  // The rarest kinds come up in only one run of several.
+  var seen = Set<Text>()
+  for seed in 0..40 {
+    if seed < 8 or seen.size < expected.size { seen.add_all(compare(u64(seed))) }
   }
 
   expect seen.keys().sorted() == expected.sorted()

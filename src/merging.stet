@@ -10,9 +10,13 @@ pub fn conflicts(saved: State, base: Revision, operations: [Operation]) -> Match
 
   // Once an activity has been removed, its name may mean another one.
   link_targets = Set.of(operations.filter_map(operation => operation.link_target()))
+
+  // A removal unlinks the activity's preparations.
+  removed = Set.of(operations.filter(it => it is :remove(_)).map(it => it.name()))
   history.search(saved, base, (_, name, unseen) => {
     (by_name.get(name) is some(ours) and ours.any(operation => overwrites(operation, unseen)))
       or (unseen.after is none and link_targets.has(name))
+      or (unseen.new_target() is some(target) and removed.has(target))
   })
 }
 

@@ -83,6 +83,17 @@ test "a move carries a preparation that was linked and revised since its base" {
   })
 }
 
+test "a removal doesn't undo a link that its author hadn't seen" {
+  with_server(() => {
+    accept("imaging", [add("photo", 100, 30)])
+    accept("power", [add("warm", 0, 60), link("warm", "photo")])
+    accept("power", [revise("warm", 70)])
+    reply = submit("imaging", [remove("photo")], base: 1)
+    expect refusal(reply) == "409 conflict" and edits_behind(reply) == "2 power: warm"
+    expect submit("imaging", [remove("photo")], base: 2).status() == 201
+  })
+}
+
 test "a link isn't changed, or pointed at a removed activity, without seeing that" {
   with_server(() => {
     accept("power", [add("warm", 0, 60), add("a", 100, 1), add("b", 100, 1), add("c", 0, 1)])

@@ -133,7 +133,7 @@ pub fn overwrites(step: Step, name: Text, was: Items, now: Items) -> Bool {
     :add(_, _, _) => false
     :move(ours, _) => ours == name and before?.start != after?.start
     :revise(ours, _) => ours == name and before?.job != after?.job
-    :remove(ours) => ours == name
+    :remove(ours) => ours == name or (is_relinked and after?.prepares == ours)
     :link(ours, target) =>
       (ours == name and (is_relinked or after is none)) or (target == name and after is none)
     :unlink(ours) => ours == name and (is_relinked or after is none)

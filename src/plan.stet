@@ -381,6 +381,11 @@ fn Draft.check_links(self) {
 // What an edit did to one activity. A side is none if the activity wasn't in the plan.
 pub data Change { before: Activity?, after: Activity? }
 
+// The activity that this one was linked to by the change, if any.
+pub fn Change.new_target(self) -> Name? {
+  if @before?.prepares != @after?.prepares { @after?.prepares } else { none }
+}
+
 // Whether it adds, removes, moves or revises something that starts before this second.
 pub fn Change.alters_before(self, until: Second) -> Bool {
   (@before?.start != @after?.start or @before?.work != @after?.work)
