@@ -26,8 +26,9 @@ fn submit(caller: SignedIn<Text>, request: Request, proposal: Proposal) -> Respo
   database.write(request, caller, (state, tx) => {
     team = access.team_of(tx.user_id)
     state.check_revision(proposal.base)
-    conflicts = merging.conflicts(state, proposal.base, proposal.operations)
-    if not conflicts.edits.is_empty() { return refusals.of_conflict(state, conflicts) }
+    if merging.conflicts(state, proposal.base, proposal.operations) is some(unseen) {
+      return refusals.of_conflict(state, unseen)
+    }
 
     current = state.plan()
     edited = current.edited(team, proposal.operations) catch refusal {

@@ -27,8 +27,8 @@ fn freeze_plan(caller: SignedIn<Text>, request: Request, sent: Freeze) -> Respon
     }
 
     // Otherwise the frozen portion wouldn't be what the spacecraft has.
-    unsent = history.search(state, sent.base, (_, _, change) => change.alters_before(sent.until))
-    if not unsent.edits.is_empty() { return refusals.of_conflict(state, unsent) }
+    unsent = history.obstacles(state, sent.base, (_, change) => change.alters_before(sent.until))
+    if unsent is some(edits) { return refusals.of_conflict(state, edits) }
 
     state.frozen_until = sent.until
     tx.log_after_commit("froze revision {state.revision()} until {sent.until}")

@@ -34,3 +34,28 @@ pub fn search(saved: State, after: Revision, picks: fn(Revision, Name, Change) -
 
   found
 }
+
+// The edits since `base` that made a change that's in the way, or none if no edit did.
+pub fn obstacles(
+  saved: State,
+  base: Revision,
+  is_in_the_way: readonly fn(Name, Change) -> Bool,
+) -> Matches? {
+  claim (result is none) == every key: (Revision, Name) {
+    if key.0 > base and saved.changes.row(key) is some(change) { not is_in_the_way(key.1, change) }
+  }
+
+  for row in saved.changes.all().after(base) {
+    invariant every key: (Revision, Name) {
+      if key.0 > base and saved.changes.row(key) is some(change) {
+        _rest.rows_left().has(key) or not is_in_the_way(key.1, change)
+      }
+    }
+
+    if is_in_the_way(row.key().1, row.value()) {
+      return search(saved, base, (_, name, change) => is_in_the_way(name, change))
+    }
+  }
+
+  none
+}

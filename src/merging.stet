@@ -1,11 +1,38 @@
 // An edit is written against one revision, its base, and is applied to the latest. That's safe
 // unless it would overwrite something that was accepted in between.
+import ./activity { Activity, Name, Team }
 import ./history { Matches }
-import ./plan { Change, Operation }
+import ./meaning
+import ./plan { Change, Operation, Plan, Refusal }
 import ./state { Revision, State }
 
-// Returns the edits since `base` that these operations would overwrite.
-pub fn conflicts(saved: State, base: Revision, operations: [Operation]) -> Matches {
+// NOTES.md's rule for merging. `unseen` is a change that was made to `name` after the base.
+spec fn conflicts_with(operation: Operation, name: Name, unseen: Change) -> Bool {
+  Change { before, after } = unseen
+  is_relinked = before?.prepares != after?.prepares
+  match operation {
+    :add(_) => false
+    :move(move) => move.name == name and before?.start != after?.start
+    :revise(revise) => revise.name == name and before?.work != after?.work
+    :remove(removed) => removed.name == name or (is_relinked and after?.prepares == removed.name)
+    :link(link) => (link.name == name and (is_relinked or after is none))
+      or (link.prepares == name and after is none)
+    :unlink(unlinked) => unlinked.name == name and (is_relinked or after is none)
+  }
+}
+
+pub spec fn is_clear(saved: State, base: Revision, operations: [Operation]) -> Bool {
+  every key: (Revision, Name) {
+    if key.0 > base and saved.changes.row(key) is some(unseen) {
+      every operation in operations { not conflicts_with(operation, key.1, unseen) }
+    }
+  }
+}
+
+// Returns the edits since `base` that these operations would overwrite, if there are any.
+pub fn conflicts(saved: State, base: Revision, operations: [Operation]) -> Matches? {
+  claim (result is none) == is_clear(saved, base, operations)
+
   by_name = operations.group_by(operation => operation.name())
 
   // Once an activity has been removed, its name may mean another one.
@@ -13,7 +40,19 @@ pub fn conflicts(saved: State, base: Revision, operations: [Operation]) -> Match
 
   // A removal unlinks the activity's preparations.
   removed = Set.of(operations.filter(it => it is :remove(_)).map(it => it.name()))
-  history.search(saved, base, (_, name, unseen) => {
+  prove every name, ours in by_name {
+    every operation in ours { operation.name() == name and operations.has(operation) }
+  }
+
+  prove every name in link_targets {
+    any operation in operations { operation.link_target() == name }
+  }
+
+  prove every name in removed {
+    any operation in operations { operation is :remove(it) and it.name == name }
+  }
+
+  history.obstacles(saved, base, (name, unseen) => {
     (by_name.get(name) is some(ours) and ours.any(operation => overwrites(operation, unseen)))
       or (unseen.after is none and link_targets.has(name))
       or (unseen.new_target() is some(target) and removed.has(target))
@@ -30,5 +69,120 @@ fn overwrites(operation: Operation, unseen: Change) -> Bool {
     :revise(_) => before?.work != after?.work
     :link(_) | :unlink(_) => after is none or before?.prepares != after?.prepares
     :remove(_) => true
+  }
+}
+
+spec fn is_linked_by(operations: [Operation], name: Name) -> Bool {
+  any operation in operations { operation is :link(link) and link.name == name }
+}
+
+// Rule 5, from the side of whoever made the change. The activity is still in the plan, with the
+// work and the link that they gave it, unless an edit in between has replaced those. It's at their
+// time too, unless it's been carried along as a preparation.
+pub spec fn is_kept(
+  name: Name,
+  theirs: Change,
+  before: Map<Name, Activity>,
+  operations: [Operation],
+  after: Map<Name, Activity>,
+) -> Bool {
+  was = before.get(name) else return true
+  now = after.get(name) else return false
+  is_preparation = was.prepares is not none or is_linked_by(operations, name)
+  (theirs.after?.work == theirs.before?.work or now.work == was.work)
+    and (theirs.after?.prepares == theirs.before?.prepares
+      or theirs.after?.prepares != was.prepares
+      or now.prepares == was.prepares)
+    and (theirs.after?.start == theirs.before?.start
+      or is_preparation
+      or (now.start == was.start and now.prepares is none))
+}
+
+// An edit that has no conflicts overwrites nothing that was accepted after its base.
+pub proof fn overwrites_nothing(
+  saved: State,
+  base: Revision,
+  before: Plan,
+  team: Team,
+  operations: [Operation],
+  after: Map<Name, Activity>,
+) {
+  require is_clear(saved, base, operations)
+  require meaning.are_steps(before.activities, before.frozen_until, team, operations, after)
+  claim every key: (Revision, Name) {
+    if key.0 > base and saved.changes.row(key) is some(theirs) {
+      is_kept(key.1, theirs, before.activities, operations, after)
+    }
+  } by {
+    if key.0 > base and saved.changes.row(key) is some(theirs) {
+      keeps_one(key.1, theirs, before, team, operations, after)
+    }
+  }
+}
+
+proof fn keeps_one(
+  name: Name,
+  theirs: Change,
+  before: Plan,
+  team: Team,
+  operations: [Operation],
+  after: Map<Name, Activity>,
+) {
+  require every operation in operations { not conflicts_with(operation, name, theirs) }
+  claim if meaning.are_steps(before.activities, before.frozen_until, team, operations, after) {
+    is_kept(name, theirs, before.activities, operations, after)
+  }
+
+  decreases operations.size
+
+  if operations.size > 0 {
+    (earlier, last) = (operations[..operations.size - 1], operations[operations.size - 1])
+    prove every draft: Map<Name, Activity> {
+      if meaning.are_steps(before.activities, before.frozen_until, team, earlier, draft)
+          and meaning.is_step(draft, before.frozen_until, team, last, after) {
+        is_kept(name, theirs, before.activities, operations, after)
+      }
+    } by {
+      keeps_one(name, theirs, before, team, earlier, draft)
+      if meaning.is_step(draft, before.frozen_until, team, last, after) {
+        step_keeps(name, theirs, draft, before.frozen_until, team, last, after)
+      }
+
+      prove is_linked_by(operations, name)
+        == (is_linked_by(earlier, name) or is_linked_by([last], name))
+    }
+  }
+}
+
+proof fn step_keeps(
+  name: Name,
+  theirs: Change,
+  before: Map<Name, Activity>,
+  frozen_until: Int,
+  team: Team,
+  operation: Operation,
+  after: Map<Name, Activity>,
+) {
+  require not conflicts_with(operation, name, theirs)
+  require meaning.is_step(before, frozen_until, team, operation, after)
+  claim is_kept(name, theirs, before, [operation], after)
+
+  prove not meaning.forbids(
+    Refusal { reason: :name_taken, activity: name },
+    before,
+    frozen_until,
+    team,
+    operation,
+  )
+  prove not meaning.forbids(
+    Refusal { reason: :out_of_range, activity: name },
+    before,
+    frozen_until,
+    team,
+    operation,
+  )
+  prove after.get(name) == meaning.outcome(before, team, operation, name)
+  prove if before.get(name)?.prepares is none and operation is :move(move) and move.name != name {
+    meaning.distance(before, operation, name) == 0
   }
 }
