@@ -3,12 +3,14 @@ import json { Json }
 import server/http { Created, Reply, Request, Response, SignedIn }
 import server/verbs { Verbs }
 import ./access
+import ./activity { Activity, Name }
 import ./blame
+import ./meaning
 import ./merging
-import ./plan { Operation }
+import ./plan { Operation, Refusal }
 import ./refusals
 import ./replay
-import ./state { database, Edit, Note, Revision }
+import ./state { database, Edit, Note, Revision, State }
 import ./views
 
 pub fn add_routes(edit router: http.Router<Text>) {
@@ -24,29 +26,55 @@ data Proposal is Json { base: Revision, note: Note = "", operations: Operations 
 // The replay and the save are in one change, so no other edit can come between them.
 fn submit(caller: SignedIn<Text>, request: Request, proposal: Proposal) -> Response {
   database.write(request, caller, (state, tx) => {
-    team = access.team_of(tx.user_id)
+    signed = Edit { team: access.team_of(tx.user_id), accepted_at: tx.now, note: proposal.note }
     state.check_revision(proposal.base)
-    if merging.conflicts(state, proposal.base, proposal.operations) is some(unseen) {
-      return refusals.of_conflict(state, unseen)
-    }
-
-    current = state.plan()
-    edited = current.edited(team, proposal.operations) catch refusal {
-      return refusals.of_operation(refusal)
-    }
-
-    changes = plan.changes(current, edited)
-    if replay.first_failure(edited.activities.values()) is some(failure) {
-      return refusals.of_failure(
-        state,
-        edited,
-        failure,
-        blame.find(state, proposal.base, changes, failure),
-      )
-    }
-
-    accepted = Edit { team, accepted_at: tx.now, note: proposal.note }
-    state.save(accepted, changes)
-    Created(views.edit_view(state, state.revision(), accepted)).respond()
+    refusal = try_save(edit state, signed, proposal.base, proposal.operations)
+    refusal else Created(views.edit_view(state, state.revision(), signed)).respond()
   })
+}
+
+// Saves the edit as the next revision, or else returns its refusal.
+fn try_save(edit state: State, signed: Edit, base: Revision, operations: [Operation]) -> Response? {
+  spec latest = (old state).plan()
+  claim if succeeds and result is not none { identical(state, old state) }
+
+  // It's refused only if it conflicts, or breaks a rule of editing, or fails its replay.
+  claim if succeeds and result is not none and merging.is_clear(old state, base, operations) {
+    (any refusal: Refusal {
+      meaning.is_fair(refusal, latest.activities, latest.frozen_until, signed.team, operations)
+    })
+      or any edited: Map<Name, Activity> {
+        meaning.are_steps(latest.activities, latest.frozen_until, signed.team, operations, edited)
+          and not replay.is_sound(edited.values())
+      }
+  }
+
+  // What's stored is just what was asked for, and it overwrites nothing since `base`.
+  claim if succeeds and result is none {
+    merging.is_clear(old state, base, operations) and any edited: Map<Name, Activity> {
+      state.holds(edited)
+        and meaning.are_steps(
+          latest.activities, latest.frozen_until, signed.team, operations, edited,
+        )
+        and merging.keeps_unseen(old state, base, latest.activities, operations, edited)
+    }
+  }
+
+  if merging.conflicts(state, base, operations) is some(unseen) {
+    return refusals.of_conflict(state, unseen)
+  }
+
+  current = state.plan()
+  edited = current.edited(signed.team, operations) catch refusal {
+    return refusals.of_operation(refusal)
+  }
+
+  changes = plan.changes(current, edited)
+  if replay.first_failure(edited.activities.values()) is some(failure) {
+    return refusals.of_failure(state, edited, failure, blame.find(state, base, changes, failure))
+  }
+
+  proof merging.overwrites_nothing(state, base, current, signed.team, operations, edited.activities)
+  state.save(signed, changes)
+  none
 }

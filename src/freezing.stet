@@ -4,10 +4,10 @@ import json { Json }
 import server/http { Request, Response, SignedIn }
 import server/verbs { Verbs }
 import ./access
-import ./activity { Second }
-import ./history
+import ./activity { Activity, Name, Second, Work }
+import ./history { Matches }
 import ./refusals
-import ./state { database, Revision }
+import ./state { database, Revision, State }
 
 pub fn add_routes(edit router: http.Router<Text>) { router.write("POST /freeze", freeze_plan) }
 
@@ -26,12 +26,30 @@ fn freeze_plan(caller: SignedIn<Text>, request: Request, sent: Freeze) -> Respon
       )
     }
 
-    // Otherwise the frozen portion wouldn't be what the spacecraft has.
-    unsent = history.obstacles(state, sent.base, (_, change) => change.alters_before(sent.until))
-    if unsent is some(edits) { return refusals.of_conflict(state, edits) }
+    if try_freeze(edit state, sent) is some(unsent) { return refusals.of_conflict(state, unsent) }
 
-    state.frozen_until = sent.until
     tx.log_after_commit("froze revision {state.revision()} until {sent.until}")
     http.json_of(200, FrozenView { revision: state.revision(), frozen_until: sent.until })
   })
+}
+
+// The activity's time and work, if the spacecraft would be sent it.
+spec fn part_sent(activity: Activity?, until: Second) -> (Second, Work)? {
+  if activity is some(it) and it.start < until { (it.start, it.work) } else { none }
+}
+
+// Returns the edits that keep the frozen portion from being what the spacecraft has, if any do.
+fn try_freeze(edit state: State, sent: Freeze) -> Matches? {
+  claim (result is none) == every key: (Revision, Name) {
+    if key.0 > sent.base and state.changes.row(key) is some(change) {
+      part_sent(change.before, sent.until) == part_sent(change.after, sent.until)
+    }
+  }
+
+  claim identical(state, State { ..old state, frozen_until: state.frozen_until })
+  claim state.frozen_until == if result is none { sent.until } else { old state.frozen_until }
+
+  unsent = history.obstacles(state, sent.base, (_, change) => change.alters_before(sent.until))
+  if unsent is none { state.frozen_until = sent.until }
+  unsent
 }

@@ -79,7 +79,7 @@ spec fn is_linked_by(operations: [Operation], name: Name) -> Bool {
 // Rule 5, from the side of whoever made the change. The activity is still in the plan, with the
 // work and the link that they gave it, unless an edit in between has replaced those. It's at their
 // time too, unless it's been carried along as a preparation.
-pub spec fn is_kept(
+spec fn is_kept(
   name: Name,
   theirs: Change,
   before: Map<Name, Activity>,
@@ -98,6 +98,20 @@ pub spec fn is_kept(
       or (now.start == was.start and now.prepares is none))
 }
 
+pub spec fn keeps_unseen(
+  saved: State,
+  base: Revision,
+  before: Map<Name, Activity>,
+  operations: [Operation],
+  after: Map<Name, Activity>,
+) -> Bool {
+  every key: (Revision, Name) {
+    if key.0 > base and saved.changes.row(key) is some(theirs) {
+      is_kept(key.1, theirs, before, operations, after)
+    }
+  }
+}
+
 // An edit that has no conflicts overwrites nothing that was accepted after its base.
 pub proof fn overwrites_nothing(
   saved: State,
@@ -109,7 +123,9 @@ pub proof fn overwrites_nothing(
 ) {
   require is_clear(saved, base, operations)
   require meaning.are_steps(before.activities, before.frozen_until, team, operations, after)
-  claim every key: (Revision, Name) {
+  claim keeps_unseen(saved, base, before.activities, operations, after)
+
+  prove every key: (Revision, Name) {
     if key.0 > base and saved.changes.row(key) is some(theirs) {
       is_kept(key.1, theirs, before.activities, operations, after)
     }

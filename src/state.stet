@@ -34,7 +34,14 @@ pub State is store.Tables
 
 pub const database = saved_state.Database<State>.new()
 
+// Whether these are just the activities that are stored.
+pub spec fn State.holds(self, activities: Map<Name, Activity>) -> Bool {
+  every name: Name { @activities.row(name) == activities.get(name) }
+}
+
 pub fn State.plan(self) -> Plan {
+  claim @holds(result.activities) and result.frozen_until == @frozen_until
+
   Plan { activities: @activities.all().to_map(), frozen_until: @frozen_until }
 }
 
@@ -49,9 +56,34 @@ pub fn State.check_revision(self, seen: Revision) {
 
 // Makes the next revision.
 pub fn State.save(edit self, accepted: Edit, changes: Map<Name, Change>) {
+  claim @frozen_until == old @frozen_until
+  claim @revision() == (old self).revision() + 1
+  claim (old @edits).row(@revision()) is none and @edits.row(@revision()) == accepted
+  claim @edits.differs_only_at(old @edits, @revision())
+  claim every name: Name {
+    @activities.row(name)
+      == if changes.get(name) is some(change) { change.after } else { (old @activities).row(name) }
+  }
+
+  claim every key: (Revision, Name) {
+    if key.0 == @revision() and changes.get(key.1) is some(change) {
+      (old @changes).row(key) is none and @changes.row(key) == change
+    } else {
+      @changes.row(key) == (old @changes).row(key)
+    }
+  }
+
   revision = @revision() + 1
   @edits.insert(revision, accepted)
   for name, change in changes {
+    invariant every key: (Revision, Name) {
+      if key.0 == revision and changes.get(key.1) is some(done) and not _rest.has(key.1) {
+        (old @changes).row(key) is none and @changes.row(key) == done
+      } else {
+        @changes.row(key) == (old @changes).row(key)
+      }
+    }
+
     @changes.insert((revision, name), change)
     match change.after {
       some(activity) => @activities.put(name, activity)
