@@ -113,12 +113,15 @@ pub State is saved_state.Stored {
       as_sent(was, before.frozen_until) == as_sent(now, before.frozen_until)
     })
 
-    tx.guard_rule("the frozen portion never changes", keeps_frozen)
+    kept_frozen = tx.keeps_rule("the frozen portion never changes", keeps_frozen)
+    proved require kept_frozen
 
     is_fair_freeze = frozen_until == before.frozen_until
       or (frozen_until > before.frozen_until and tx.user_id == access.director)
 
-    tx.guard_rule("only the flight director freezes, and nobody thaws", is_fair_freeze)
+    kept_is_fair_freeze =
+      tx.keeps_rule("only the flight director freezes, and nobody thaws", is_fair_freeze)
+    proved require kept_is_fair_freeze
 
     // Merging and blame go by the history, so it has to be whole.
     next = Revision(before.revision() + 1)
@@ -126,12 +129,14 @@ pub State is saved_state.Stored {
       changes.get((next, name)) == Change { before: was, after: now } and after.revision() == next
     })
 
-    tx.guard_rule("each change to an activity is in the history", is_recorded)
+    kept_is_recorded = tx.keeps_rule("each change to an activity is in the history", is_recorded)
+    proved require kept_is_recorded
 
     only_grows = edits.all_old_rows(before.edits, _ => false)
       and changes.all_old_rows(before.changes, _ => false)
 
-    tx.guard_rule("the history is never rewritten", only_grows)
+    kept_only_grows = tx.keeps_rule("the history is never rewritten", only_grows)
+    proved require kept_only_grows
 
     // A preparation that's left behind hasn't changed, so it's found from what it prepares.
     is_carried = activities.all_changes(before.activities, (name, _, _) => {
