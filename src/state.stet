@@ -138,6 +138,18 @@ pub State is saved_state.Stored {
     kept_only_grows = tx.keeps_rule("the history is never rewritten", only_grows)
     proved require kept_only_grows
 
+    // Otherwise a conflict or a failure could be put down to an edit that nobody made.
+    is_honest = edits.all_changes(before.edits, (revision, _, added) => {
+      revision == next and added?.team.name == tx.user_id
+    })
+      and changes.all_changes(before.changes, ((revision, name), _, added) => {
+        (was, now) = (before.activities.get(name), activities.get(name))
+        revision == next and was != now and added == Change { before: was, after: now }
+      })
+
+    kept_is_honest = tx.keeps_rule("the history has only what its authors did", is_honest)
+    proved require kept_is_honest
+
     // A preparation that's left behind hasn't changed, so it's found from what it prepares.
     is_carried = activities.all_changes(before.activities, (name, _, _) => {
       preparations = before.activities.all_with_key(it => it.prepares, name).keys()

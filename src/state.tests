@@ -66,6 +66,26 @@ test "the history is never rewritten" {
   expect broken_rule("imaging", state => state.changes.remove((1, "photo"))) == rule
 }
 
+test "the history has only what its authors did" {
+  rule = "the history has only what its authors did"
+  signed = Edit { team: :imaging, accepted_at: Moment.epoch(), note: "" }
+  expect broken_rule("imaging", state => state.edits.insert(4, signed)) is none
+  expect broken_rule("imaging", state => state.edits.insert(5, signed)) == rule
+  expect broken_rule("power", state => state.edits.insert(4, signed)) == rule
+
+  removal = Change { before: idle(:imaging, 100), after: none }
+  expect broken_rule("imaging", state => state.changes.insert((each(2, 4), "photo"), removal))
+    == rule
+  expect broken_by_edit(:imaging, "photo", idle(:imaging, 100)) == rule
+  expect broken_rule("power", state => {
+    state.edit_one(:power, "warm", none)
+    state.changes.insert(
+      (1, "warm"),
+      state.changes.get((4, "warm")) else panic("it was just saved"),
+    )
+  }) == rule
+}
+
 test "the frozen portion never changes" {
   rule = "the frozen portion never changes"
   expect broken_by_edit(:imaging, "shot", none) == rule
