@@ -90,7 +90,7 @@ pub spec fn follows(
 }
 
 // Other teams' activities are still there and do the same work, and only a linked one has moved.
-// Any that's new is this team's.
+// None has a new link. Any activity that's new is this team's.
 pub spec fn keeps_others(
   team: Team,
   before: Map<Name, Activity>,
@@ -102,6 +102,7 @@ pub spec fn keeps_others(
         and now.team == was.team
         and now.work == was.work
         and (was.prepares is not none or now == was)
+        and (now.prepares is none or now.prepares == was.prepares)
     } else {
       after.get(name) is none or after.get(name)?.team == team
     }

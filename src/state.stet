@@ -107,7 +107,8 @@ pub State is saved_state.Stored {
         or is_carried_or_unlinked(was, now)
     })
 
-    tx.guard_rule("a team changes only its own activities", only_own)
+    kept_only_own = tx.keeps_rule("a team changes only its own activities", only_own)
+    proved require kept_only_own
 
     keeps_frozen = activities.all_changes(before.activities, (_, was, now) => {
       as_sent(was, before.frozen_until) == as_sent(now, before.frozen_until)
@@ -158,8 +159,26 @@ pub State is saved_state.Stored {
     })
 
     tx.guard_rule("another team's preparation moves only with what it prepares", is_carried)
+
+    // Only the tests that break a rule on purpose skip this.
+    if not tx.skips_proof {
+      proved require if before.is_valid() { after.is_valid() }
+      proved require if before.is_valid() { is_carried }
+    }
   }
 }
+
+// Each preparation is for an activity that's in the plan, and ends by the time that one starts.
+spec fn State.is_valid(self) -> Bool {
+  every name: Name {
+    if @activities.row(name) is some(preparation) and preparation.prepares is some(target) {
+      @activities.row(target) is some(prepared)
+        and preparation.start + preparation.work.duration <= prepared.start
+    }
+  }
+}
+
+pub proof fn new_state_is_valid() { claim State {}.is_valid() }
 
 // This is all that may happen to a linked preparation in another team's edit.
 fn is_carried_or_unlinked(was: Activity?, now: Activity?) -> Bool {
