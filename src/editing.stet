@@ -10,7 +10,7 @@ import ./merging
 import ./plan { Operation, Refusal }
 import ./refusals
 import ./replay
-import ./state { database, Edit, Note, Revision, State }
+import ./state { database, replays_alike, Edit, Note, Revision, State }
 import ./views
 
 pub fn add_routes(edit router: http.Router<Text>) {
@@ -60,6 +60,8 @@ fn try_save(edit state: State, signed: Edit, base: Revision, operations: [Operat
     }
   }
 
+  claim if succeeds and result is none { replay.is_sound(state.in_order()) }
+
   if merging.conflicts(state, base, operations) is some(unseen) {
     return refusals.of_conflict(state, unseen)
   }
@@ -76,5 +78,6 @@ fn try_save(edit state: State, signed: Edit, base: Revision, operations: [Operat
 
   proof merging.overwrites_nothing(state, base, current, signed.team, operations, edited.activities)
   state.save(signed, changes)
+  proof replays_alike(state, edited.activities)
   none
 }

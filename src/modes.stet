@@ -63,6 +63,32 @@ pub spec fn is_fine(activities: [Activity], equipment: Equipment, instant: Int) 
   }
 }
 
+pub proof fn order_is_ignored(
+  one: [Activity],
+  other: [Activity],
+  equipment: Equipment,
+  instant: Int,
+) {
+  require is_permutation(one, other)
+  claim every mode: Mode {
+    is_in(one, equipment, mode, instant) == is_in(other, equipment, mode, instant)
+  }
+
+  claim is_fine(one, equipment, instant) == is_fine(other, equipment, instant)
+  decreases instant + 1
+
+  permutation_has_same_items(one, other)
+  prove every mode: Mode {
+    is_set(one, equipment, mode, instant) == is_set(other, equipment, mode, instant)
+  }
+
+  prove every mode: Mode {
+    is_needed(one, equipment, mode, instant) == is_needed(other, equipment, mode, instant)
+  }
+
+  if instant >= 0 { order_is_ignored(one, other, equipment, instant - 1) }
+}
+
 // Nothing switches the equipment after `since`, up to and including `until`.
 spec fn is_left_alone(
   activities: [Activity],

@@ -97,3 +97,21 @@ spec fn is_before(instant: Int, failure: Failure?) -> Bool {
 fn earlier(known: Failure?, found: Failure) -> Failure {
   if known is some(first) and first.instant() <= found.instant() { first } else { found }
 }
+
+// The store and a plan keep their activities in different orders.
+pub proof fn order_is_ignored(one: [Activity], other: [Activity]) {
+  require is_permutation(one, other)
+  claim is_sound(one) == is_sound(other)
+
+  prove every instant: Int { is_sound_at(one, instant) == is_sound_at(other, instant) } by {
+    prove every resource: Resource {
+      levels.level(one, resource, instant / 3) == levels.level(other, resource, instant / 3)
+    }
+
+    prove every equipment: Equipment {
+      modes.is_fine(one, equipment, instant) == modes.is_fine(other, equipment, instant)
+    } by {
+      modes.order_is_ignored(one, other, equipment, instant)
+    }
+  }
+}

@@ -45,6 +45,22 @@ pub fn State.plan(self) -> Plan {
   Plan { activities: @activities.all().to_map(), frozen_until: @frozen_until }
 }
 
+// The stored activities are the plan's, in another order.
+pub proof fn replays_alike(saved: State, activities: Map<Name, Activity>) {
+  require saved.holds(activities)
+  claim replay.is_sound(saved.in_order()) == replay.is_sound(activities.values())
+
+  prove is_permutation(
+    saved.activities.entries(),
+    activities.entry_list().map(it => (it.key, it.value)),
+  )
+  prove is_permutation(saved.in_order(), activities.values())
+
+  replay.order_is_ignored(saved.in_order(), activities.values())
+}
+
+pub spec fn State.in_order(self) -> [Activity] { @activities.entries().map(row => row.1) }
+
 pub fn State.revision(self) -> Revision { @edits.size() }
 
 // Refuses a revision that a client can't have seen.
@@ -100,7 +116,8 @@ pub State is saved_state.Stored {
 
     is_same_plan = activities.all_changes(before.activities, (_, _, _) => false)
     is_sound = is_same_plan or replay.first_failure(activities.all().values()) is none
-    tx.guard_rule("the plan replays with no failure", is_sound)
+    kept_is_sound = tx.keeps_rule("the plan replays with no failure", is_sound)
+    proved require kept_is_sound
 
     only_own = activities.all_changes(before.activities, (_, was, now) => {
       [was, now].all(side => side is none or side?.team.name == tx.user_id)
