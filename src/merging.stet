@@ -163,9 +163,6 @@ proof fn keeps_one(
       if meaning.is_step(draft, before.frozen_until, team, last, after) {
         step_keeps(name, theirs, draft, before.frozen_until, team, last, after)
       }
-
-      prove is_linked_by(operations, name)
-        == (is_linked_by(earlier, name) or is_linked_by([last], name))
     }
   }
 }
@@ -197,8 +194,4 @@ proof fn step_keeps(
     team,
     operation,
   )
-  prove after.get(name) == meaning.outcome(before, team, operation, name)
-  prove if before.get(name)?.prepares is none and operation is :move(move) and move.name != name {
-    meaning.distance(before, operation, name) == 0
-  }
 }

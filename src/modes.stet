@@ -82,10 +82,6 @@ pub proof fn order_is_ignored(
     is_set(one, equipment, mode, instant) == is_set(other, equipment, mode, instant)
   }
 
-  prove every mode: Mode {
-    is_needed(one, equipment, mode, instant) == is_needed(other, equipment, mode, instant)
-  }
-
   if instant >= 0 { order_is_ignored(one, other, equipment, instant - 1) }
 }
 

@@ -143,11 +143,6 @@ proof fn carries_on(
   require carries_the_rest(team, operations[..done], first, second)
   require carries_the_rest(team, [operations[done]], second, third)
   claim carries_the_rest(team, operations[..done + 1], first, third)
-
-  prove every name: Name {
-    is_placed_by(operations[..done + 1], name)
-      == (is_placed_by(operations[..done], name) or is_placed_by([operations[done]], name))
-  }
 }
 
 // Returns the plan as it is after the operations, in order. It has yet to be replayed, and only
