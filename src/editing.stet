@@ -36,10 +36,11 @@ fn submit(caller: SignedIn<Text>, request: Request, proposal: Proposal) -> Respo
 // Saves the edit as the next revision, or else returns its refusal.
 fn try_save(edit state: State, signed: Edit, base: Revision, operations: [Operation]) -> Response? {
   spec latest = (old state).plan()
-  claim if succeeds and result is not none { identical(state, old state) }
+  claim succeeds
+  claim if result is not none { identical(state, old state) }
 
   // It's refused only if it conflicts, or breaks a rule of editing, or fails its replay.
-  claim if succeeds and result is not none and merging.is_clear(old state, base, operations) {
+  claim if result is not none and merging.is_clear(old state, base, operations) {
     (any refusal: Refusal {
       meaning.is_fair(refusal, latest.activities, latest.frozen_until, signed.team, operations)
     })
@@ -50,17 +51,18 @@ fn try_save(edit state: State, signed: Edit, base: Revision, operations: [Operat
   }
 
   // What's stored is just what was asked for, and it overwrites nothing since `base`.
-  claim if succeeds and result is none {
+  claim if result is none {
     merging.is_clear(old state, base, operations) and any edited: Map<Name, Activity> {
       state.holds(edited)
         and meaning.are_steps(
           latest.activities, latest.frozen_until, signed.team, operations, edited,
         )
+        and plan.carries_the_rest(signed.team, operations, latest.activities, edited)
         and merging.keeps_unseen(old state, base, latest.activities, operations, edited)
     }
   }
 
-  claim if succeeds and result is none { replay.is_sound(state.in_order()) }
+  claim if result is none { replay.is_sound(state.in_order()) }
 
   if merging.conflicts(state, base, operations) is some(unseen) {
     return refusals.of_conflict(state, unseen)

@@ -40,6 +40,7 @@ spec fn part_sent(activity: Activity?, until: Second) -> (Second, Work)? {
 
 // Returns the edits that keep the frozen portion from being what the spacecraft has, if any do.
 fn try_freeze(edit state: State, sent: Freeze) -> Matches? {
+  claim succeeds
   claim (result is none) == every key: (Revision, Name) {
     if key.0 > sent.base and state.changes.row(key) is some(change) {
       part_sent(change.before, sent.until) == part_sent(change.after, sent.until)

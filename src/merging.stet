@@ -180,6 +180,7 @@ proof fn step_keeps(
   require meaning.is_step(before, frozen_until, team, operation, after)
   claim is_kept(name, theirs, before, [operation], after)
 
+  // So it isn't replaced by an `add`, or lost by being carried out of range.
   prove not meaning.forbids(
     Refusal { reason: :name_taken, activity: name },
     before,
