@@ -85,13 +85,31 @@ NOTES.md has the finer rules, and the open questions.
 
 ## What's proved, and what isn't
 
-**Proved,** for any plan, of the calls that return:
-- The replay passes a plan exactly when every requirement is met for its whole duration, no switches clash, and battery and storage are always within their limits. A failure that it reports is real, and there's none earlier.
-- An edit's operations, if they're allowed, leave the times and the work in the frozen portion as they were, and add nothing to it. They remove or revise no other team's activity, and move one only if it was linked. Each preparation then ends by the time that its activity starts.
-- A move that's allowed puts the activity at the time that was asked for. Every other activity moves just as far as the one that it prepares, and one that prepares nothing stays put.
-- The changes that are worked out for the history are exactly the differences between the plans before and after.
+The proofs are about calls that return, and take the store's word for how its tables behave.
+
+**Proved of every save,** whichever route makes it, and also checked as the server runs:
+- A plan that has changed passes the replay.
+- The times and the work in the frozen portion stay as they were, and nothing is added to it. Only the director freezes, and nobody thaws.
+- A team changes only its own activities, except that it may carry or unlink a linked preparation.
+- Another team's preparation moves just as far as what it prepares, unless that's the editor's and they unlink it. A save can't show whether a team asked to move its own preparation, so those are covered under edits, below.
+- The history has every change and no others, under the team that made it, and is never rewritten.
+
+It's also proved that every save leaves each preparation ending by the time that its activity starts. That, and the proof about carrying, suppose that it was true before the save, as it is of a new server. Nothing checks it when the data is opened.
+
+**Proved of the replay,** for any plan:
+- It passes a plan exactly when every requirement is met for its whole duration, no switches clash, and battery and storage are always within their limits.
+- A failure that it finds is real, there's none earlier, and a tie goes as NOTES.md says. Its `since` is the latest switch.
 - The modes and levels that are worked out for `/status` are those of the replay.
 
-**Checked on every save,** whichever route makes it: the stored plan passes that replay, the frozen portion is unchanged, only the director freezes and nobody thaws, a team changes only its own activities and linked preparations, and the history has every change and is never rewritten.
+**Proved of an edit or a freeze,** once its caller and its `base` have been accepted:
+- An accepted edit stores just what its operations give, done in order, and none of them was forbidden. src/meaning.stet says what each does, and what forbids it.
+- Over a whole edit, each preparation moves just as far as what it prepares, and any other activity stays put. The exceptions are the team's own activities that it moved, linked, unlinked or removed by name, and preparations that it parted from its own activities.
+- An accepted edit has no conflict with any edit since its base. So what those changed is still in the plan, with the work and the link that they gave it, and at their time unless it's a preparation, which may be carried.
+- An edit is refused only if it has a conflict, an operation is forbidden, a preparation is late, or the replay fails. A refused edit changes nothing. The reason that's found for refusing an operation is true of the first one that can't be done.
+- A freeze that isn't a thaw goes through exactly when no edit since its base added, removed, moved or revised something that starts before `until`.
 
-**Only tested:** merging and conflicts, finding the edits behind a failure, that each operation asked for is carried out and an allowed edit isn't refused, sign-in, reading and writing JSON, and surviving crashes, retries and races. The server is compared with a plain model on random edits, and a script runs the built program on a full plan. There an ordinary edit takes about 0.02 s, and 100 moves that each carry the whole plan about 2 s.
+**Only tested:**
+- What a refusal says beyond that: which of several true reasons it gives, the edits that a conflict lists, `needed_by` and `switched_by`, and the edits behind a failure.
+- Sign-in, reading requests and writing replies, and surviving crashes, retries and races.
+
+The server is compared with a plain model on random edits and freezes, by all three teams and on the whole satellite. That compares the plan, each refusal's code, every field of a failure, and the edits that are listed, name for name. A script runs the built program on a full plan. There an ordinary edit takes about 0.02 s, and 100 moves that each carry the whole plan about 2 s.
