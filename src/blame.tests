@@ -48,6 +48,14 @@ test "an edit that was undone, or that changed something else, isn't blamed" {
   })
 }
 
+test "removing a spell of heating that was over by then isn't blamed" {
+  with_server(() => {
+    accept("power", [add("spell", 10, 50, `"on_start":{"heater":"on"},"on_end":{"heater":"off"}`)])
+    accept("power", [remove("spell")])
+    expect blamed(submit("imaging", [photo()])) == `["photo"] `
+  })
+}
+
 test "a carried preparation that clashes is named" {
   with_server(() => {
     accept("imaging", [add("warm", 0, 60, heater_on), photo(), link("warm", "photo")])
