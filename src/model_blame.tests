@@ -64,3 +64,25 @@ pub fn is_involved(failure: Failure, item: Item?) -> Bool {
   uses_equipment = [job.needs, job.on_start, job.on_end].any(modes => modes.has(failure.part))
   start <= failure.when.0 and (uses_equipment or (job.rates.get(failure.part) else 0) != 0)
 }
+
+// Whether the equipment is just in the mode that's needed, at the moment of the failure.
+pub fn would_be_met(failure: Failure, items: [Item]) -> Bool {
+  (_, modes) = model_replay.latest_switches(items, failure.part, failure.when)
+  failure.kind is :unmet(unmet) and modes.keys() == [unmet.needed]
+}
+
+// Whether it's a waste of time to look at what an edit did to this activity. It has no part in the
+// unmet requirement, having it back wouldn't meet that, and the edit didn't take the mode away.
+pub fn is_red_herring(
+  failure: Failure,
+  name: Text,
+  was: Items,
+  now: Items,
+  refused: Items,
+) -> Bool {
+  failure.kind is :unmet(_)
+    and not needs(failure, refused.get(name))
+    and switched_to(failure, refused.get(name)).is_empty()
+    and not (was.get(name) is some(item) and would_be_met(failure, refused.values() + [item]))
+    and not (would_be_met(failure, was.values()) and not would_be_met(failure, now.values()))
+}

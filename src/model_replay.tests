@@ -48,6 +48,14 @@ pub fn added(item: Item, resource: Str, second: Int) -> Int {
   total
 }
 
+// When the equipment was last switched, and to which modes.
+pub fn latest_switches(items: [Item], part: Str, when: When) -> (When, Set<Text>) {
+  (_, modes) = equipment.first_where(it => it.0 == part) else panic("there's no such part")
+  made = [((0, ends), modes[0])] + items.flat_map(it => switches(it, part))
+  since = made.map(it => it.0).filter(at => at <= when).max() else panic("it has a first mode")
+  (since, Set.of(made.filter(it => it.0 == since).map(it => it.1)))
+}
+
 // All that's wrong with one part at one moment, whatever went wrong before.
 pub fn failures_at(items: [Item], part: Str, when: When) -> List<Kind> {
   if gauges.first_where(it => it.resource == part) is some(gauge) {
@@ -56,10 +64,7 @@ pub fn failures_at(items: [Item], part: Str, when: When) -> List<Kind> {
     return if level == limit { [] } else { [:breach(Breach { level, limit })] }
   }
 
-  (_, modes) = equipment.first_where(it => it.0 == part) else panic("there's no such part")
-  made = [((0, ends), modes[0])] + items.flat_map(it => switches(it, part))
-  since = made.map(it => it.0).filter(at => at <= when).max() else panic("it has a first mode")
-  found_modes = Set.of(made.filter(it => it.0 == since).map(it => it.1))
+  (since, found_modes) = latest_switches(items, part, when)
   var wrong = List<Kind>()
   if found_modes.size > 1 and since == when { wrong.push(:clash) }
   for needed in items.filter_map(it => need(it, part, when)) {
