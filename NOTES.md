@@ -35,7 +35,7 @@
 - A move carries the preparations that are linked in the latest plan, even those that its author hadn't seen.
 
 **The edits behind a failure**
-- An accepted edit is listed if it added a need or a switch that's at fault, took away a switch that would have helped, or pushed the level toward the limit that it passed. It isn't if that has since been undone.
+- An accepted edit is listed if it added a need or a switch that's at fault, took away a switch that would have helped, or pushed the level toward the limit that it passed. It isn't if that has since been undone. A switch wouldn't have helped if its own activity switched away again before the failure.
 - An edit since `base` is also listed if it changed an activity that the refused edit changes, or a link to one.
 - A refusal lists the latest 50 such edits, newest first, and `has_more_edits` says if there are others.
 

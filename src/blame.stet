@@ -57,8 +57,9 @@ fn plays(fault: Fault, part: Part, activity: Activity) -> Bool {
   match (trouble, part) {
     (:clash, :switch(mode)) => made.has((instant, mode))
     (:unmet(unmet), :switch(mode)) => mode == unmet.found and made.has((unmet.since, mode))
-    (:unmet(unmet), :remedy) =>
-      made.any(((at, mode)) => unmet.since < at <= instant and mode == unmet.needed)
+    (:unmet(unmet), :remedy) => modes.last_switch(activity, equipment, instant) is some((at, mode))
+      and at > unmet.since
+      and mode == unmet.needed
     (:unmet(unmet), :need) => activity.work.requires.of(equipment) == unmet.needed
       and modes.first_needed_instant(activity) <= instant < modes.end_instant(activity)
     (:clash, :need | :remedy) | (_, :level) => false

@@ -35,8 +35,9 @@ fn switched_to(failure: Failure, item: Item?) -> List<Text> {
 
 fn would_help(failure: Failure, item: Item?) -> Bool {
   :unmet(unmet) = failure.kind else return false
-  model_replay.switches(item else return false, failure.part)
-    .any(((when, mode)) => { mode == unmet.needed and unmet.since < when <= failure.when })
+  alone = [item else return false]
+  (when, _) = model_replay.latest_switches(alone, failure.part, failure.when)
+  when > unmet.since and would_be_met(failure, alone)
 }
 
 // Whether an edit that the author hadn't seen changed one of `ours`, or a link to one.

@@ -20,6 +20,13 @@ pub fn switches(activity: Activity, equipment: Equipment) -> [(Int, Mode?); 2] {
   ]
 }
 
+// The activity's last switch of the equipment, up to and including this instant.
+pub fn last_switch(activity: Activity, equipment: Equipment, instant: Int) -> (Int, Mode)? {
+  made = switches(activity, equipment)
+  (at, mode) = try made.last_where(it => it.0 <= instant and it.1 is not none)
+  (at, try mode)
+}
+
 // The claims use the definitions from here to `is_fine`.
 
 spec fn sets(activity: Activity, equipment: Equipment, mode: Mode, instant: Int) -> Bool {
