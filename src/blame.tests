@@ -56,6 +56,29 @@ test "removing a spell of heating that was over by then isn't blamed" {
   })
 }
 
+test "the edit that took the heater away isn't hidden by a later one that left it off" {
+  again = add("again", 90, 1, heater_off)
+  (taking, name, later, later_name) = each(
+    (move("save", 80), "save", move("talk", 601), "save"),
+    (move("save", 80), "save", again, "again"),
+    (remove("warm"), "warm", again, "again"),
+  )
+
+  with_server(() => {
+    accept("communications", [add("talk", 600, 5)])
+    accept("power", [
+      add("warm", 0, 60, heater_on),
+      add("save", 500, 1, heater_off),
+      link("save", "talk"),
+    ])
+
+    accept("power", [taking, add("early", 5, 1, heater_off)])
+    accept("communications", [later])
+    expect blamed(submit("imaging", [photo()], base: 2))
+      == "[\"photo\"] 4 communications: {later_name}, 3 power: {name}"
+  })
+}
+
 test "a carried preparation that clashes is named" {
   with_server(() => {
     accept("imaging", [add("warm", 0, 60, heater_on), photo(), link("warm", "photo")])
