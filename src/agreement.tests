@@ -189,6 +189,12 @@ fn World.expect_not_misled(self, reply: Reply, base: Int, merged: Items, failure
       expect not model_blame.is_red_herring(failure, name, sides[0], sides[1], merged)
     }
   }
+
+  // If an earlier plan had the mode that's needed, whoever took it away is listed.
+  last_met = @revisions.find_last_where(items => model_blame.would_be_met(failure, items.values()))
+  if last_met is some(revision) and revision < @latest() and not body.at("has_more_edits").bool() {
+    expect body.at("edits").items().any(listed => listed.at("revision").int() == revision + 1)
+  }
 }
 
 fn World.try_edit(edit self, team: Str, base: Int, steps: [Step]) {

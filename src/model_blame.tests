@@ -68,8 +68,9 @@ pub fn is_involved(failure: Failure, item: Item?) -> Bool {
 
 // Whether the equipment is just in the mode that's needed, at the moment of the failure.
 pub fn would_be_met(failure: Failure, items: [Item]) -> Bool {
+  :unmet(unmet) = failure.kind else return false
   (_, modes) = model_replay.latest_switches(items, failure.part, failure.when)
-  failure.kind is :unmet(unmet) and modes.keys() == [unmet.needed]
+  modes.keys() == [unmet.needed]
 }
 
 // Whether it's a waste of time to look at what an edit did to this activity. It has no part in the
