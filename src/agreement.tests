@@ -161,6 +161,7 @@ fn World.expect_blame(self, reply: Reply, base: Int, merged: Items, failure: Fai
 
   behind = @edits_since(0, (revision, name) => {
     model_blame.is_behind(failure, name, plans[revision - 1], plans[revision..])
+      or model_blame.took_mode(failure, name, plans[revision - 1], @revisions[revision..])
       or (revision > base
         and model_blame.is_in_the_way(name, plans[revision - 1], plans[revision], ours))
   })

@@ -4,6 +4,8 @@
 // share and later edits haven't taken all of that back. So removing a warm-up or a charge counts,
 // just as adding a switch-off or a drain does.
 //
+// So is the edit that took away a mode that's needed, even if a later switch has taken its share.
+//
 // An edit that the author hadn't seen is also behind the failure if it altered what their own edit
 // does, as by unlinking a preparation that they expected to carry.
 import ./activity { Activity, Name }
@@ -12,6 +14,7 @@ import ./levels { Breach }
 import ./modes { Fault }
 import ./plan { Change }
 import ./replay { Failure }
+import ./rewind { Need, Rewind }
 import ./satellite { Mode }
 import ./state { Revision, State }
 
@@ -89,11 +92,24 @@ pub data Blame { proposed: List<Name>, accepted: Matches }
 pub fn find(saved: State, base: Revision, proposed: Map<Name, Change>, failure: Failure) -> Blame {
   var tracer = Tracer { failure }
   names = proposed.filter((name, change) => tracer.is_behind(name, change)).keys().sorted()
-  accepted = history.search(saved, 0, (revision, name, change) => {
-    tracer.is_behind(name, change) or (revision > base and redirects(name, change, proposed))
+  var rewind = unmet_need(failure).map(need => Rewind(need, saved.activities.all().values()))
+  accepted = history.search(saved, 0, (revision, changes) => {
+    takers = if edit rewind is some(it) { it.undo(changes) } else { Set<Name>() }
+    behind = changes.filter(((name, change)) => {
+      tracer.is_behind(name, change)
+        or takers.has(name)
+        or (revision > base and redirects(name, change, proposed))
+    })
+
+    behind.map(it => it.0)
   })
 
   Blame { proposed: names, accepted }
+}
+
+fn unmet_need(failure: Failure) -> Need? {
+  :fault(Fault { equipment, instant, trouble: :unmet(unmet) }) = failure else return none
+  Need { equipment, mode: unmet.needed, instant }
 }
 
 // Whether a change was to an activity that the refused edit changes too, or to a link to one.

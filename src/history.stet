@@ -10,29 +10,25 @@ pub const max_listed = 50
 pub data Match { revision: Revision, activities: List<Name> }
 
 // `edits` has the newest first, and `has_more` says that older ones were left out.
-pub data Matches { edits: List<Match> = [], has_more: Bool = false }
+pub data Matches { edits: List<Match>, has_more: Bool }
 
-// Offers `picks` the changes made after the revision `after`, from the newest to the oldest.
-pub fn search(saved: State, after: Revision, picks: fn(Revision, Name, Change) -> Bool) -> Matches {
-  var found = Matches {}
-  for row in saved.changes.all().after(after).reversed() {
-    (revision, name) = row.key()
-    if not picks(revision, name, row.value()) { continue }
-    if found.edits.last()?.revision != revision {
-      if found.edits.size == max_listed {
-        found.has_more = true
-        break
-      }
-
-      found.edits.push(Match { revision, activities: [] })
-    }
-
-    found.edits[found.edits.size - 1].activities.push(name)
+// Offers `picks` the changes of each edit after the revision `after`, from the newest edit to the
+// oldest. An edit's changes are in order of name.
+pub fn search(
+  saved: State,
+  after: Revision,
+  picks: fn(Revision, [(Name, Change)]) -> List<Name>,
+) -> Matches {
+  var edits = List<Match>()
+  for revision in reverse after + 1..=saved.revision() {
+    changes = saved.changes.all().under(revision).map(row => (row.key().1, row.value()))
+    activities = picks(revision, changes)
+    if activities.is_empty() { continue }
+    if edits.size == max_listed { return Matches { edits, has_more: true } }
+    edits.push(Match { revision, activities })
   }
 
-  for edit each in found.edits { each.activities.reverse() }
-
-  found
+  Matches { edits, has_more: false }
 }
 
 // The edits since `base` that made a change that's in the way, or none if no edit did.
@@ -53,7 +49,9 @@ pub fn obstacles(
     }
 
     if is_in_the_way(row.key().1, row.value()) {
-      return search(saved, base, (_, name, change) => is_in_the_way(name, change))
+      return search(saved, base, (_, changes) => {
+        changes.filter(((name, change)) => is_in_the_way(name, change)).map(it => it.0)
+      })
     }
   }
 

@@ -40,6 +40,20 @@ fn would_help(failure: Failure, item: Item?) -> Bool {
   when > unmet.since and would_be_met(failure, alone)
 }
 
+// Whether an edit took the needed mode away, by what it did to this activity. `before` is the plan
+// that it was made to, and `since` has the plan that it left, and each later one that was accepted.
+pub fn took_mode(failure: Failure, name: Text, before: Items, since: [Items]) -> Bool {
+  :unmet(unmet) = failure.kind else return false
+  if not would_be_met(failure, before.values()) { return false }
+  if since.any(items => would_be_met(failure, items.values())) { return false }
+  if since[0].get(name) is some(now) and not would_be_met(failure, before.values() + [now]) {
+    return true
+  }
+
+  restored = since[0].values() + [before.get(name) else return false]
+  model_replay.latest_switches(restored, failure.part, failure.when).1.has(unmet.needed)
+}
+
 // Whether an edit that the author hadn't seen changed one of `ours`, or a link to one.
 pub fn is_in_the_way(name: Text, was: Items, now: Items, ours: [Text]) -> Bool {
   (from, to) = (was.get(name)?.prepares, now.get(name)?.prepares)
