@@ -47,6 +47,18 @@ test "a freeze is refused if its portion has changed since the revision that was
   })
 }
 
+test "what was sent can be frozen once the edits to it have been undone" {
+  with_server(() => {
+    accept("imaging", [add("photo", 100, 30)])
+    accept("imaging", [move("photo", 150)])
+    accept("power", [add("rest", 0, 5)])
+    accept("imaging", [move("photo", 100)])
+    expect edits_behind(freeze(200, base: 1)) == "3 power: rest"
+    accept("power", [remove("rest")])
+    expect freeze(200, base: 1).status() == 200
+  })
+}
+
 test "when a freeze and a move race, just one of them wins" {
   with_server(() => {
     accept("imaging", [add("photo", 100, 30)])
