@@ -139,12 +139,15 @@ fn expect_listed(reply: Reply, edits: [Text]) {
 
 fn World.try_freeze(edit self, base: Int, until: Int) {
   reply = freeze(until, base)
+  (aboard, planned) =
+    (model.sent(@revisions[base], until), model.sent(@revisions[@latest()], until))
   unsent = @edits_since(base, (revision, name) => {
-    model.sent(@revisions[revision - 1], until).get(name)
-      != model.sent(@revisions[revision], until).get(name)
+    aboard.get(name) != planned.get(name)
+      and model.sent(@revisions[revision - 1], until).get(name)
+        != model.sent(@revisions[revision], until).get(name)
   })
 
-  if unsent.is_empty() {
+  if aboard == planned {
     expect reply.status() == 200
     @frozen_until = until
   } else {

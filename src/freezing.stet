@@ -41,9 +41,11 @@ spec fn part_sent(activity: Activity?, until: Second) -> (Second, Work)? {
 // Returns the edits that keep the frozen portion from being what the spacecraft has, if any do.
 fn try_freeze(edit state: State, sent: Freeze) -> Matches? {
   claim succeeds
+
+  // It goes through exactly when the portion is the same now as it was at `base`.
   claim (result is none) == every key: (Revision, Name) {
-    if key.0 > sent.base and state.changes.row(key) is some(change) {
-      part_sent(change.before, sent.until) == part_sent(change.after, sent.until)
+    if history.is_first_since(old state, sent.base, key) and state.changes.row(key) is some(first) {
+      part_sent(first.before, sent.until) == part_sent(state.activities.row(key.1), sent.until)
     }
   }
 

@@ -57,3 +57,11 @@ pub fn obstacles(
 
   none
 }
+
+// Whether this is the first change to its activity since `base`, so that its `before` is what that
+// revision had.
+pub spec fn is_first_since(saved: State, base: Revision, key: (Revision, Name)) -> Bool {
+  key.0 > base and saved.changes.row(key) is not none and every other: (Revision, Name) {
+    if other.1 == key.1 and base < other.0 < key.0 { saved.changes.row(other) is none }
+  }
+}
