@@ -47,7 +47,7 @@
 
 **Freezing**
 - An activity is frozen, as a whole, if it starts before `frozen_until`. Its link isn't sent to the spacecraft, and can still change.
-- A freeze is refused if something that starts before `until` has changed since `base`, since the spacecraft wouldn't have that.
+- A freeze is refused while what starts before `until` differs from how it was at `base`, since the spacecraft wouldn't have that. The refusal lists the edits to the activities that differ, and once those are put back, the freeze goes through.
 - A freeze makes no revision. It's written in the server's log.
 - The flight director doesn't edit. Everyone with a token reads everything.
 

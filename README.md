@@ -106,7 +106,7 @@ It's also proved that every save leaves each preparation ending by the time that
 - Over a whole edit, each preparation moves just as far as what it prepares, and any other activity stays put. The exceptions are the team's own activities that it moved, linked, unlinked or removed by name, and preparations that it parted from its own activities.
 - An accepted edit has no conflict with any edit since its base. So what those changed is still in the plan, with the work and the link that they gave it, and at their time unless it's a preparation, which may be carried.
 - An edit is refused only if it has a conflict, an operation is forbidden, a preparation is late, or the replay fails. A refused edit changes nothing. The reason that's found for refusing an operation is true of the first one that can't be done.
-- A freeze that isn't a thaw goes through exactly when no edit since its base added, removed, moved or revised something that starts before `until`.
+- A freeze that isn't a thaw goes through exactly when the activities that start before `until` have the names, times and work that they had at its base, going by the history.
 
 **Only tested:**
 - What a refusal says beyond that: which of several true reasons it gives, the edits that a conflict lists, `needed_by` and `switched_by`, and the edits behind a failure.

@@ -6,6 +6,7 @@ import server/verbs { Verbs }
 import ./access
 import ./activity { Activity, Name, Second, Work }
 import ./history { Matches }
+import ./plan { Change }
 import ./refusals
 import ./state { database, Revision, State }
 
@@ -52,7 +53,17 @@ fn try_freeze(edit state: State, sent: Freeze) -> Matches? {
   claim identical(state, State { ..old state, frozen_until: state.frozen_until })
   claim state.frozen_until == if result is none { sent.until } else { old state.frozen_until }
 
-  unsent = history.obstacles(state, sent.base, (_, change) => change.alters_before(sent.until))
-  if unsent is none { state.frozen_until = sent.until }
-  unsent
+  unsent = history.first_changes(state, sent.base).filter((name, revision) => {
+    first = state.changes.get((revision, name)) else panic("it was found in the history")
+    Change { before: first.before, after: state.activities.get(name) }.alters_before(sent.until)
+  })
+
+  if unsent.is_empty() {
+    state.frozen_until = sent.until
+    return none
+  }
+
+  history.search_changes(state, sent.base, (name, change) => {
+    unsent.has(name) and change.alters_before(sent.until)
+  })
 }

@@ -31,6 +31,11 @@ pub fn search(
   Matches { edits, has_more: false }
 }
 
+// The same, for a test that looks at one change at a time.
+pub fn search_changes(saved: State, after: Revision, picks: fn(Name, Change) -> Bool) -> Matches {
+  search(saved, after, (_, changes) => changes.filter(it => picks(it.0, it.1)).map(it => it.0))
+}
+
 // The edits since `base` that made a change that's in the way, or none if no edit did.
 pub fn obstacles(
   saved: State,
@@ -48,11 +53,7 @@ pub fn obstacles(
       }
     }
 
-    if is_in_the_way(row.key().1, row.value()) {
-      return search(saved, base, (_, changes) => {
-        changes.filter(((name, change)) => is_in_the_way(name, change)).map(it => it.0)
-      })
-    }
+    if is_in_the_way(row.key().1, row.value()) { return search_changes(saved, base, is_in_the_way) }
   }
 
   none
@@ -64,4 +65,31 @@ pub spec fn is_first_since(saved: State, base: Revision, key: (Revision, Name)) 
   key.0 > base and saved.changes.row(key) is not none and every other: (Revision, Name) {
     if other.1 == key.1 and base < other.0 < key.0 { saved.changes.row(other) is none }
   }
+}
+
+// For each activity that has changed since `base`, the revision in which it first did.
+pub fn first_changes(saved: State, base: Revision) -> Map<Name, Revision> {
+  claim every key: (Revision, Name) {
+    if is_first_since(saved, base, key) { result.get(key.1) == key.0 }
+  }
+
+  claim every name, revision in result { is_first_since(saved, base, (revision, name)) }
+
+  var firsts = Map<Name, Revision>()
+  for row in saved.changes.all().after(base) {
+    invariant every name, revision in firsts {
+      revision > base and saved.changes.row((revision, name)) is not none
+    }
+
+    invariant every key: (Revision, Name) {
+      if key.0 > base and saved.changes.row(key) is not none {
+        _rest.rows_left().has(key) or (firsts.get(key.1) is some(first) and first <= key.0)
+      }
+    }
+
+    (revision, name) = row.key()
+    firsts[name] = min(firsts.get(name) else revision, revision)
+  }
+
+  firsts
 }
