@@ -6,8 +6,13 @@ import ./state { Revision, State }
 // Every use of the battery since the start may be behind a flat one, so only the latest are listed.
 pub const max_listed = 50
 
+// One move may carry the whole plan, so only some of an edit's activities are named.
+const max_named = 100
+
+type Names = List<Name> where it.size <= max_named
+
 // An accepted edit, and those of its activities that a search picked.
-pub data Match { revision: Revision, activities: List<Name> }
+pub data Match { revision: Revision, activities: Names }
 
 // `edits` has the newest first, and `has_more` says that older ones were left out.
 pub data Matches { edits: List<Match>, has_more: Bool }
