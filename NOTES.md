@@ -38,7 +38,7 @@
 - An accepted edit is listed if it added a need or a switch that's at fault, took away a switch that would have helped, or pushed the level toward the limit that it passed. It isn't if that has since been undone. A switch wouldn't have helped if its own activity switched away again before the failure.
 - If an earlier plan had the needed mode at the moment of the failure, the edit that last took it away is listed, unless the latest plan has it again.
 - An edit since `base` is also listed if it changed an activity that the refused edit changes, or a link to one.
-- A refusal lists the latest 50 such edits, newest first, and `has_more_edits` says if there are others.
+- A refusal lists the latest 50 such edits, newest first, and `has_more_edits` says if there are others. Each names its first 100 such activities, and `has_more_activities` says if there are others. The same goes for a conflict.
 
 **Links**
 - A preparation is for one activity, which may be another team's, and has to end by the time that one starts.

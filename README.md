@@ -24,7 +24,8 @@ That gets 409, and nothing is saved:
      "failure":{"kind":"unmet_requirement","at":110,"equipment":"heater","needed":"on","found":"off",
                 "since":110,"needed_by":["photo"],"switched_by":["save"]},
      "in_this_edit":["save"],
-     "edits":[{"revision":2,"team":"imaging","accepted_at":"…","note":"","activities":["photo"]}],
+     "edits":[{"revision":2,"team":"imaging","accepted_at":"…","note":"",
+               "activities":["photo"],"has_more_activities":false}],
      "has_more_edits":false}
 
 Once the warm-up is linked to the photo, it moves with it, until it's frozen:

@@ -10,7 +10,10 @@ import ./plan { Change }
 import ./refusals
 import ./state { database, Revision, State }
 
-pub fn add_routes(edit router: http.Router<Text>) { router.write("POST /freeze", freeze_plan) }
+pub fn add_routes(edit router: http.Router<Text>) {
+  // A freeze reads the history since its base, where each edit may have carried the whole plan.
+  router.with(http.Options { cpu: 20s }, group => group.write("POST /freeze", freeze_plan))
+}
 
 // `base` is the revision that was sent.
 data Freeze is Json { base: Revision, until: Second }

@@ -1,8 +1,8 @@
 import tasks
 import server/scenarios { power_loss, start }
 import ./helpers {
-  accept, add, client, edits_behind, freeze, heater_off, heater_on, move, needs_heater, refusal,
-  remove, submit, timeline, with_server,
+  accept, add, client, edits_behind, freeze, heater_off, heater_on, link, move, needs_heater,
+  refusal, remove, submit, timeline, with_server,
 }
 
 with scenarios
@@ -71,5 +71,19 @@ test "when a freeze and a move race, just one of them wins" {
 
     expect (frozen, moved) == (200, 409) or (frozen, moved) == (409, 201)
     expect timeline() == if frozen == 200 { "photo@100" } else { "photo@150" }
+  })
+}
+
+test "a listed edit names only 100 of its activities, and says if there are more" {
+  carried = each(99, 100)
+  with_server(() => {
+    accept("imaging", [add("photo", 100, 30)])
+    accept("power", List.filled_by(carried, i => add("warm-{i}", 0, 1)))
+    accept("power", List.filled_by(carried, i => link("warm-{i}", "photo")))
+    accept("imaging", [move("photo", 150)])
+    reply = freeze(200, base: 3)
+    expect reply.int_at("edits.0.activities.size") == 100
+    expect reply.text_at("edits.0.activities.0") == "photo"
+    expect reply.json_at("edits.0.has_more_activities") == "{carried == 100}"
   })
 }

@@ -12,7 +12,7 @@ const max_named = 100
 type Names = List<Name> where it.size <= max_named
 
 // An accepted edit, and those of its activities that a search picked.
-pub data Match { revision: Revision, activities: Names }
+pub data Match { revision: Revision, activities: Names, has_more: Bool }
 
 // `edits` has the newest first, and `has_more` says that older ones were left out.
 pub data Matches { edits: List<Match>, has_more: Bool }
@@ -27,10 +27,11 @@ pub fn search(
   var edits = List<Match>()
   for revision in reverse after + 1..=saved.revision() {
     changes = saved.changes.all().under(revision).map(row => (row.key().1, row.value()))
-    activities = picks(revision, changes)
-    if activities.is_empty() { continue }
+    picked = picks(revision, changes)
+    if picked.is_empty() { continue }
     if edits.size == max_listed { return Matches { edits, has_more: true } }
-    edits.push(Match { revision, activities })
+    activities = copy picked.first_items(max_named)
+    edits.push(Match { revision, activities, has_more: picked.size > max_named })
   }
 
   Matches { edits, has_more: false }

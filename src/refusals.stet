@@ -22,14 +22,23 @@ pub fn of_operation(refusal: Refusal) -> Response {
   http.json(if reason is :not_yours { 403 } else { 409 }, json.encode(view))
 }
 
-data MatchView is Json { summary: Flat<EditSummary>, activities: List<Name> }
+data MatchView is Json {
+  summary: Flat<EditSummary>,
+  activities: List<Name>,
+  has_more_activities: Bool,
+}
+
 data MatchesView is Json { edits: List<MatchView>, has_more_edits: Bool }
 
 fn matches_view(saved: State, matches: Matches) -> MatchesView {
   edits = matches.edits.map(found => {
     accepted = saved.edits.get(found.revision) else panic("every change belongs to an edit")
     summary = views.edit_summary(found.revision, accepted)
-    MatchView { summary: Flat(summary), activities: found.activities }
+    MatchView {
+      summary: Flat(summary),
+      activities: found.activities,
+      has_more_activities: found.has_more,
+    }
   })
 
   MatchesView { edits, has_more_edits: matches.has_more }

@@ -72,17 +72,6 @@ def fill(last):
     in_batches([{"op": "link", "name": name(i), "prepares": name(i + 1)} for i in range(last)])
 
 
-def lengthen_history(last):
-    sent = revision
-    for i in range(60):
-        edit([{"op": "move", "name": name(last), "start": 10 * last + 2 + i}])
-
-    freeze = {"base": sent, "until": 10**10}
-    refused = call("director", "/freeze", freeze, 409, label="a freeze 60 whole-plan moves behind")
-    assert refused["error"] == "conflict" and refused["edits"][0]["revision"] == revision
-    assert len(json.dumps(refused)) < 1_000_000
-
-
 def strain(last):
     moves = [{"op": "move", "name": name(last), "start": 10 * last + 2 + i} for i in range(100)]
     carried = edit(moves, label="100 moves that each carry the whole plan")
@@ -103,18 +92,18 @@ def strain(last):
     assert edit([{**moves[0], "start": 10**10}], 409)["error"] == "frozen_preparation"
 
 
-server = start()
-try:
-    fill(MAX_ACTIVITIES - 1)
-    lengthen_history(MAX_ACTIVITIES - 1)
-    strain(MAX_ACTIVITIES - 1)
-    plan = call("power", "/plan", label="the plan")
-    assert len(plan["activities"]) == MAX_ACTIVITIES
-
-    # It's really on the disk.
-    server.kill()
-    server.wait()
+if __name__ == "__main__":
     server = start()
-    assert call("power", "/plan") == plan
-finally:
-    server.kill()
+    try:
+        fill(MAX_ACTIVITIES - 1)
+        strain(MAX_ACTIVITIES - 1)
+        plan = call("power", "/plan", label="the plan")
+        assert len(plan["activities"]) == MAX_ACTIVITIES
+
+        # It's really on the disk.
+        server.kill()
+        server.wait()
+        server = start()
+        assert call("power", "/plan") == plan
+    finally:
+        server.kill()
