@@ -119,3 +119,11 @@ test "a move goes by the links as they are at that point in the edit" {
     move("photo", 5),
   ]) == "focus 180-190, photo 5-15, spare 200-210, warm 160-170"
 }
+
+// No edit stores such a link, but nothing checks the links when the data is opened.
+test "a plan with a broken link takes only an edit that mends it" {
+  var plan = linked_plan(0)
+  plan.activities["warm"].prepares = each("ghost", "warm")
+  expect outcome(plan, :imaging, [move("photo", 300)]) == "warm: late_preparation"
+  expect plan.edited(:power, [unlink("warm")]) succeeds
+}

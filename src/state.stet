@@ -179,7 +179,7 @@ pub State is saved_state.Stored {
 
     // Only the tests that break a rule on purpose skip this.
     if not tx.skips_proof {
-      proved require if before.is_valid() { after.is_valid() }
+      proved require if before.is_valid() or not is_same_plan { after.is_valid() }
       proved require if before.is_valid() { is_carried }
     }
   }
