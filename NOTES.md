@@ -4,7 +4,11 @@
 - **What should a move do if its preparation is frozen?** SPEC.md says that the preparation is carried along "unless that would alter the frozen portion". That could mean that the move is refused, or that the activity goes alone. It's refused here, so that nobody is parted from a preparation without knowing. To go alone, unlink the preparation in the same edit.
 - **Is overcharging a failure?** It is here, and so is sending down more data than is stored. A real battery would stop charging when full, but SPEC.md only says that both stay within their limits.
 - **Can a freeze be undone?** Not here, since what was sent can't be called back. So a freeze with a mistyped time is final too.
-- **Is the sequence finite?** It's taken to be. Frozen activities count toward the plan's 20,000 and are never archived, so a longer mission needs a new sequence, which begins from the satellite's first state.
+- **Is the sequence finite?** It's taken to be. Frozen activities count toward the plan's 20,000 and are never archived, so a longer mission needs a new sequence, which begins from the satellite's first state. One team can use up all 20,000.
+- **Must the whole history be kept?** It is here, in memory, with no quota. A move that carries a full plan adds about 4.5 MB for good, so 160 of them fill a 1 GB server, which then refuses such edits. Each also adds about 0.02 s to every later failed replay, while other writers wait. The history could be archived, or limited for each team. It could also go in a table on disk, which bounds the memory, but is experimental and about twice as slow to search.
+- **May a team put another's preparation wherever it likes?** It can here, once that's linked to its activity: it moves the activity, unlinks the preparation, and moves the activity back. The plan still has to pass the replay. Forbidding that in one edit wouldn't stop it in three. Only asking the preparation's team would.
+- **What protects a portion between being sent and being frozen?** Nothing here. A team may edit it meanwhile, and the freeze is then refused until that team puts it back. So it's safer to freeze first and then send. A freeze could instead undo such edits.
+- **Are the latest 50 edits enough to explain a failure?** They're taken to be. But 50 tiny drains hide an older, huge one, and there's no way to ask for the rest. The largest could be listed first, or the list could have pages.
 
 ## What must always hold
 1. Every activity in the accepted plan has the equipment modes that it requires, from its start to its end.
@@ -33,11 +37,14 @@
 **Merging**
 - An activity's time, its work and its link are merged separately. An operation conflicts if the one that it sets has changed since `base`, even if it was changed back, or by the same team. A removal conflicts with any change, and with a new link to the activity, which it would undo. A link conflicts with the removal of its target.
 - A move carries the preparations that are linked in the latest plan, even those that its author hadn't seen.
+- A link doesn't conflict with a move of its target, and doesn't move the preparation to catch up.
+- A retry with the same `idempotency-key`, within a day, gets the first reply. If that was too large to keep, as when thousands of activities were carried, it gets 409 `already_done`. A team's tokens share their keys.
 
 **The edits behind a failure**
 - An accepted edit is listed if it added a need or a switch that's at fault, took away a switch that would have helped, or pushed the level toward the limit that it passed. It isn't if that has since been undone. A switch wouldn't have helped if its own activity switched away again before the failure.
 - If an earlier plan had the needed mode at the moment of the failure, the edit that last took it away is listed, unless the latest plan has it again.
 - An edit since `base` is also listed if it changed an activity that the refused edit changes, or a link to one.
+- Each activity is judged by itself, and only at the moment of the failure. So if a need was moved earlier to reach that moment, the move is listed, and not the edit that added it.
 - A refusal lists the latest 50 such edits, newest first, and `has_more_edits` says if there are others. Each names its first 100 such activities, and `has_more_activities` says if there are others. The same goes for a conflict.
 
 **Links**
@@ -54,5 +61,5 @@
 **Sizes**
 - A plan has at most 20,000 activities, an edit 100 operations, and a note 1,000 characters.
 - A name is 1 to 64 lower-case letters, digits, hyphens or underscores.
-- A start is 0 to 10,000,000,000, a duration 1 to 100,000,000, and a rate -10,000 to 10,000.
+- A start is 0 to 10,000,000,000, a duration 1 to 100,000,000, and a rate -10,000 to 10,000. `at` and `until` have the same range as a start.
 - An edit with an unknown field gets 400.

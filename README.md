@@ -86,7 +86,7 @@ NOTES.md has the finer rules, and the open questions.
 
 ## What's proved, and what isn't
 
-The proofs are about calls that return, and take the store's word for how its tables behave.
+The proofs are about calls that return, and take the store's word for how its tables behave. The claims share a few things with the code, so these are only tested: the satellite's limits and first state, which field is which equipment's, and which activities an operation names.
 
 **Proved of every save,** whichever route makes it, and also checked as the server runs:
 - A plan that has changed passes the replay.
@@ -95,7 +95,7 @@ The proofs are about calls that return, and take the store's word for how its ta
 - Another team's preparation moves just as far as what it prepares, unless that's the editor's and they unlink it. A save can't show whether a team asked to move its own preparation, so those are covered under edits, below.
 - The history has every change and no others, under the team that made it, and is never rewritten.
 
-It's also proved that every save leaves each preparation ending by the time that its activity starts. That, and the proof about carrying, suppose that it was true before the save, as it is of a new server. Nothing checks it when the data is opened.
+It's also proved that a save that changes the plan leaves each preparation ending by the time that its activity starts, whatever was stored before. The proof about carrying supposes that this was true before the save, as it is of a new server. Nothing checks the links, or replays the plan, when the data is opened.
 
 **Proved of the replay,** for any plan:
 - It passes a plan exactly when every requirement is met for its whole duration, no switches clash, and battery and storage are always within their limits.
@@ -114,3 +114,5 @@ It's also proved that every save leaves each preparation ending by the time that
 - Sign-in, reading requests and writing replies, and surviving crashes, retries and races.
 
 The server is compared with a plain model on random edits and freezes, by all three teams and on the whole satellite. That compares the plan, each refusal's code, every field of a failure, and the edits that are listed, name for name. A script runs the built program on a full plan. There an ordinary edit takes about 0.02 s, and 100 moves that each carry the whole plan about 2 s.
+
+`PROGRAM=tmp/main PORT=8081 slow/history.py` tries the refusals on a history of over a million changes, where each takes 1 to 2 s. It runs for about a minute, so `stet test` leaves it out.
