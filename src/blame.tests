@@ -141,3 +141,109 @@ test "only the latest 50 edits are listed, and the refusal says if there are mor
     }
   })
 }
+
+fn battery(rate: Int) -> Text { "\"battery_rate\":{rate}" }
+fn storage(rate: Int) -> Text { "\"storage_rate\":{rate}" }
+
+// Makes an edit for each second, in which communications takes `joules`. Each activity is named
+// after its revision.
+fn add_calls(start: Int, count: Int, joules: Int) {
+  latest = helpers.revision()
+  for i in 0..count {
+    call = add("call-{latest + i + 1}", start + i, 1, battery(-joules))
+    expect submit("communications", [call], base: latest + i).status() == 201
+  }
+}
+
+// Those edits, as `blamed` shows them.
+fn calls(newest: Int, oldest: Int, joules: Int) -> Text {
+  revisions = List.filled_by(newest - oldest + 1, i => newest - i)
+  revisions.map(it => "{it} communications: call-{it} ({joules})").join(", ")
+}
+
+test "a flat battery names the edit that drained it first, however many small ones came later" {
+  (pings, at, level) = each((50, 1100, 99_950), (120, 1099, 99_980))
+  with_server(() => {
+    accept("imaging", [add("survey", 0, 100, battery(-2900))])
+    add_calls(start: 200, count: pings, joules: 1)
+    reply = submit("power", [add("warm", 1000, 200, battery(-100))])
+    expect reply.text_at("message") == "at {at} s, battery is {level}, which is under 100000"
+    expect blamed(reply)
+      == "[\"warm\"] 1 imaging: survey (290000), {calls(pings + 1, pings - 48, 1)}"
+    expect reply.json_at("has_more_edits") == "{pings > 50}"
+  })
+}
+
+test "a flat battery lists the 50 largest edits as well as the 50 latest" {
+  with_server(() => {
+    add_calls(start: 0, count: 60, joules: 1000)
+    add_calls(start: 200, count: 60, joules: 1)
+    reply = submit("power", [add("warm", 1000, 300, battery(-1000))])
+    expect reply.text_at("message") == "at 1240 s, battery is 99940, which is under 100000"
+    expect blamed(reply) == "[\"warm\"] {calls(60, 11, 1000)}, {calls(120, 71, 1)}"
+    expect reply.json_at("has_more_edits") == "true"
+  })
+}
+
+fn scan() -> Text { add("scan", 0, 100, battery(-1000)) }
+
+test "an edit's amount leaves out what a later edit took back" {
+  with_server(() => {
+    accept("imaging", [scan()])
+    accept("imaging", [revise("scan", 100, battery(-2500))])
+    accept("imaging", [revise("scan", 100, battery(-1800))])
+    reply = submit("power", [add("warm", 200, 200, battery(-1000))])
+    expect reply.text_at("message") == "at 321 s, battery is 99000, which is under 100000"
+    expect blamed(reply) == `["warm"] 1 imaging: scan (100000), 2 imaging: scan (80000)`
+  })
+}
+
+test "removing a charge has the amount that it would have restored" {
+  with_server(() => {
+    accept("imaging", [scan()])
+    accept("power", [add("charge", 100, 100, battery(500))])
+    accept("power", [remove("charge")])
+    reply = submit("communications", [add("pass", 300, 300, battery(-1000))])
+    expect reply.text_at("message") == "at 501 s, battery is 99000, which is under 100000"
+    expect blamed(reply) == `["pass"] 1 imaging: scan (100000), 3 power: charge (50000)`
+  })
+}
+
+test "an edit's amount adds up its activities, as far as the second of the failure" {
+  with_server(() => {
+    accept("imaging", [add("video", 0, 1000, storage(60))])
+    accept("communications", [
+      add("log-a", 0, 10, storage(100)),
+      add("log-b", 20, 10, storage(100)),
+    ])
+    reply = submit("imaging", [add("burst", 100, 10, storage(10_000))])
+    expect reply.text_at("message") == "at 106 s, storage is 68360, which is over 64000"
+    expect blamed(reply)
+      == `["burst"] 1 imaging: video (6360), 2 communications: log-a log-b (2000)`
+  })
+}
+
+test "an edit that's listed only because it was unseen has an amount of 0" {
+  with_server(() => {
+    accept("imaging", [scan()])
+    accept("imaging", [add("photo", 500, 1), link("scan", "photo")])
+    reply = submit("imaging", [revise("scan", 100, battery(-4000))], base: 1)
+    expect reply.text_at("message") == "at 76 s, battery is 96000, which is under 100000"
+    expect blamed(reply) == `["scan"] 1 imaging: scan (76000), 2 imaging: scan (0)`
+  })
+}
+
+test "the refusal about the heater is just as README.md shows it" {
+  with_server(() => {
+    accept("power", [add("warm", 0, 60, "{heater_on},{battery(-40)}")])
+    accept("imaging", [add("photo", 100, 30, "{needs_heater},{storage(200)}")])
+    reply = submit("power", [add("save", 110, 1, heater_off)], base: 1)
+    expect reply.body.replace(reply.text_at("edits.0.accepted_at"), "…")
+      == `{"error":"replay_failed","message":"at 110 s, heater has to be on, but is off",`
+        + `"failure":{"kind":"unmet_requirement","at":110,"equipment":"heater","needed":"on",`
+        + `"found":"off","since":110,"needed_by":["photo"],"switched_by":["save"]},`
+        + `"in_this_edit":["save"],`
+        + `"edits":[{"revision":2,"team":"imaging","accepted_at":"…","note":"",`
+        + `"activities":["photo"],"has_more_activities":false}],"has_more_edits":false}`
+  })
+}

@@ -73,13 +73,17 @@ pub fn timeline() -> Text {
     .join(" ")
 }
 
-// The accepted edits that a refusal lists, as in "2 power: save, 1 imaging: photo".
+// The accepted edits that a refusal lists, as in "2 power: save, 1 imaging: photo". One that has an
+// amount is shown as "1 imaging: scan (500)".
 pub fn edits_behind(reply: Reply) -> Text {
   List
     .filled_by(reply.int_at("edits.size"), i => {
+      (number, team) = (reply.int_at("edits.{i}.revision"), reply.text_at("edits.{i}.team"))
       count = reply.int_at("edits.{i}.activities.size")
       names = List.filled_by(count, j => reply.text_at("edits.{i}.activities.{j}"))
-      "{reply.int_at("edits.{i}.revision")} {reply.text_at("edits.{i}.team")}: {names.join(" ")}"
+      has_amount = reply.json_at("edits.{i}").contains(`"amount":`)
+      amount = if has_amount { " ({reply.int_at("edits.{i}.amount")})" } else { "" }
+      "{number} {team}: {names.join(" ")}{amount}"
     })
     .join(", ")
 }
