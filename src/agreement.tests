@@ -4,7 +4,7 @@ import random { Rng }
 import server/scenarios { Reply, kill, start }
 import ./helpers { client, edits_behind, freeze, refusal, submit, with_server }
 import ./model { Item, Items, Job, Modes, Step }
-import ./model_blame
+import ./model_blame { Cause }
 import ./model_replay { Failure }
 
 with scenarios
@@ -114,27 +114,31 @@ type World {
   authors: List<Text> = [""],  // the team that made each revision
   frozen_until: Int = 0,
   outcomes: Set<Text> = Set(),
+  cut_short: Set<Text> = Set(),  // the outcomes that had more edits than they could list
 }
 
 fn World.latest(self) -> Int { @revisions.size - 1 }
 
-// The edits since `base` in which `picks` picks a changed activity, as `edits_behind` shows them.
-fn World.edits_since(self, base: Int, picks: fn(Int, Text) -> Bool) -> List<Text> {
-  var listed = List<Text>()
+// The edits since `base` in which `picks` picks a changed activity, newest first.
+fn World.edits_since(self, base: Int, picks: fn(Int, Text) -> Bool) -> List<Cause> {
+  var causes = List<Cause>()
   for revision in reverse base + 1..@revisions.size {
     changed = model.changed(@revisions[revision - 1], @revisions[revision])
     picked = changed.filter(name => picks(revision, name))
-    if not picked.is_empty() {
-      listed.push("{revision} {@authors[revision]}: {picked.join(" ")}")
-    }
+    if not picked.is_empty() { causes.push(Cause { revision, names: picked }) }
   }
 
-  listed
+  causes
 }
 
-fn expect_listed(reply: Reply, edits: [Text]) {
-  expect edits_behind(reply) == edits.first_items(50).join(", ")
-  expect reply.json_at("has_more_edits") == "{edits.size > 50}"
+fn World.expect_listed(self, reply: Reply, causes: [Cause]) {
+  listed = model_blame.listed(causes).map(it => {
+    amount = it.amount.map(amount => " ({amount})") else ""
+    "{it.revision} {@authors[it.revision]}: {it.names.join(" ")}{amount}"
+  })
+
+  expect edits_behind(reply) == listed.join(", ")
+  expect reply.json_at("has_more_edits") == "{listed.size < causes.size}"
 }
 
 fn World.try_freeze(edit self, base: Int, until: Int) {
@@ -152,7 +156,7 @@ fn World.try_freeze(edit self, base: Int, until: Int) {
     @frozen_until = until
   } else {
     expect refusal(reply) == "409 conflict"
-    expect_listed(reply, unsent)
+    @expect_listed(reply, unsent)
   }
 }
 
@@ -162,14 +166,32 @@ fn World.expect_blame(self, reply: Reply, base: Int, merged: Items, failure: Fai
   guilty = ours.filter(name => model_blame.is_behind(failure, name, plans[@latest()], [merged]))
   expect reply.json_at("in_this_edit") == json.encode(guilty)
 
-  behind = @edits_since(0, (revision, name) => {
+  var behind = @edits_since(0, (revision, name) => {
     model_blame.is_behind(failure, name, plans[revision - 1], plans[revision..])
       or model_blame.took_mode(failure, name, plans[revision - 1], @revisions[revision..])
       or (revision > base
         and model_blame.is_in_the_way(name, plans[revision - 1], plans[revision], ours))
   })
 
-  expect_listed(reply, behind)
+  for edit cause in behind {
+    cause.amount = model_blame.amount(failure, plans[cause.revision - 1], plans[cause.revision..])
+  }
+
+  @expect_listed(reply, behind)
+}
+
+// An activity that's been the same ever since it was added is all the work of that edit. So nothing
+// smaller than the activity is listed ahead of that edit, or in its place among the first 50.
+fn World.expect_no_large_use_hidden(self, reply: Reply, merged: Items, failure: Failure) {
+  body = json.parse(reply.body)
+  listed = body.at("edits").items().map(it => (it.at("revision").int(), it.at("amount").opt_int()))
+  for name, item in merged {
+    push = model_blame.push(failure, item)
+    before = @revisions.find_last_where(items => items.get(name) != item) else panic("0 is empty")
+    if push <= 0 or before == @latest() or @revisions[before].has(name) { continue }
+    ahead = listed.find_where(it => it.0 == before + 1) else 50
+    expect listed.first_items(ahead).count(it => it.1 is some(amount) and amount >= push) == ahead
+  }
 }
 
 fn World.expect_not_misled(self, reply: Reply, base: Int, merged: Items, failure: Failure) {
@@ -204,13 +226,14 @@ fn World.expect_not_misled(self, reply: Reply, base: Int, merged: Items, failure
 fn World.try_edit(edit self, team: Str, base: Int, steps: [Step]) {
   reply = submit(team, steps.map(step_json), base)
   @outcomes.add(outcome(reply))
+  if reply.body.contains(`"has_more_edits":true`) { @cut_short.add(outcome(reply)) }
   overwritten = @edits_since(base, (revision, name) => {
     steps.any(step => model.overwrites(step, name, @revisions[revision - 1], @revisions[revision]))
   })
 
   if not overwritten.is_empty() {
     expect refusal(reply) == "409 conflict"
-    return expect_listed(reply, overwritten)
+    return @expect_listed(reply, overwritten)
   }
 
   merged = model.apply(@revisions[@latest()], @frozen_until, team, steps) catch refused {
@@ -224,13 +247,14 @@ fn World.try_edit(edit self, team: Str, base: Int, steps: [Step]) {
     shown = failures.map(failure => failure.json(merged))
     expect shown.has(reply.json_at("failure"))
     failure = failures[shown.find(reply.json_at("failure")) else panic("it's there")]
+    @expect_no_large_use_hidden(reply, merged, failure)
     @expect_blame(reply, base, merged, failure)
     @expect_not_misled(reply, base, merged, failure)
 
     // If it would have been fine on its own base, an edit that its author hadn't seen is behind it.
     alone = model.apply(@revisions[base], 0, team, steps) catch _ { return }
     if model_replay.first_failures(alone).is_empty() {
-      expect reply.int_at("edits.0.revision") > base
+      expect json.parse(reply.body).at("edits").items().any(it => it.at("revision").int() > base)
     }
 
     return
@@ -309,4 +333,60 @@ test "the model's random edits get every kind of reply" {
   }
 
   expect seen.keys().sorted() == expected.sorted()
+}
+
+fn level_job(duration: Int, battery: Int, storage: Int) -> Job {
+  rates: Map<Text, Int> = Map.of_pairs([("battery", battery), ("storage", storage)])
+  Job { duration, needs: Map(), on_start: Map(), on_end: Map(), rates }
+}
+
+// Most are tiny, so that there are ties, and hundreds of them fit within the limits.
+fn random_rate(edit rng: Rng) -> Int {
+  [0, 1, 1, 1, 2, 9, 150][rng.below(7)] * [1, -1][rng.below(2)]
+}
+
+fn random_level_step(edit rng: Rng, seen: Items, team: Str) -> Step {
+  name = "{team}-{rng.below(60)}"
+  start = 4 + rng.below(12)
+  job = level_job(1 + rng.below(4), random_rate(edit rng), random_rate(edit rng))
+  if not seen.has(name) { return :add(name, start, job) }
+  match rng.below(3) {
+    0 => :move(name, start)
+    1 => :revise(name, job)
+    else => :remove(name)
+  }
+}
+
+// Builds a history with more edits behind each level than a refusal can list, and passes every
+// limit along the way. Returns the kinds of reply that left an edit out.
+fn compare_long_history(seed: u64) -> Set<Text> {
+  var rng = random.new(seed), world = World {}
+  with_server(() => {
+    world.try_edit("imaging", 0, [:add("half-full", 0, level_job(4, 0, 8000))])
+    for turn in 1..=180 {
+      team = ["imaging", "power", "communications"][rng.below(3)]
+      seen = world.revisions[world.latest()]
+      steps = List.filled_by(1 + rng.below(3), _ => random_level_step(edit rng, seen, team))
+      world.try_edit(team, world.latest(), steps)
+      if turn % 60 != 0 { continue }
+      for (battery, storage) in [(-10_000, 0), (10_000, 0), (0, -10_000), (0, 10_000)] {
+        (name, job) = ("{team}-{rng.below(60)}", level_job(40, battery, storage))
+        step: Step = if seen.has(name) { :revise(name, job) } else { :add(name, 4, job) }
+        world.try_edit(team, world.latest() - rng.below(30), [step])
+      }
+    }
+  })
+
+  world.cut_short
+}
+
+test "the server agrees with the model on a long history" (seed: u64) {
+  set_time_limit(5m)
+  _ = compare_long_history(seed)
+}
+
+test "the model's long histories have more edits behind each limit than are listed" {
+  set_time_limit(5m)
+  expect compare_long_history(0).keys().sorted()
+    == ["too_high of battery", "too_high of storage", "too_low of battery", "too_low of storage"]
 }

@@ -8,10 +8,7 @@ import ./model_replay { Failure }
 pub fn is_behind(failure: Failure, name: Text, before: Items, since: [Items]) -> Bool {
   was = before.get(name)
   later = since.map(items => items.get(name))
-  if failure.kind is :breach(breach) {
-    toward_limit = if breach.level > breach.limit { 1 } else { -1 }
-    return later.all(now => toward_limit * (added(failure, now) - added(failure, was)) > 0)
-  }
+  if failure.kind is :breach(_) { return later.all(now => push(failure, now) > push(failure, was)) }
 
   added_need = not needs(failure, was) and later.all(now => needs(failure, now))
   added_switch = switched_to(failure, later[0]).any(mode => {
@@ -23,8 +20,33 @@ pub fn is_behind(failure: Failure, name: Text, before: Items, since: [Items]) ->
   added_need or added_switch or took_help
 }
 
-fn added(failure: Failure, item: Item?) -> Int {
-  model_replay.added(item else return 0, failure.part, failure.when.0)
+// The edit's `amount`, if it's a level that failed. `before` and `since` are as for `is_behind`.
+pub fn amount(failure: Failure, before: Items, since: [Items]) -> Int? {
+  if failure.kind is not :breach(_) { return none }
+  results = model.changed(before, since[0]).map(name => {
+    least = since.map(items => push(failure, items.get(name))).min() else panic("it left a plan")
+    least - push(failure, before.get(name))
+  })
+
+  results.filter(it => it > 0).sum()
+}
+
+// How far the activity has pushed the level toward the limit that was passed.
+pub fn push(failure: Failure, item: Item?) -> Int {
+  :breach(breach) = failure.kind else return 0
+  added = model_replay.added(item else return 0, failure.part, failure.when.0)
+  if breach.level > breach.limit { added } else { -added }
+}
+
+// An edit that's behind a refusal.
+pub data Cause { revision: Int, names: List<Text>, amount: Int? = none }
+
+// What a refusal lists of the edits behind it, which are given newest first.
+pub fn listed(causes: [Cause]) -> List<Cause> {
+  latest = causes.first_items(50)
+  if causes.all(it => it.amount is none) { return copy latest }
+  ranked = causes.sorted_by(it => (it.amount else panic("all have one"), it.revision)).reversed()
+  ranked.filter(it => latest.has(it) or ranked.first_items(50).has(it))
 }
 
 fn needs(failure: Failure, item: Item?) -> Bool { item is some(it) and failure.is_needed_by(it) }
