@@ -8,7 +8,6 @@
 - **Must the whole history be kept?** It is here, in memory, with no quota. A move that carries a full plan adds about 4.5 MB for good, so 160 of them fill a 1 GB server, which then refuses such edits. Each also adds about 0.02 s to every later failed replay, while other writers wait. The history could be archived, or limited for each team. It could also go in a table on disk, which bounds the memory, but is experimental and about twice as slow to search.
 - **May a team put another's preparation wherever it likes?** It can here, once that's linked to its activity: it moves the activity, unlinks the preparation, and moves the activity back. The plan still has to pass the replay. Forbidding that in one edit wouldn't stop it in three. Only asking the preparation's team would.
 - **What protects a portion between being sent and being frozen?** Nothing here. A team may edit it meanwhile, and the freeze is then refused until that team puts it back. So it's safer to freeze first and then send. A freeze could instead undo such edits.
-- **Are the latest 50 edits enough to explain a failure?** They're taken to be. But 50 tiny drains hide an older, huge one, and there's no way to ask for the rest. The largest could be listed first, or the list could have pages.
 
 ## What must always hold
 1. Every activity in the accepted plan has the equipment modes that it requires, from its start to its end.
@@ -18,6 +17,8 @@
 5. An accepted edit is never lost, or overwritten by someone who hadn't seen it. A refused edit changes nothing.
 6. A refusal names the first failure, and the edits behind it.
 7. A team edits only its own activities, and only the flight director freezes.
+8. A refusal for a level never leaves out the edit with the largest amount, and lists it first.
+9. A refusal never leaves out one of the latest 50 edits behind it.
 
 ## Other rules
 **The replay**
@@ -45,7 +46,8 @@
 - If an earlier plan had the needed mode at the moment of the failure, the edit that last took it away is listed, unless the latest plan has it again.
 - An edit since `base` is also listed if it changed an activity that the refused edit changes, or a link to one.
 - Each activity is judged by itself, and only at the moment of the failure. So if a need was moved earlier to reach that moment, the move is listed, and not the edit that added it.
-- A refusal lists the latest 50 such edits, newest first, and `has_more_edits` says if there are others. Each names its first 100 such activities, and `has_more_activities` says if there are others. The same goes for a conflict.
+- An edit's `amount` is a sum over the activities that it changed. For each, take the least that it pushes in any plan from that edit on, including the refused one, and subtract what it pushed just before the edit. Only results above 0 count. A charge's push toward a flat battery is negative, and an absent activity's is 0. So an edit that's listed only because it was unseen has an `amount` of 0.
+- A listed edit names its first 100 such activities, and `has_more_activities` says if there are others. Its `amount` counts them all. A conflict names activities in the same way.
 
 **Links**
 - A preparation is for one activity, which may be another team's, and has to end by the time that one starts.

@@ -82,6 +82,8 @@ A refusal has an `error` and a `message`:
 | 409 | `no_such_revision`, `cannot_thaw` | |
 | 403 | `not_yours`, `not_a_team`, `not_the_director` | `activity`, for the first |
 
+A conflict, a clash or an unmet requirement lists the latest 50 edits behind it, newest first. For `too_low` and `too_high`, each edit has an `amount`: how far it pushed the level toward that limit by the second of the failure, in joules or megabytes. Those refusals list the latest 50 and the 50 largest, each once, with the largest first. In a tie the newer edit wins. In every list, `has_more_edits` says whether any were left out.
+
 NOTES.md has the finer rules, and the open questions.
 
 ## What's proved, and what isn't

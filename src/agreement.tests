@@ -369,7 +369,7 @@ fn compare_long_history(seed: u64) -> Set<Text> {
       steps = List.filled_by(1 + rng.below(3), _ => random_level_step(edit rng, seen, team))
       world.try_edit(team, world.latest(), steps)
       if turn % 60 != 0 { continue }
-      for (battery, storage) in [(-10_000, 0), (10_000, 0), (0, -10_000), (0, 10_000)] {
+      for (battery, storage) in [(-10_000, 0), (10_000, 0), (0, -2000), (0, 2000)] {
         (name, job) = ("{team}-{rng.below(60)}", level_job(40, battery, storage))
         step: Step = if seen.has(name) { :revise(name, job) } else { :add(name, 4, job) }
         world.try_edit(team, world.latest() - rng.below(30), [step])

@@ -2,7 +2,8 @@
 //
 // An activity can have a share in a failure, and an edit is behind the failure if it raised such a
 // share and later edits haven't taken all of that back. So removing a warm-up or a charge counts,
-// just as adding a switch-off or a drain does.
+// just as adding a switch-off or a drain does. For a level, what's left of those rises is the
+// edit's amount.
 //
 // So is the edit that took away a mode that's needed, even if a later switch has taken its share.
 //
@@ -13,6 +14,7 @@ import ./history { Matches }
 import ./levels { Breach }
 import ./modes { Fault }
 import ./plan { Change }
+import ./ranking
 import ./replay { Failure }
 import ./rewind { Need, Rewind }
 import ./satellite { Mode }
@@ -73,14 +75,19 @@ fn plays(fault: Fault, part: Part, activity: Activity) -> Bool {
 // since then.
 type Tracer { failure: Failure, lowest: Map<(Name, Part), Int> = Map() }
 
+// How far the change raised a share, less what has been taken back since.
+fn Tracer.lasting_rise(edit self, name: Name, part: Part, change: Change) -> Int {
+  (before, after) = (share(@failure, part, change.before), share(@failure, part, change.after))
+  if before == after { return 0 }
+  edit lowest = @lowest.get_or_insert((name, part), after)
+  lowest = min(lowest, after)
+  max(lowest - before, 0)
+}
+
 fn Tracer.is_behind(edit self, name: Name, change: Change) -> Bool {
   var is_behind = false
   for part in parts {
-    (before, after) = (share(@failure, part, change.before), share(@failure, part, change.after))
-    if before == after { continue }
-    edit lowest = @lowest.get_or_insert((name, part), after)
-    lowest = min(lowest, after)
-    if lowest > before { is_behind = true }
+    if @lasting_rise(name, part, change) > 0 { is_behind = true }
   }
 
   is_behind
@@ -92,6 +99,15 @@ pub data Blame { proposed: List<Name>, accepted: Matches }
 pub fn find(saved: State, base: Revision, proposed: Map<Name, Change>, failure: Failure) -> Blame {
   var tracer = Tracer { failure }
   names = proposed.filter((name, change) => tracer.is_behind(name, change)).keys().sorted()
+  if failure is :breach(_) {
+    ranked = ranking.search(saved, (revision, name, change) => {
+      rise = tracer.lasting_rise(name, :level, change)
+      if rise > 0 or (revision > base and redirects(name, change, proposed)) { rise } else { none }
+    })
+
+    return Blame { proposed: names, accepted: ranked }
+  }
+
   var rewind = unmet_need(failure).map(need => Rewind(need, saved.activities.all().values()))
   accepted = history.search(saved, 0, (revision, changes) => {
     takers = if edit rewind is some(it) { it.undo(changes) } else { Set<Name>() }

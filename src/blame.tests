@@ -124,11 +124,11 @@ test "a flat battery names the drains before it, and the charge that was removed
     accept("power", [remove("charge")])
     reply = submit("imaging", [add("scan", 300, 150, `"battery_rate":-1000`)], base: 2)
     expect reply.int_at("failure.at") == 411
-    expect blamed(reply) == `["scan"] 5 power: charge, 1 communications: talk`
+    expect blamed(reply) == `["scan"] 1 communications: talk (190000), 5 power: charge (100000)`
   })
 }
 
-test "only the latest 50 edits are listed, and the refusal says if there are more" {
+test "of equal amounts the latest 50 are listed, and the refusal says if there are more" {
   with_server(() => {
     overflow = add("big", 100, 7, `"storage_rate":10000`)
     for count in 1..=51 {
@@ -139,6 +139,18 @@ test "only the latest 50 edits are listed, and the refusal says if there are mor
       expect reply.int_at("edits.size") == 50 and reply.int_at("edits.0.revision") == count
       expect reply.json_at("has_more_edits") == "{count > 50}"
     }
+  })
+}
+
+test "a conflict or an unmet requirement lists just the latest 50 edits, with no amounts" {
+  (count, operation) = (each(50, 51), each(move("photo", 0), revise("photo", 30, needs_heater)))
+  with_server(() => {
+    accept("imaging", [add("photo", 100, 30)])
+    for start in 1..=count { accept("imaging", [move("photo", start)]) }
+    reply = submit("imaging", [operation], base: 1)
+    expect edits_behind(reply)
+      == List.filled_by(50, i => "{count + 1 - i} imaging: photo").join(", ")
+    expect reply.json_at("has_more_edits") == "{count > 50}"
   })
 }
 

@@ -3,7 +3,8 @@ import ./activity { Name }
 import ./plan { Change }
 import ./state { Revision, State }
 
-// Every use of the battery since the start may be behind a flat one, so only the latest are listed.
+// Any number of edits may be behind a refusal, so it lists this many of the latest. For a level, it
+// also lists this many of the largest.
 pub const max_listed = 50
 
 // One move may carry the whole plan, so only some of an edit's activities are named.
@@ -11,10 +12,16 @@ const max_named = 100
 
 type Names = List<Name> where it.size <= max_named
 
-// An accepted edit, and those of its activities that a search picked.
-pub data Match { revision: Revision, activities: Names, has_more: Bool }
+// An accepted edit, and those of its activities that a search picked. If a level failed, `amount`
+// is how far the edit pushed it toward its limit.
+pub data Match { revision: Revision, activities: Names, has_more: Bool, amount: Int }
 
-// `edits` has the newest first, and `has_more` says that older ones were left out.
+pub fn Match.new(revision: Revision, picked: [Name], amount: Int = 0) -> Match {
+  activities = copy picked.first_items(max_named)
+  Match { revision, activities, has_more: picked.size > max_named, amount }
+}
+
+// `edits` is in the order that a refusal lists them, and `has_more` says that others were left out.
 pub data Matches { edits: List<Match>, has_more: Bool }
 
 // Offers `picks` the changes of each edit after the revision `after`, from the newest edit to the
@@ -30,8 +37,7 @@ pub fn search(
     picked = picks(revision, changes)
     if picked.is_empty() { continue }
     if edits.size == max_listed { return Matches { edits, has_more: true } }
-    activities = copy picked.first_items(max_named)
-    edits.push(Match { revision, activities, has_more: picked.size > max_named })
+    edits.push(Match(revision, picked))
   }
 
   Matches { edits, has_more: false }

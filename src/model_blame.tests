@@ -8,7 +8,9 @@ import ./model_replay { Failure }
 pub fn is_behind(failure: Failure, name: Text, before: Items, since: [Items]) -> Bool {
   was = before.get(name)
   later = since.map(items => items.get(name))
-  if failure.kind is :breach(_) { return later.all(now => push(failure, now) > push(failure, was)) }
+  if failure.kind is :breach(_) {
+    return later.all(now => push(failure, now) > push(failure, was))
+  }
 
   added_need = not needs(failure, was) and later.all(now => needs(failure, now))
   added_switch = switched_to(failure, later[0]).any(mode => {

@@ -24,18 +24,20 @@ pub fn of_operation(refusal: Refusal) -> Response {
 
 data MatchView is Json {
   summary: Flat<EditSummary>,
+  amount: Int?,
   activities: List<Name>,
   has_more_activities: Bool,
 }
 
 data MatchesView is Json { edits: List<MatchView>, has_more_edits: Bool }
 
-fn matches_view(saved: State, matches: Matches) -> MatchesView {
+fn matches_view(saved: State, matches: Matches, has_amounts: Bool = false) -> MatchesView {
   edits = matches.edits.map(found => {
     accepted = saved.edits.get(found.revision) else panic("every change belongs to an edit")
     summary = views.edit_summary(found.revision, accepted)
     MatchView {
       summary: Flat(summary),
+      amount: if has_amounts { found.amount } else { none },
       activities: found.activities,
       has_more_activities: found.has_more,
     }
@@ -121,7 +123,7 @@ pub fn of_failure(saved: State, edited: Plan, failure: Failure, behind: Blame) -
     message: view.message(),
     failure: view,
     in_this_edit: behind.proposed,
-    accepted: Flat(matches_view(saved, behind.accepted)),
+    accepted: Flat(matches_view(saved, behind.accepted, has_amounts: failure is :breach(_))),
   }
 
   http.json(409, json.encode(body))
