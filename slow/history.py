@@ -7,7 +7,7 @@ import tempfile
 
 sys.dont_write_bytecode = True
 sys.path.append(os.path.join(os.path.dirname(__file__), "..", "test"))
-from largest import MAX_ACTIVITIES, call, edit, fill, name, start
+from largest import MAX_ACTIVITIES, call, edit, fill, flatten_battery, name, start
 
 
 def strain(last):
@@ -25,6 +25,8 @@ def strain(last):
     for each in refusals:
         assert each["edits"][0]["revision"] == latest and each["has_more_edits"]
         assert len(json.dumps(each)) < 1_000_000
+
+    flatten_battery(last, base=sent)
 
 
 with tempfile.TemporaryDirectory() as folder:

@@ -245,6 +245,19 @@ test "an edit that's listed only because it was unseen has an amount of 0" {
   })
 }
 
+test "an amount counts the activities that there's no room to name" {
+  with_server(() => {
+    accept("imaging", [add("photo", 1000, 1, battery(-7))])
+    accept("power", List.filled_by(100, i => add("warm-{i}", 990, 1, battery(-7))))
+    accept("power", List.filled_by(100, i => link("warm-{i}", "photo")))
+    accept("imaging", [move("photo", 10)])
+    reply = submit("communications", [add("pass", 100, 400, battery(-1000))])
+    expect reply.int_at("edits.size") == 1 and reply.int_at("edits.0.amount") == 707
+    expect reply.int_at("edits.0.activities.size") == 100
+    expect reply.json_at("edits.0.has_more_activities") == "true"
+  })
+}
+
 test "the refusal about the heater is just as README.md shows it" {
   with_server(() => {
     accept("power", [add("warm", 0, 60, "{heater_on},{battery(-40)}")])

@@ -72,6 +72,17 @@ def fill(last):
     in_batches([{"op": "link", "name": name(i), "prepares": name(i + 1)} for i in range(last)])
 
 
+def flatten_battery(last, base):
+    hungry = {"op": "revise", "name": name(last), "duration": 50, "battery_rate": -10_000}
+    refused = edit([hungry], 409, "a flat battery at the very end", base)
+    assert refused["failure"]["kind"] == "too_low" and refused["has_more_edits"]
+
+    # Each of the first 200 edits added 50 drains of 50,000 J. The rest have only linked and moved.
+    listed = [(each["revision"], each["amount"]) for each in refused["edits"]]
+    assert listed[:50] == [(200 - i, 2_500_000) for i in range(50)]
+    assert listed[50:] == [(unseen, 0) for unseen in range(revision, base, -1)][:50]
+
+
 def strain(last):
     moves = [{"op": "move", "name": name(last), "start": 10 * last + 2 + i} for i in range(100)]
     carried = edit(moves, label="100 moves that each carry the whole plan")
@@ -81,6 +92,7 @@ def strain(last):
     refused = edit([needy], 409, label="a failure at the very end")
     assert refused["failure"]["switched_by"] == [name(last - 1)]
     assert refused["edits"][0]["revision"] == revision
+    flatten_battery(last, base=revision - 1)
 
     assert edit(moves, 409, label="a conflict", base=0)["error"] == "conflict"
     call("power", f"/edits/{revision}", label="the largest edit")
