@@ -1,14 +1,5 @@
 # Notes
 
-## Open questions
-- **What should a move do if its preparation is frozen?** SPEC.md says that the preparation is carried along "unless that would alter the frozen portion". That could mean that the move is refused, or that the activity goes alone. It's refused here, so that nobody is parted from a preparation without knowing. To go alone, unlink the preparation in the same edit.
-- **Is overcharging a failure?** It is here, and so is sending down more data than is stored. A real battery would stop charging when full, but SPEC.md only says that both stay within their limits.
-- **Can a freeze be undone?** Not here, since what was sent can't be called back. So a freeze with a mistyped time is final too.
-- **Is the sequence finite?** It's taken to be. Frozen activities count toward the plan's 20,000 and are never archived, so a longer mission needs a new sequence, which begins from the satellite's first state. One team can use up all 20,000.
-- **Must the whole history be kept?** It is here, in memory, with no quota. A move that carries a full plan adds about 4.5 MB for good, so 160 of them fill a 1 GB server, which then refuses such edits. Each also adds about 0.02 s to every later failed replay, while other writers wait. The history could be archived, or limited for each team. It could also go in a table on disk, which bounds the memory, but is experimental and about twice as slow to search.
-- **May a team put another's preparation wherever it likes?** It can here, once that's linked to its activity: it moves the activity, unlinks the preparation, and moves the activity back. The plan still has to pass the replay. Forbidding that in one edit wouldn't stop it in three. Only asking the preparation's team would.
-- **What protects a portion between being sent and being frozen?** Nothing here. A team may edit it meanwhile, and the freeze is then refused until that team puts it back. So it's safer to freeze first and then send. A freeze could instead undo such edits.
-
 ## What must always hold
 1. Every activity in the accepted plan has the equipment modes that it requires, from its start to its end.
 2. Battery and storage are within their limits at every second of the accepted plan.
@@ -27,6 +18,7 @@
 - Two activities that both start, or both end, in one second clash if they switch the same equipment to different modes.
 - A failure's `since` is the latest switch of its equipment, even one to the mode that it was already in.
 - A level's failure is at the first whole second at which it's outside its limits. In a tie, levels come before equipment, each in the order of README.md's table.
+- Overcharging, and sending down more than is stored, are failures for any activity that can be written today.
 - Equipment draws nothing by being on, and pointing at the sun charges nothing. Only rates change the levels.
 - Only the plan at the end of an edit is replayed, so one operation may break what a later one mends.
 
@@ -52,16 +44,22 @@
 **Links**
 - A preparation is for one activity, which may be another team's, and has to end by the time that one starts.
 - Only the preparation's team links it, and either team may unlink it.
+- Linking a preparation is its team's consent to the other team's moving it, even by move, unlink and move back.
+- A move whose preparation is frozen is refused. To go alone, unlink the preparation earlier in the same edit.
 - Removing an activity leaves its preparations in the plan, unlinked.
 
 **Freezing**
 - An activity is frozen, as a whole, if it starts before `frozen_until`. Its link isn't sent to the spacecraft, and can still change.
-- A freeze is refused while what starts before `until` differs from how it was at `base`, since the spacecraft wouldn't have that. The refusal lists the edits to the activities that differ, and once those are put back, the freeze goes through.
+- A freeze is refused while what starts before `until` differs from how it was at `base`, since that's the revision that the spacecraft gets. The refusal lists the edits to the activities that differ, and once those are put back, the freeze goes through.
+- A freeze is final, even one with a mistyped time.
+- The director freezes first and then sends.
 - A freeze makes no revision. It's written in the server's log.
 - The flight director doesn't edit. Everyone with a token reads everything.
 
 **Sizes**
-- A plan has at most 20,000 activities, an edit 100 operations, and a note 1,000 characters.
+- The sequence is finite, with at most 20,000 activities and no archive. Frozen ones count, and one team can use them all. A longer mission needs a new sequence, which begins from the satellite's first state.
+- The whole history is kept in memory, with no quota.
+- An edit has at most 100 operations, and a note 1,000 characters.
 - A name is 1 to 64 lower-case letters, digits, hyphens or underscores.
 - A start is 0 to 10,000,000,000, a duration 1 to 100,000,000, and a rate -10,000 to 10,000. `at` and `until` have the same range as a start.
 - An edit with an unknown field gets 400.

@@ -1,6 +1,6 @@
 # Satellite activity sequence
 
-An HTTP service where the imaging, power and communications teams edit one timed plan for a made-up satellite. It merges each edit into the latest plan, and replays the satellite's modes, battery and storage. If something would fail, it refuses the edit, and returns the first failure and the edits behind it. The flight director freezes what has been sent to the spacecraft.
+An HTTP service where the imaging, power and communications teams edit one timed plan for a made-up satellite. It merges each edit into the latest plan, and replays the satellite's modes, battery and storage. If something would fail, it refuses the edit, and returns the first failure and the edits behind it. The flight director freezes a portion first, and then sends it to the spacecraft, since teams can edit it until it's frozen. A freeze is final.
 
 ## Running it
 
@@ -36,6 +36,21 @@ Once the warm-up is linked to the photo, it moves with it, until it's frozen:
     call imaging /edits '{"base":4,"operations":[{"op":"move","name":"photo","start":500}]}'
     call radio '/status?at=410'
 
+Linking a preparation is its team's consent to the other team's moving it. That team can put it anywhere that passes the replay, even without its activity: it moves the activity, unlinks the preparation, and moves the activity back.
+
+### What the history costs
+
+The whole history is kept in memory, with no quota, and never shrinks. It grows with each activity that an edit changes, including those that it carries. STET_MEMORY sets the server's memory limit, as in `STET_MEMORY=2G`, and the data may use three quarters of that. A failed replay may read the whole history, and one for a level always does, while other writers wait.
+
+| Measured after | Memory | Disk | A refusal for a level |
+|-|-|-|-|
+| Ordinary use: 100,000 edits of one activity each, with no notes | 24 MB | 26 MB | 0.1 s |
+| At worst: 138 moves that each carry a full plan, with the longest names | 750 MB | 1.5 GB | 2 s |
+
+So one team can fill a 1 GB server for good with about 140 small requests. It then refuses such edits, and takes 10 s to restart. The only remedy is more memory.
+
+A history can also outgrow the 20 s of CPU and 256 MB that one edit may use. An edit that fails its replay is then still refused, but with 422 `over_cpu` or 413 `over_memory` in place of the explanation. Extrapolating, the first takes about 1,000 moves of a full plan. The second takes about 2 million different names that have used the level that fails.
+
 ## The satellite
 
 | Part | Modes or limits | At first |
@@ -59,7 +74,7 @@ An activity has a `name`, a `start` and a `duration`, in whole seconds from the 
 | `POST /edits` | A team sends `base` (the revision that it saw), `operations` and an optional `note`. Returns the new revision and its changes |
 | `GET /edits?after=0&limit=100` | The accepted edits, oldest first |
 | `GET /edits/REVISION` | One edit, with each activity before and after |
-| `POST /freeze` | The director sends `base` (the revision that was sent) and `until` |
+| `POST /freeze` | The director sends `base` (the revision to be sent) and `until` |
 | `GET /healthz` | Whether it's up. Only this needs no token |
 
 Each operation has an `op` and an activity's `name`. An edit's operations take effect in order, all or none. To retry one safely, send an `idempotency-key` header.

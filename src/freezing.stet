@@ -1,4 +1,4 @@
-// The route by which the flight director freezes what has been sent to the spacecraft.
+// The route by which the flight director freezes what's to be sent to the spacecraft.
 import error
 import json { Json }
 import server/http { Request, Response, SignedIn }
@@ -15,7 +15,7 @@ pub fn add_routes(edit router: http.Router<Text>) {
   router.with(http.Options { cpu: 20s }, group => group.write("POST /freeze", freeze_plan))
 }
 
-// `base` is the revision that was sent.
+// `base` is the revision to be sent.
 data Freeze is Json { base: Revision, until: Second }
 data FrozenView is Json { revision: Revision, frozen_until: Second }
 
@@ -42,7 +42,7 @@ spec fn part_sent(activity: Activity?, until: Second) -> (Second, Work)? {
   if activity is some(it) and it.start < until { (it.start, it.work) } else { none }
 }
 
-// Returns the edits that keep the frozen portion from being what the spacecraft has, if any do.
+// Returns the edits that keep the frozen portion from being what the spacecraft gets, if any do.
 fn try_freeze(edit state: State, sent: Freeze) -> Matches? {
   claim succeeds
 

@@ -106,6 +106,13 @@ test "only a preparation's team links it, and a third team can't unlink it" {
   expect outcome(linked_plan(0), :communications, [unlink("warm")]) == "warm: not_yours"
 }
 
+test "a link lets the other team move a preparation, even by move, unlink and move back" {
+  start = linked_plan(0).activities["focus"].start
+  operations = [move("focus", start - 30), unlink("warm"), move("focus", start)]
+  plan = linked_plan(0).edited(:imaging, operations)
+  expect plan.activities["warm"].start == 20 and plan.activities["focus"].start == start
+}
+
 test "removing an activity leaves its preparations, unlinked" {
   plan = linked_plan(51).edited(:imaging, [remove("focus")])
   expect plan.activities["warm"].start == 50 and plan.activities["warm"].prepares is none
