@@ -1,5 +1,8 @@
 # Notes
 
+## Open questions
+- **Should an edit's charges count against its drains in `amount`?** They don't, since each activity is judged by itself. So an edit that adds a drain of 300,000 J and an equal charge has an `amount` of 300,000, though it leaves the battery as it was. 50 of those push a real drain of 290,000 J off the list.
+
 ## What must always hold
 1. Every activity in the accepted plan has the equipment modes that it requires, from its start to its end.
 2. Battery and storage are within their limits at every second of the accepted plan.

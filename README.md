@@ -126,10 +126,15 @@ It's also proved that a save that changes the plan leaves each preparation endin
 - An edit is refused only if it has a conflict, an operation is forbidden, a preparation is late, or the replay fails. A refused edit changes nothing. The reason that's found for refusing an operation is true of the first one that can't be done.
 - A freeze that isn't a thaw goes through exactly when the activities that start before `until` have the names, times and work that they had at its base, going by the history.
 
+**Proved of the list that's chosen for `too_low` or `too_high`,** from the edits and amounts that were found:
+- The edit with the largest amount is listed first, and the rest follow by amount, the newer first in a tie.
+- The latest 50 and the 50 largest are all listed, each once, and there are 100 at most.
+- It's marked as having more exactly when an edit is left out.
+
 **Only tested:**
-- What a refusal says beyond that: which of several true reasons it gives, the edits that a conflict lists, `needed_by` and `switched_by`, and the edits behind a failure.
+- What a refusal says beyond that: which of several true reasons it gives, the edits that a conflict lists, `needed_by` and `switched_by`, finding the edits behind a failure and their amounts, and that a level lists none beyond the latest and the largest.
 - Sign-in, reading requests and writing replies, and surviving crashes, retries and races.
 
-The server is compared with a plain model on random edits and freezes, by all three teams and on the whole satellite. That compares the plan, each refusal's code, every field of a failure, and the edits that are listed, name for name. A script runs the built program on a full plan. There an ordinary edit takes about 0.02 s, and 100 moves that each carry the whole plan about 2 s.
+The server is compared with a plain model on random edits and freezes, by all three teams and on the whole satellite. That compares the plan, each refusal's code, every field of a failure, and the edits that are listed, name for name and with their amounts. Some of its histories have more edits behind each limit than can be listed. A script runs the built program on a full plan. There an ordinary edit takes about 0.02 s, and 100 moves that each carry the whole plan about 2 s.
 
-`PROGRAM=tmp/main PORT=8081 slow/history.py` tries the refusals on a history of over a million changes, where each takes 1 to 2 s. It runs for about a minute, so `stet test` leaves it out.
+`PROGRAM=tmp/main PORT=8081 slow/history.py` tries the refusals on a history of over a million changes, where each takes 1 to 3 s. It runs for about a minute, so `stet test` leaves it out.
