@@ -1,7 +1,7 @@
 # Notes
 
 ## Open questions
-- **Should an edit's charges count against its drains in `amount`?** They don't, since each activity is judged by itself. So an edit that adds a drain of 300,000 J and an equal charge has an `amount` of 300,000, though it leaves the battery as it was. 50 of those push a real drain of 290,000 J off the list.
+None.
 
 ## What must always hold
 1. Every activity in the accepted plan has the equipment modes that it requires, from its start to its end.
@@ -13,15 +13,18 @@
 7. A team edits only its own activities, and only the flight director freezes.
 8. A refusal for a level never leaves out the edit with the largest amount, and lists it first.
 9. A refusal never leaves out one of the latest 50 edits behind it.
+10. What a tapering rate held back is never available later, and tapering never hides a flat battery or full storage.
+11. A refusal for a level always names at least one activity of the refused edit, and no `amount` counts anything from before `since`.
+12. Where no activity has ever tapered, every answer is as it would be without tapering, apart from the fields `tapers`, `unused` and a level's `since`.
 
 ## Other rules
 **The replay**
 - In one second, the activities that end make their switches first, then those that start make theirs, and then the starters' requirements apply. So an activity may switch on what it needs itself.
 - Switching off and back on in one second interrupts an activity that's running through that second.
 - Two activities that both start, or both end, in one second clash if they switch the same equipment to different modes.
-- A failure's `since` is the latest switch of its equipment, even one to the mode that it was already in.
+- An unmet requirement's `since` is the latest switch of its equipment, even one to the mode that it was already in.
 - A level's failure is at the first whole second at which it's outside its limits. In a tie, levels come before equipment, each in the order of README.md's table.
-- Overcharging, and sending down more than is stored, are failures for any activity that can be written today.
+- In each second, the ordinary rates apply in full. The tapering rates together then give as much as they can, without taking the battery above 500,000 or storage below 0, and the level is checked after that. So ordinary rates can still overcharge, or send down more than is stored.
 - Equipment draws nothing by being on, and pointing at the sun charges nothing. Only rates change the levels.
 - Only the plan at the end of an edit is replayed, so one operation may break what a later one mends.
 
@@ -31,7 +34,7 @@
 - If several preparations are in the way, or one piece of equipment fails in several ways at once, the refusal gives one of them.
 
 **Merging**
-- An activity's time, its work and its link are merged separately. An operation conflicts if the one that it sets has changed since `base`, even if it was changed back, or by the same team. A removal conflicts with any change, and with a new link to the activity, which it would undo. A link conflicts with the removal of its target.
+- An activity's time, its work and its link are merged separately, and `tapers` is part of its work. An operation conflicts if the one that it sets has changed since `base`, even if it was changed back, or by the same team. A removal conflicts with any change, and with a new link to the activity, which it would undo. A link conflicts with the removal of its target.
 - A move carries the preparations that are linked in the latest plan, even those that its author hadn't seen.
 - A link doesn't conflict with a move of its target, and doesn't move the preparation to catch up.
 - A retry with the same `idempotency-key`, within a day, gets the first reply. If that was too large to keep, as when thousands of activities were carried, it gets 409 `already_done`. A team's tokens share their keys.
@@ -41,7 +44,10 @@
 - If an earlier plan had the needed mode at the moment of the failure, the edit that last took it away is listed, unless the latest plan has it again.
 - An edit since `base` is also listed if it changed an activity that the refused edit changes, or a link to one.
 - Each activity is judged by itself, and only at the moment of the failure. So if a need was moved earlier to reach that moment, the move is listed, and not the edit that added it.
+- The failing second of a level is the one that ends at `at`. Its `since` is the end of the latest second before that one in which some of the level's rates were held back, or 0 if there's none. For a flat battery or full storage, that's in the refused plan. For an overcharge or storage below 0, it's in the latest accepted plan.
+- An activity's push counts the seconds from `since` to `at`, at its rates as written, and that one span is used for every version of it. In an overcharge or storage below 0, a tapering rate pushes nothing in the failing second.
 - An edit's `amount` is a sum over the activities that it changed. For each, take the least that it pushes in any plan from that edit on, including the refused one, and subtract what it pushed just before the edit. Only results above 0 count. A charge's push toward a flat battery is negative, and an absent activity's is 0. So an edit that's listed only because it was unseen has an `amount` of 0.
+- An edit's charges don't count against its drains in `amount`. One that adds a drain of 300,000 J and an equal charge has an `amount` of 300,000.
 - A listed edit names its first 100 such activities, and `has_more_activities` says if there are others. Its `amount` counts them all. A conflict names activities in the same way.
 
 **Links**
