@@ -25,6 +25,7 @@ pub data Work {
   on_end: Modes = Modes {},
   battery_rate: Rate = 0,
   storage_rate: Rate = 0,
+  tapers: Bool = false,
 }
 
 pub Work is Json

@@ -1,7 +1,7 @@
 import server/scenarios { Reply }
 import ./helpers {
-  accept, add, edits_behind, heater_off, heater_on, link, move, needs_heater, remove, revise,
-  submit, unlink, with_server,
+  accept, add, battery, edits_behind, heater_off, heater_on, link, move, needs_heater, remove,
+  revise, storage, submit, unlink, with_server,
 }
 
 with scenarios
@@ -153,9 +153,6 @@ test "a conflict or an unmet requirement lists just the latest 50 edits, with no
     expect reply.json_at("has_more_edits") == "{count > 50}"
   })
 }
-
-fn battery(rate: Int) -> Text { "\"battery_rate\":{rate}" }
-fn storage(rate: Int) -> Text { "\"storage_rate\":{rate}" }
 
 // Makes an edit for each second, in which communications takes `joules`. Each activity is named
 // after its revision.

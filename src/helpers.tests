@@ -41,6 +41,9 @@ pub const heater_on: Str = `"on_end":{"heater":"on"}`
 pub const heater_off: Str = `"on_start":{"heater":"off"}`
 pub const needs_heater: Str = `"requires":{"heater":"on"}`
 
+pub fn battery(rate: Int) -> Text { "\"battery_rate\":{rate}" }
+pub fn storage(rate: Int) -> Text { "\"storage_rate\":{rate}" }
+
 pub fn proposal(base: Int, operations: [Text]) -> Text {
   "\{\"base\":{base},\"operations\":[{operations.join(",")}]}"
 }

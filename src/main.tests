@@ -26,7 +26,7 @@ test "accepted edits are shown in order of time, and survive a crash" {
     expect timeline() == "warm@0 photo@60"
     expect client("power").get("/plan").json_at("activities.1")
       == `{"name":"photo","team":"imaging","start":60,"duration":40,"requires":{"heater":"on"},`
-        + `"on_start":{},"on_end":{},"battery_rate":0,"storage_rate":0}`
+        + `"on_start":{},"on_end":{},"battery_rate":0,"storage_rate":0,"tapers":false}`
   })
 }
 
@@ -83,6 +83,8 @@ test "a malformed edit gets 400, so a misspelled requirement is never dropped" {
       add("a", 0, 1, `"on_end":{"pointing":"off"}`),
       add("a", 0, 1, `"battery_rate":10001`),
       add("a", 0, 1, `"battery_rate":1.5`),
+      add("a", 0, 1, `"tapers":"yes"`),
+      add("a", 0, 1, `"tapers":null`),
       add("a", 0, 1, `"team":"power"`),
       add("a", -1, 1),
       add("a", 0, 0),

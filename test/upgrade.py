@@ -1,0 +1,37 @@
+#!/usr/bin/env python3
+"""Opens data that was saved before activities could taper, and expects the same answers.
+
+before-tapering/ has a data folder that the program wrote back then, and its answers about it.
+"""
+import json
+import os
+import sys
+import tarfile
+
+sys.dont_write_bytecode = True
+from largest import call, start
+
+FOLDER = os.path.join(os.path.dirname(__file__), "before-tapering")
+
+
+def with_new_fields(old):
+    if "duration" in old:
+        return {**old, "tapers": False}
+    return old
+
+
+with open(os.path.join(FOLDER, "answers.json")) as file:
+    answers = json.load(file, object_hook=with_new_fields)
+with tarfile.open(os.path.join(FOLDER, "data.tar.gz")) as archive:
+    archive.extractall()
+
+server = start()
+try:
+    for path, answer in answers.items():
+        assert call("power", path) == answer, path
+
+    longer = {"op": "revise", "name": "sun", "duration": 1010, "battery_rate": 100, "tapers": True}
+    [change] = call("power", "/edits", {"base": 3, "operations": [longer]}, 201)["changes"]
+    assert (change["before"]["tapers"], change["after"]["tapers"]) == (False, True)
+finally:
+    server.kill()
