@@ -42,3 +42,11 @@ pub fn Activity.rate(self, resource: Resource) -> Rate {
     :storage => @work.storage_rate
   }
 }
+
+// Only a charge or a downlink can taper.
+pub fn Activity.is_tapering(self, resource: Resource) -> Bool {
+  @work.tapers and match resource {
+    :battery => @work.battery_rate > 0
+    :storage => @work.storage_rate < 0
+  }
+}

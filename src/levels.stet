@@ -2,15 +2,39 @@
 import ./activity { Activity, Rate, Work }
 import ./satellite { Resource }
 
-// The level when `second` seconds have passed. The claims use this definition.
-pub spec fn level(activities: [Activity], resource: Resource, second: Int) -> Int {
-  resource.initial + activities.sum(activity => added(activity, resource, second))
+// The claims use the definitions from here to `is_within_limits`. They go a second at a time, and
+// name a second by the time at which it ends.
+
+spec fn written_rate(work: Work, resource: Resource) -> Int {
+  if resource is :battery { work.battery_rate } else { work.storage_rate }
 }
 
-spec fn added(activity: Activity, resource: Resource, second: Int) -> Int {
-  Work { duration, battery_rate, storage_rate, .. } = activity.work
-  rate = if resource is :battery { battery_rate } else { storage_rate }
-  rate * min(max(second - activity.start, 0), duration)
+spec fn tapers(work: Work, resource: Resource) -> Bool {
+  work.tapers and if resource is :battery { work.battery_rate > 0 } else { work.storage_rate < 0 }
+}
+
+spec fn rate_in(activity: Activity, resource: Resource, second: Int) -> Int {
+  Activity { start, work, .. } = activity
+  if start < second <= start + work.duration { written_rate(work, resource) } else { 0 }
+}
+
+spec fn ordinary_rates(activities: [Activity], resource: Resource, second: Int) -> Int {
+  activities.sum(it => if tapers(it.work, resource) { 0 } else { rate_in(it, resource, second) })
+}
+
+spec fn tapering_rates(activities: [Activity], resource: Resource, second: Int) -> Int {
+  activities.sum(it => if tapers(it.work, resource) { rate_in(it, resource, second) } else { 0 })
+}
+
+// The level when `second` seconds have passed.
+pub spec fn level(activities: [Activity], resource: Resource, second: Int) -> Int {
+  if second <= 0 { return resource.initial }
+  ordinary = level(activities, resource, second - 1) + ordinary_rates(activities, resource, second)
+  in_full = ordinary + tapering_rates(activities, resource, second)
+  match resource {
+    :battery => max(ordinary, min(in_full, resource.highest))
+    :storage => min(ordinary, max(in_full, resource.lowest))
+  }
 }
 
 pub spec fn is_within_limits(activities: [Activity], resource: Resource, second: Int) -> Bool {
@@ -19,57 +43,22 @@ pub spec fn is_within_limits(activities: [Activity], resource: Resource, second:
 
 // What one activity has added to the level when `second` seconds have passed.
 pub fn added_by(activity: Activity, resource: Resource, second: Size) -> Int {
-  claim result == added(activity, resource, second)
-
   activity.rate(resource) * (second - activity.start).clamp(0, activity.work.duration)
 }
 
 pub fn level_at(activities: [Activity], resource: Resource, second: Size) -> Int {
   claim result == level(activities, resource, second)
 
-  resource.initial + activities.sum(activity => added_by(activity, resource, second))
+  stretch = stretches(activities, resource).first_where(it => second <= it.end)
+    else panic("the last stretch never ends")
+  stretch.level_at(second)
 }
 
 // A level that's outside its limits.
 pub data Breach { resource: Resource, second: Size, level: Int }
 
-// From `second` on, the level changes by `rate` more in each second than it did before.
-data Bend { second: Int, rate: Rate }
-
-// What a bend has added to the level by `second`.
-spec fn Bend.added(self, second: Int) -> Int { @rate * max(second - @second, 0) }
-
-fn bends_in_order(activities: [Activity], resource: Resource) -> List<Bend> {
-  claim every i in 0..result.size { result[i].second >= 0 }
-  claim every j in 0..result.size {
-    every i in 0..j { result[i].second <= result[j].second }
-  }
-
-  claim result.sum(bend => bend.rate) == 0
-  claim every second: Int {
-    level(activities, resource, second) == resource.initial + result.sum(bend => bend.added(second))
-  }
-
-  var bends = List<Bend>()
-  for done, activity in activities {
-    invariant every second: Int {
-      bends.sum(bend => bend.added(second))
-        == activities[..done].sum(each => added(each, resource, second))
-    }
-
-    rate = activity.rate(resource)
-    if rate != 0 {
-      bends.push(Bend { second: activity.start, rate })
-      bends.push(Bend { second: activity.end(), rate: -rate })
-    }
-  }
-
-  bends.sort_by_int(bend => bend.second)
-  bends
-}
-
-// Between two bends the level moves in a straight line, so this jumps from one to the next, and
-// divides to find where the line would cross a limit.
+// Along a stretch the level moves in a straight line, so this divides to find where that would
+// cross a limit.
 pub fn first_breach(activities: [Activity], resource: Resource) -> Breach? {
   claim every second: Int {
     is_within_limits(activities, resource, second)
@@ -83,53 +72,74 @@ pub fn first_breach(activities: [Activity], resource: Resource) -> Breach? {
       and not is_within_limits(activities, resource, breach.second)
   }
 
-  bends = bends_in_order(activities, resource)
-  var now = 0, current = resource.initial, rate = 0
-  for done, bend in bends {
-    invariant now == if done == 0 { 0 } else { bends[done - 1].second }
-    invariant rate == bends[..done].sum(each => each.rate)
-    invariant current == level(activities, resource, now)
-    invariant every second: Int {
-      if second <= now { is_within_limits(activities, resource, second) }
+  for stretch in stretches(activities, resource) {
+    if stretch.rate == 0 { continue }
+    limit = if stretch.rate > 0 { resource.highest } else { resource.lowest }
+    second = stretch.start + (limit - stretch.level) / stretch.rate + 1
+    if second <= stretch.end {
+      return Breach { resource, second, level: stretch.level_at(second) }
     }
-
-    prove every second in now..=bend.second {
-      level(activities, resource, second) == current + rate * (second - now)
-    } by {
-      is_straight(bends, done, now, second)
-    }
-
-    if rate != 0 {
-      room = if rate > 0 { resource.highest - current } else { current - resource.lowest }
-      too_long = room / rate.abs() + 1
-      if too_long <= bend.second - now {
-        return Breach { resource, second: now + too_long, level: current + rate * too_long }
-      }
-    }
-
-    current += rate * (bend.second - now)
-    now = bend.second
-    rate += bend.rate
-  }
-
-  prove every second: Int {
-    if second >= now { level(activities, resource, second) == current }
-  } by {
-    if second >= now { is_straight(bends, bends.size, now, second) }
   }
 
   none
 }
 
-// No bend is between `from` and `to`, so only the rates of the earlier ones count.
-proof fn is_straight(bends: [Bend], passed: Int, from: Int, to: Int) {
-  require 0 <= passed <= bends.size and from <= to
-  require every i in 0..passed { bends[i].second <= from }
-  require every i in passed..bends.size { to <= bends[i].second }
-  claim bends.sum(bend => bend.added(to))
-    == bends.sum(bend => bend.added(from)) + bends[..passed].sum(bend => bend.rate) * (to - from)
+// From `start` to `end`, the level changes by `rate` in each second. It starts at `level`.
+data Stretch { start: Int, end: Int, level: Int, rate: Int }
 
-  if not bends.is_empty() {
-    is_straight(bends[..bends.size - 1], min(passed, bends.size - 1), from, to)
+fn Stretch.level_at(self, second: Int) -> Int { @level + @rate * (second - @start) }
+
+// Cuts all of time into stretches. There are only a few between one bend and the next, however far
+// apart those are.
+fn stretches(activities: [Activity], resource: Resource) -> List<Stretch> {
+  var found = List<Stretch>(), now = 0, current = resource.initial, ordinary = 0, tapering = 0
+  for bend in bends_in_order(activities, resource) {
+    while now < bend.second {
+      stretch = next_stretch(resource, now, current, ordinary, tapering, until: bend.second)
+      found.push(stretch)
+      now = stretch.end
+      current = stretch.level_at(now)
+    }
+
+    ordinary += bend.ordinary
+    tapering += bend.tapering
   }
+
+  found
+}
+
+// The tapering rates give the same in each second, for as long as another such second wouldn't take
+// the level across their limit.
+fn next_stretch(
+  resource: Resource,
+  start: Int,
+  current: Int,
+  ordinary: Int,
+  tapering: Int,
+  until: Int,
+) -> Stretch {
+  gap = resource.taper_limit() - current
+  given = (gap - ordinary).clamp(min(tapering, 0), max(tapering, 0))
+  rate = ordinary + given
+  end = if rate != 0 and gap / rate > 0 { min(start + gap / rate, until) } else { until }
+  Stretch { start, end, level: current, rate }
+}
+
+// At `second`, the totals of the ordinary and the tapering rates change by this much.
+data Bend { second: Int, ordinary: Rate = 0, tapering: Rate = 0 }
+
+// The last one is at the end of time, and changes nothing.
+fn bends_in_order(activities: [Activity], resource: Resource) -> List<Bend> {
+  var bends = List<Bend>()
+  for activity in activities {
+    rate = activity.rate(resource)
+    if rate == 0 { continue }
+    (ordinary, tapering) = if activity.is_tapering(resource) { (0, rate) } else { (rate, 0) }
+    bends.push(Bend { second: activity.start, ordinary, tapering })
+    bends.push(Bend { second: activity.end(), ordinary: -ordinary, tapering: -tapering })
+  }
+
+  bends.sort_by_int(bend => bend.second)
+  bends.push(Bend { second: Int.max_value() })
+  bends
 }

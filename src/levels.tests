@@ -41,3 +41,28 @@ test "storage starts empty, so there's nothing to send down" {
   expect first_breach([downlink], :storage) == Breach { resource: :storage, second: 6, level: -1 }
   expect first_breach([downlink], :battery) is none
 }
+
+fn tapering(start: activity.Second, duration: activity.Length, battery_rate: Rate) -> Activity {
+  Activity { team: :power, start, work: Work { duration, battery_rate, tapers: true } }
+}
+
+test "tapering rates share what room there is, and give part of a second's worth" {
+  both = [tapering(0, 100, 1000), tapering(0, 100, 2000)]
+  expect battery_breach(both) is none
+  expect [33, 34, 35, 101].map(at => level_at(both, :battery, at))
+    == [499_000, 500_000, 500_000, 500_000]
+}
+
+test "a tapering charge makes up for a drain while it runs, but keeps nothing for later" {
+  sun = tapering(0, 1000, 1000)
+  expect level_at([sun, drawing(500, 100, -1000)], :battery, 600) == 500_000
+  expect level_at([sun, drawing(500, 100, -1500)], :battery, 600) == 450_000
+  expect battery_breach([sun, drawing(1000, 400, -1000)]) is none
+  expect battery_breach([sun, drawing(1000, 401, -1000)]) == (1401, 99_000)
+}
+
+test "an ordinary charge still overcharges, and a drain never tapers" {
+  expect battery_breach([tapering(0, 100, 2000), drawing(0, 100, 1000)]) == (35, 501_000)
+  expect battery_breach([tapering(0, 100, 1000), drawing(0, 100, 2000)]) == (34, 501_000)
+  expect battery_breach([tapering(10, 301, -1000)]) == (311, 99_000)
+}

@@ -15,6 +15,7 @@ data Sketch {
   on_end: Power?,
   battery: Draw,
   storage: Draw,
+  tapers: Bool,
 }
 
 fn Sketch.modes(self, mode: Power?) -> Modes {
@@ -29,6 +30,7 @@ fn Sketch.activity(self) -> Activity {
     on_end: @modes(@on_end),
     battery_rate: @battery * 3000,
     storage_rate: @storage * 3000,
+    tapers: @tapers,
   }
 
   Activity { team: :power, start: @start, work }
@@ -52,10 +54,15 @@ fn slow_replay(sketches: [Sketch]) -> Int? {
       }
     }
 
+    var charge = 0, downlink = 0
     for each in sketches.filter(each => each.start <= now < each.start + each.duration) {
-      battery += each.battery * 3000
-      storage += each.storage * 3000
+      (joules, megabytes) = (each.battery * 3000, each.storage * 3000)
+      if each.tapers and joules > 0 { charge += joules } else { battery += joules }
+      if each.tapers and megabytes < 0 { downlink -= megabytes } else { storage += megabytes }
     }
+
+    if battery < 500_000 { battery = min(battery + charge, 500_000) }
+    if storage > 0 { storage = max(storage - downlink, 0) }
   }
 
   none

@@ -44,3 +44,11 @@ pub table Resource | lowest: Int | initial: Int | highest: Int {
 }
 
 pub Resource is Json
+
+// The limit at which tapering rates are held back.
+pub fn Resource.taper_limit(self) -> Int {
+  match self {
+    :battery => @highest
+    :storage => @lowest
+  }
+}
