@@ -37,6 +37,18 @@ pub spec fn level(activities: [Activity], resource: Resource, second: Int) -> In
   }
 }
 
+// How much less the rates gave in that second than is written.
+pub spec fn held_back(activities: [Activity], resource: Resource, second: Int) -> Int {
+  written = activities.sum(it => rate_in(it, resource, second))
+  given = level(activities, resource, second) - level(activities, resource, second - 1)
+  if resource is :battery { written - given } else { given - written }
+}
+
+pub spec fn unused(activities: [Activity], resource: Resource, second: Int) -> Int {
+  if second <= 0 { return 0 }
+  unused(activities, resource, second - 1) + held_back(activities, resource, second)
+}
+
 pub spec fn is_within_limits(activities: [Activity], resource: Resource, second: Int) -> Bool {
   resource.lowest <= level(activities, resource, second) <= resource.highest
 }
@@ -46,12 +58,16 @@ pub fn added_by(activity: Activity, resource: Resource, second: Size) -> Int {
   activity.rate(resource) * (second - activity.start).clamp(0, activity.work.duration)
 }
 
-pub fn level_at(activities: [Activity], resource: Resource, second: Size) -> Int {
-  claim result == level(activities, resource, second)
+// `unused` is the total that has been held back so far.
+pub data Reading { level: Int, unused: Int }
+
+pub fn reading_at(activities: [Activity], resource: Resource, second: Size) -> Reading {
+  claim result.level == level(activities, resource, second)
+  claim result.unused == unused(activities, resource, second)
 
   stretch = stretches(activities, resource).first_where(it => second <= it.end)
     else panic("the last stretch never ends")
-  stretch.level_at(second)
+  stretch.reading_at(second)
 }
 
 // A level that's outside its limits.
@@ -75,30 +91,35 @@ pub fn first_breach(activities: [Activity], resource: Resource) -> Breach? {
   for stretch in stretches(activities, resource) {
     if stretch.rate == 0 { continue }
     limit = if stretch.rate > 0 { resource.highest } else { resource.lowest }
-    second = stretch.start + (limit - stretch.level) / stretch.rate + 1
+    second = stretch.start + (limit - stretch.first.level) / stretch.rate + 1
     if second <= stretch.end {
-      return Breach { resource, second, level: stretch.level_at(second) }
+      return Breach { resource, second, level: stretch.reading_at(second).level }
     }
   }
 
   none
 }
 
-// From `start` to `end`, the level changes by `rate` in each second. It starts at `level`.
-data Stretch { start: Int, end: Int, level: Int, rate: Int }
+// In each second from `start` to `end`, the level changes by `rate`, and the same amount is held
+// back. `first` is the reading at `start`.
+data Stretch { start: Int, end: Int, first: Reading, rate: Int, held_back: Int }
 
-fn Stretch.level_at(self, second: Int) -> Int { @level + @rate * (second - @start) }
+fn Stretch.reading_at(self, second: Int) -> Reading {
+  seconds = second - @start
+  Reading { level: @first.level + @rate * seconds, unused: @first.unused + @held_back * seconds }
+}
 
 // Cuts all of time into stretches. There are only a few between one bend and the next, however far
 // apart those are.
 fn stretches(activities: [Activity], resource: Resource) -> List<Stretch> {
-  var found = List<Stretch>(), now = 0, current = resource.initial, ordinary = 0, tapering = 0
+  var found = List<Stretch>(), now = 0, ordinary = 0, tapering = 0
+  var current = Reading { level: resource.initial, unused: 0 }
   for bend in bends_in_order(activities, resource) {
     while now < bend.second {
       stretch = next_stretch(resource, now, current, ordinary, tapering, until: bend.second)
       found.push(stretch)
       now = stretch.end
-      current = stretch.level_at(now)
+      current = stretch.reading_at(now)
     }
 
     ordinary += bend.ordinary
@@ -113,16 +134,16 @@ fn stretches(activities: [Activity], resource: Resource) -> List<Stretch> {
 fn next_stretch(
   resource: Resource,
   start: Int,
-  current: Int,
+  first: Reading,
   ordinary: Int,
   tapering: Int,
   until: Int,
 ) -> Stretch {
-  gap = resource.taper_limit() - current
+  gap = resource.taper_limit() - first.level
   given = (gap - ordinary).clamp(min(tapering, 0), max(tapering, 0))
   rate = ordinary + given
   end = if rate != 0 and gap / rate > 0 { min(start + gap / rate, until) } else { until }
-  Stretch { start, end, level: current, rate }
+  Stretch { start, end, first, rate, held_back: (tapering - given).abs() }
 }
 
 // At `second`, the totals of the ordinary and the tapering rates change by this much.

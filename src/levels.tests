@@ -49,14 +49,14 @@ fn tapering(start: activity.Second, duration: activity.Length, battery_rate: Rat
 test "tapering rates share what room there is, and give part of a second's worth" {
   both = [tapering(0, 100, 1000), tapering(0, 100, 2000)]
   expect battery_breach(both) is none
-  expect [33, 34, 35, 101].map(at => level_at(both, :battery, at))
+  expect [33, 34, 35, 101].map(at => reading_at(both, :battery, at).level)
     == [499_000, 500_000, 500_000, 500_000]
 }
 
 test "a tapering charge makes up for a drain while it runs, but keeps nothing for later" {
   sun = tapering(0, 1000, 1000)
-  expect level_at([sun, drawing(500, 100, -1000)], :battery, 600) == 500_000
-  expect level_at([sun, drawing(500, 100, -1500)], :battery, 600) == 450_000
+  expect reading_at([sun, drawing(500, 100, -1000)], :battery, 600).level == 500_000
+  expect reading_at([sun, drawing(500, 100, -1500)], :battery, 600).level == 450_000
   expect battery_breach([sun, drawing(1000, 400, -1000)]) is none
   expect battery_breach([sun, drawing(1000, 401, -1000)]) == (1401, 99_000)
 }

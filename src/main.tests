@@ -126,8 +126,8 @@ test "the status shows the modes and levels at any second" {
     power = client("power")
     expect power.get("/status?at=9").body
       == `{"revision":1,"at":9,"modes":{"heater":"off","camera":"off","radio":"off","pointing":"sun"},`
-        + `"battery":{"level":400000,"lowest":100000,"highest":500000},`
-        + `"storage":{"level":0,"lowest":0,"highest":64000},"running":[]}`
+        + `"battery":{"level":400000,"lowest":100000,"highest":500000,"unused":0},`
+        + `"storage":{"level":0,"lowest":0,"highest":64000,"unused":0},"running":[]}`
 
     shown = [10, 29, 30, 99].map(at => {
       status = power.get("/status?at={at}")

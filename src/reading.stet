@@ -4,7 +4,7 @@ import json { Json }
 import server/http { Request, SignedIn }
 import server/verbs { Verbs }
 import ./activity { Activity, Name, Second }
-import ./levels
+import ./levels { Reading }
 import ./modes
 import ./satellite { Equipment, Mode, Resource }
 import ./state { database, Revision }
@@ -28,7 +28,7 @@ fn show_plan(_: SignedIn<Text>, request: Request) -> PlanView {
 }
 
 data When is http.Query { at: Second }
-data Gauge is Json { level: Int, lowest: Int, highest: Int }
+data Gauge is Json { level: Int, lowest: Int, highest: Int, unused: Int }
 
 data StatusView is Json {
   revision: Revision,
@@ -57,8 +57,8 @@ fn show_status(_: SignedIn<Text>, request: Request, when: When) -> StatusView {
 }
 
 fn gauge(activities: [Activity], resource: Resource, at: Second) -> Gauge {
-  level = levels.level_at(activities, resource, at)
-  Gauge { level, lowest: resource.lowest, highest: resource.highest }
+  Reading { level, unused } = levels.reading_at(activities, resource, at)
+  Gauge { level, lowest: resource.lowest, highest: resource.highest, unused }
 }
 
 type PageSize = Int where 1 <= it <= 1000

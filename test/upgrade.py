@@ -17,6 +17,8 @@ FOLDER = os.path.join(os.path.dirname(__file__), "before-tapering")
 def with_new_fields(old):
     if "duration" in old:
         return {**old, "tapers": False}
+    if "level" in old:
+        return {**old, "unused": 0}
     return old
 
 
@@ -30,8 +32,9 @@ try:
     for path, answer in answers.items():
         assert call("power", path) == answer, path
 
-    longer = {"op": "revise", "name": "sun", "duration": 1010, "battery_rate": 100, "tapers": True}
+    longer = {"op": "revise", "name": "sun", "duration": 2000, "battery_rate": 100, "tapers": True}
     [change] = call("power", "/edits", {"base": 3, "operations": [longer]}, 201)["changes"]
     assert (change["before"]["tapers"], change["after"]["tapers"]) == (False, True)
+    assert call("power", "/status?at=2500")["battery"]["unused"] == 97_600
 finally:
     server.kill()
