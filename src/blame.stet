@@ -2,8 +2,8 @@
 //
 // An activity can have a share in a failure, and an edit is behind the failure if it raised such a
 // share and later edits haven't taken all of that back. So removing a warm-up or a charge counts,
-// just as adding a switch-off or a drain does. For a level, what's left of those rises is the
-// edit's amount.
+// just as adding a switch-off or a drain does. For a level, the share is the activity's push, and
+// what's left of those rises is the edit's amount.
 //
 // So is the edit that took away a mode that's needed, even if a later switch has taken its share.
 //
@@ -11,9 +11,9 @@
 // does, as by unlinking a preparation that they expected to carry.
 import ./activity { Activity, Name }
 import ./history { Matches }
-import ./levels { Breach }
 import ./modes { Fault }
-import ./plan { Change }
+import ./plan { Change, Plan }
+import ./pushes { Span }
 import ./ranking
 import ./replay { Failure }
 import ./rewind { Need, Rewind }
@@ -24,36 +24,23 @@ import ./state { Revision, State }
 // its share is negative.
 type Part = level | need | switch(Mode) | remedy
 
-const parts: List<Part> = all_parts()
+const fault_parts: List<Part> = all_fault_parts()
 
-fn all_parts() -> List<Part> {
-  [Part.level, :need, :remedy] + Mode.all.map(mode => Part.switch(mode))
+fn all_fault_parts() -> List<Part> {
+  [Part.need, :remedy] + Mode.all.map(mode => Part.switch(mode))
 }
 
-pub fn needs(failure: Failure, activity: Activity) -> Bool { share(failure, :need, activity) > 0 }
+pub fn needs(failure: Failure, activity: Activity) -> Bool {
+  failure is :fault(fault) and plays(fault, :need, activity)
+}
 
 pub fn switches(failure: Failure, activity: Activity) -> Bool {
-  Mode.all.any(mode => share(failure, :switch(mode), activity) > 0)
+  failure is :fault(fault) and Mode.all.any(mode => plays(fault, :switch(mode), activity))
 }
 
-fn share(failure: Failure, part: Part, activity: Activity?) -> Int {
-  present = activity else return 0
-  match failure {
-    :breach(breach) => if part is :level { share_of_breach(breach, present) } else { 0 }
-    :fault(fault) => if not plays(fault, part, present) {
-      0
-    } else if part is :remedy {
-      -1
-    } else {
-      1
-    }
-  }
-}
-
-// How far the activity has pushed the level toward the limit that it passed.
-fn share_of_breach(breach: Breach, activity: Activity) -> Int {
-  added = levels.added_by(activity, breach.resource, breach.second)
-  if breach.level < breach.resource.lowest { -added } else { added }
+fn share(fault: Fault, part: Part, activity: Activity?) -> Int {
+  if not plays(fault, part, activity else return 0) { return 0 }
+  if part is :remedy { -1 } else { 1 }
 }
 
 fn plays(fault: Fault, part: Part, activity: Activity) -> Bool {
@@ -73,46 +60,71 @@ fn plays(fault: Fault, part: Part, activity: Activity) -> Bool {
 
 // It's shown changes from the newest to the oldest. `lowest` has the least that each share has been
 // since then.
-type Tracer { failure: Failure, lowest: Map<(Name, Part), Int> = Map() }
+type Tracer { lowest: Map<(Name, Part), Int> = Map() }
 
 // How far the change raised a share, less what has been taken back since.
-fn Tracer.lasting_rise(edit self, name: Name, part: Part, change: Change) -> Int {
-  (before, after) = (share(@failure, part, change.before), share(@failure, part, change.after))
+fn Tracer.lasting_rise(edit self, name: Name, part: Part, before: Int, after: Int) -> Int {
   if before == after { return 0 }
   edit lowest = @lowest.get_or_insert((name, part), after)
   lowest = min(lowest, after)
   max(lowest - before, 0)
 }
 
-fn Tracer.is_behind(edit self, name: Name, change: Change) -> Bool {
+fn Tracer.lasting_push(edit self, span: Span, name: Name, change: Change) -> Int {
+  @lasting_rise(name, :level, span.push(change.before), span.push(change.after))
+}
+
+fn Tracer.is_behind(edit self, fault: Fault, name: Name, change: Change) -> Bool {
   var is_behind = false
-  for part in parts {
-    if @lasting_rise(name, part, change) > 0 { is_behind = true }
+  for part in fault_parts {
+    (before, after) = (share(fault, part, change.before), share(fault, part, change.after))
+    if @lasting_rise(name, part, before, after) > 0 { is_behind = true }
   }
 
   is_behind
 }
 
 // The activities of the refused edit that are behind its failure, and the accepted edits that are.
-pub data Blame { proposed: List<Name>, accepted: Matches }
+// If a level failed, their pushes count from `since`.
+pub data Blame { proposed: List<Name>, accepted: Matches, since: Size = 0 }
 
-pub fn find(saved: State, base: Revision, proposed: Map<Name, Change>, failure: Failure) -> Blame {
-  var tracer = Tracer { failure }
-  names = proposed.filter((name, change) => tracer.is_behind(name, change)).keys().sorted()
-  if failure is :breach(_) {
-    ranked = ranking.search(saved, (revision, name, change) => {
-      rise = tracer.lasting_rise(name, :level, change)
-      if rise > 0 or (revision > base and redirects(name, change, proposed)) { rise } else { none }
-    })
-
-    return Blame { proposed: names, accepted: ranked }
+// `proposed` has the changes that turn the `latest` plan into the `refused` one.
+pub fn find(
+  saved: State,
+  base: Revision,
+  latest: Plan,
+  refused: Plan,
+  proposed: Map<Name, Change>,
+  failure: Failure,
+) -> Blame {
+  match failure {
+    :breach(breach) => {
+      span = Span(breach, latest.activities.values(), refused.activities.values())
+      of_breach(saved, base, proposed, span)
+    }
+    :fault(fault) => of_fault(saved, base, proposed, fault)
   }
+}
 
-  var rewind = unmet_need(failure).map(need => Rewind(need, saved.activities.all().values()))
+fn of_breach(saved: State, base: Revision, proposed: Map<Name, Change>, span: Span) -> Blame {
+  var tracer = Tracer {}
+  names = proposed.filter((name, change) => tracer.lasting_push(span, name, change) > 0).keys()
+  ranked = ranking.search(saved, (revision, name, change) => {
+    rise = tracer.lasting_push(span, name, change)
+    if rise > 0 or (revision > base and redirects(name, change, proposed)) { rise } else { none }
+  })
+
+  Blame { proposed: names.sorted(), accepted: ranked, since: span.since }
+}
+
+fn of_fault(saved: State, base: Revision, proposed: Map<Name, Change>, fault: Fault) -> Blame {
+  var tracer = Tracer {}
+  names = proposed.filter((name, change) => tracer.is_behind(fault, name, change)).keys().sorted()
+  var rewind = unmet_need(fault).map(need => Rewind(need, saved.activities.all().values()))
   accepted = history.search(saved, 0, (revision, changes) => {
     takers = if edit rewind is some(it) { it.undo(changes) } else { Set<Name>() }
     behind = changes.filter(((name, change)) => {
-      tracer.is_behind(name, change)
+      tracer.is_behind(fault, name, change)
         or takers.has(name)
         or (revision > base and redirects(name, change, proposed))
     })
@@ -123,8 +135,8 @@ pub fn find(saved: State, base: Revision, proposed: Map<Name, Change>, failure: 
   Blame { proposed: names, accepted }
 }
 
-fn unmet_need(failure: Failure) -> Need? {
-  :fault(Fault { equipment, instant, trouble: :unmet(unmet) }) = failure else return none
+fn unmet_need(fault: Fault) -> Need? {
+  Fault { equipment, instant, trouble: :unmet(unmet) } = fault else return none
   Need { equipment, mode: unmet.needed, instant }
 }
 

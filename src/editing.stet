@@ -75,7 +75,8 @@ fn try_save(edit state: State, signed: Edit, base: Revision, operations: [Operat
 
   changes = plan.changes(current, edited)
   if replay.first_failure(edited.activities.values()) is some(failure) {
-    return refusals.of_failure(state, edited, failure, blame.find(state, base, changes, failure))
+    behind = blame.find(state, base, current, edited, changes, failure)
+    return refusals.of_failure(state, edited, failure, behind)
   }
 
   proof merging.overwrites_nothing(state, base, current, signed.team, operations, edited.activities)

@@ -49,21 +49,25 @@ pub spec fn unused(activities: [Activity], resource: Resource, second: Int) -> I
   unused(activities, resource, second - 1) + held_back(activities, resource, second)
 }
 
+// The latest second so far in which something was held back, or 0.
+pub spec fn last_held_back(activities: [Activity], resource: Resource, second: Int) -> Int {
+  if second <= 0 { return 0 }
+  if held_back(activities, resource, second) > 0 { return second }
+  last_held_back(activities, resource, second - 1)
+}
+
 pub spec fn is_within_limits(activities: [Activity], resource: Resource, second: Int) -> Bool {
   resource.lowest <= level(activities, resource, second) <= resource.highest
 }
 
-// What one activity has added to the level when `second` seconds have passed.
-pub fn added_by(activity: Activity, resource: Resource, second: Size) -> Int {
-  activity.rate(resource) * (second - activity.start).clamp(0, activity.work.duration)
-}
-
-// `unused` is the total that has been held back so far.
-pub data Reading { level: Int, unused: Int }
+// `unused` is the total that has been held back so far, and `last_held_back` is the end of the
+// latest second in which any was, or 0.
+pub data Reading { level: Int, unused: Int = 0, last_held_back: Int = 0 }
 
 pub fn reading_at(activities: [Activity], resource: Resource, second: Size) -> Reading {
   claim result.level == level(activities, resource, second)
   claim result.unused == unused(activities, resource, second)
+  claim result.last_held_back == last_held_back(activities, resource, second)
 
   stretch = stretches(activities, resource).first_where(it => second <= it.end)
     else panic("the last stretch never ends")
@@ -72,6 +76,10 @@ pub fn reading_at(activities: [Activity], resource: Resource, second: Size) -> R
 
 // A level that's outside its limits.
 pub data Breach { resource: Resource, second: Size, level: Int }
+
+pub fn Breach.limit(self) -> Int {
+  if @level < @resource.lowest { @resource.lowest } else { @resource.highest }
+}
 
 // Along a stretch the level moves in a straight line, so this divides to find where that would
 // cross a limit.
@@ -106,14 +114,18 @@ data Stretch { start: Int, end: Int, first: Reading, rate: Int, held_back: Int }
 
 fn Stretch.reading_at(self, second: Int) -> Reading {
   seconds = second - @start
-  Reading { level: @first.level + @rate * seconds, unused: @first.unused + @held_back * seconds }
+  Reading {
+    level: @first.level + @rate * seconds,
+    unused: @first.unused + @held_back * seconds,
+    last_held_back: if @held_back > 0 and seconds > 0 { second } else { @first.last_held_back },
+  }
 }
 
 // Cuts all of time into stretches. There are only a few between one bend and the next, however far
 // apart those are.
 fn stretches(activities: [Activity], resource: Resource) -> List<Stretch> {
   var found = List<Stretch>(), now = 0, ordinary = 0, tapering = 0
-  var current = Reading { level: resource.initial, unused: 0 }
+  var current = Reading { level: resource.initial }
   for bend in bends_in_order(activities, resource) {
     while now < bend.second {
       stretch = next_stretch(resource, now, current, ordinary, tapering, until: bend.second)

@@ -46,11 +46,11 @@ test "an edit that fails the replay gets the first failure, and none of it is sa
       ),
       (
         add("drain", 0, 99, `"battery_rate":-10000`),
-        `{"kind":"too_low","at":31,"resource":"battery","level":90000,"limit":100000}`,
+        `{"kind":"too_low","at":31,"resource":"battery","level":90000,"limit":100000,"since":0}`,
       ),
       (
         add("dump", 0, 99, `"storage_rate":1000`),
-        `{"kind":"too_high","at":65,"resource":"storage","level":65000,"limit":64000}`,
+        `{"kind":"too_high","at":65,"resource":"storage","level":65000,"limit":64000,"since":0}`,
       ),
     ]
 

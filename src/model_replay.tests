@@ -133,6 +133,6 @@ pub fn Failure.json(self, items: Items) -> Text {
       .finish()
     :clash => head.put("equipment", @part).put("switched_by", switched_by).finish()
     :breach(Breach { level, limit }) =>
-      head.put("resource", @part).put("level", level).put("limit", limit).finish()
+      head.put("resource", @part).put("level", level).put("limit", limit).put("since", 0).finish()
   }
 }

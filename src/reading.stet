@@ -57,7 +57,7 @@ fn show_status(_: SignedIn<Text>, request: Request, when: When) -> StatusView {
 }
 
 fn gauge(activities: [Activity], resource: Resource, at: Second) -> Gauge {
-  Reading { level, unused } = levels.reading_at(activities, resource, at)
+  Reading { level, unused, .. } = levels.reading_at(activities, resource, at)
   Gauge { level, lowest: resource.lowest, highest: resource.highest, unused }
 }
 

@@ -6,7 +6,6 @@ import server/http { Response }
 import ./activity { Name }
 import ./blame { Blame }
 import ./history { Matches }
-import ./levels { Breach }
 import ./modes { Fault, Unmet }
 import ./plan { Plan, Refusal }
 import ./replay { Failure }
@@ -64,7 +63,7 @@ data UnmetView {
 }
 
 data ClashView { at: Int, equipment: Equipment, switched_by: List<Name> }
-data BreachView { at: Int, resource: Resource, level: Int, limit: Int }
+data BreachView { at: Int, resource: Resource, level: Int, limit: Int, since: Int }
 
 type FailureView =
   | unmet_requirement(UnmetView)
@@ -74,15 +73,15 @@ type FailureView =
 
 FailureView is Json { tag = :member("kind") }
 
-fn failure_view(edited: Plan, failure: Failure) -> FailureView {
+fn failure_view(edited: Plan, failure: Failure, behind: Blame) -> FailureView {
   at = modes.second_of(failure.instant())
   needed_by = edited.activities.filter((_, each) => blame.needs(failure, each)).keys().sorted()
   switched_by = edited.activities.filter((_, each) => blame.switches(failure, each)).keys().sorted()
   match failure {
-    :breach(Breach { resource, level, .. }) => if level < resource.lowest {
-      :too_low(BreachView { at, resource, level, limit: resource.lowest })
-    } else {
-      :too_high(BreachView { at, resource, level, limit: resource.highest })
+    :breach(breach) => {
+      (resource, level, limit) = (breach.resource, breach.level, breach.limit())
+      view = BreachView { at, resource, level, limit, since: behind.since }
+      if level < limit { :too_low(view) } else { :too_high(view) }
     }
     :fault(Fault { equipment, trouble: :unmet(Unmet { needed, found, since }), .. }) =>
       :unmet_requirement(UnmetView {
@@ -118,7 +117,7 @@ data FailedReplay is Json {
 }
 
 pub fn of_failure(saved: State, edited: Plan, failure: Failure, behind: Blame) -> Response {
-  view = failure_view(edited, failure)
+  view = failure_view(edited, failure, behind)
   body = FailedReplay {
     message: view.message(),
     failure: view,

@@ -1,5 +1,5 @@
 // Charges and downlinks that taper off at the limit.
-import server/scenarios { kill, start }
+import server/scenarios { Reply, kill, start }
 import ./helpers {
   accept, add, battery, client, edits_behind, freeze, move, refusal, remove, revise, storage,
   submit, with_server,
@@ -13,6 +13,15 @@ fn tapering(rates: Str) -> Text { "{rates},\"tapers\":true" }
 fn gauge(resource: Str, at: Int) -> (Int, Int) {
   status = client("power").get("/status?at={at}")
   (status.int_at("{resource}.level"), status.int_at("{resource}.unused"))
+}
+
+// A refusal for a level, as in `too_low at 31: 90000 since 0 ["drain"] 1 imaging: scan (500)`.
+fn breach(reply: Reply) -> Text {
+  expect refusal(reply) == "409 replay_failed" and reply.json_at("has_more_edits") == "false"
+  kind = reply.text_at("failure.kind")
+  (at, level) = (reply.int_at("failure.at"), reply.int_at("failure.level"))
+  behind = "{reply.json_at("in_this_edit")} {edits_behind(reply)}"
+  "{kind} at {at}: {level} since {reply.int_at("failure.since")} {behind.trim()}"
 }
 
 test "whether an activity tapers is shown, merged and cleared with the rest of its work" {
@@ -57,6 +66,8 @@ test "a charge tapers off when the battery is full, and resumes after a drain" {
     accept("imaging", [add("scan", 2000, 100, battery(-300))])
     expect [2100, 2300, 3600].map(at => gauge("battery", at))
       == [(480_000, 100_000), (500_000, 100_000), (500_000, 230_000)]
+    expect breach(submit("power", [revise("sun", 3600, battery(100))]))
+      == `too_high at 1001: 500100 since 0 ["sun"] 1 power: sun (100000)`
   })
 }
 
@@ -68,8 +79,8 @@ test "two charges taper together, and a drain that's marked as tapering doesn't"
     ])
 
     expect [33, 34].map(at => gauge("battery", at)) == [(499_000, 0), (500_000, 2000)]
-    expect refusal(submit("imaging", [add("scan", 200, 100, tapering(battery(-5000)))]))
-      == "409 replay_failed"
+    expect breach(submit("imaging", [add("scan", 200, 100, tapering(battery(-5000)))]))
+      == `too_low at 281: 95000 since 100 ["scan"]`
   })
 }
 
@@ -80,6 +91,8 @@ test "a pass stops sending when storage is empty, but still draws its power" {
     expect gauge("storage", 1400) == (0, 2000) and gauge("battery", 1400) == (392_000, 0)
     accept("imaging", [remove("photo")])
     expect gauge("storage", 1400) == (0, 8000) and gauge("battery", 1400) == (392_000, 0)
+    expect breach(submit("imaging", [add("video", 2000, 1000, storage(70))]))
+      == `too_high at 2915: 64050 since 1400 ["video"]`
   })
 }
 
@@ -99,5 +112,52 @@ test "with no charge or downlink, tapering is allowed and does nothing" {
     accept("imaging", [add("photo", 0, 10, tapering("{storage(100)},{battery(-100)}"))])
     accept("imaging", [add("idle", 0, 10, `"tapers":true`)])
     expect gauge("storage", 10) == (1000, 0) and gauge("battery", 10) == (399_000, 0)
+  })
+}
+
+fn sun(start: Int) -> Text { add("sun", start, 1000, tapering(battery(1000))) }
+
+test "a drain from before the battery last filled isn't why it's flat" {
+  with_server(() => {
+    accept("imaging", [add("survey", 0, 100, battery(-2900))])
+    accept("power", [sun(100)])
+    accept("communications", [add("call", 1000, 300, battery(-500))])
+    expect breach(submit("power", [add("warm", 2000, 400, battery(-1000))]))
+      == `too_low at 2301: 99000 since 1100 ["warm"] 3 communications: call (100000)`
+  })
+}
+
+test "moving a drain out of the sunlight is behind a flat battery, though it takes no more" {
+  with_server(() => {
+    accept("power", [sun(0)])
+    accept("imaging", [add("scan", 200, 100, battery(-2500))])
+    accept("communications", [add("pass", 2000, 200, battery(-1000))])
+    expect breach(submit("imaging", [move("scan", 1500)]))
+      == `too_low at 2151: 99000 since 1000 ["scan"] 3 communications: pass (151000)`
+  })
+}
+
+test "an overcharge goes by when the accepted plan was last full" {
+  with_server(() => {
+    accept("communications", [add("boost", 500, 100, battery(500))])
+    expect breach(submit("power", [sun(0)]))
+      == `too_high at 501: 500500 since 0 ["sun"] 1 communications: boost (500)`
+  })
+}
+
+test "a tapering charge has no part in the second that overcharges" {
+  with_server(() => {
+    accept("power", [sun(0)])
+    expect breach(submit("communications", [add("boost", 500, 100, battery(500))]))
+      == `too_high at 501: 500500 since 500 ["boost"]`
+  })
+}
+
+test "an ordinary downlink still sends too much, if a tapering one got there first" {
+  with_server(() => {
+    accept("imaging", [add("photo", 0, 60, storage(100))])
+    accept("communications", [add("late", 2000, 300, storage(-20))])
+    expect breach(submit("communications", [add("early", 1000, 400, tapering(storage(-20)))]))
+      == `too_low at 2001: -20 since 0 ["early"] 2 communications: late (20)`
   })
 }
