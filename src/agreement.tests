@@ -31,6 +31,7 @@ fn random_job(edit rng: Rng, busy: [Int]) -> Job {
       ("battery", [0, 0, 7000, -10_000][rng.below(4)]),
       ("storage", [0, 0, 0, 0, 2000, 4000, -1000][rng.below(7)]),
     ]),
+    tapers: rng.below(3) == 0,
   }
 }
 
@@ -68,7 +69,8 @@ fn random_step(edit rng: Rng, seen: Items, team: Str, earliest: Int, busy: [Int]
 fn fields(job: Job) -> Text {
   modes = [("requires", job.needs), ("on_start", job.on_start), ("on_end", job.on_end)]
   named = modes.map(((field, chosen)) => "\"{field}\":{json.encode(chosen)}")
-  (named + job.rates.map((resource, rate) => "\"{resource}_rate\":{rate}")).join(",")
+  rates = job.rates.map((resource, rate) => "\"{resource}_rate\":{rate}")
+  (named + rates + ["\"tapers\":{job.tapers}"]).join(",")
 }
 
 fn step_json(step: Step) -> Text {
@@ -92,6 +94,7 @@ fn served_items() -> Items {
       on_start: it.at("on_start").decode<Modes>(),
       on_end: it.at("on_end").decode<Modes>(),
       rates: Map.of(["battery", "storage"], each => (Text(each), it.at("{each}_rate").int())),
+      tapers: it.at("tapers").bool(),
     }
 
     (team, prepares) = (it.at("team").text(), it.at("prepares").opt_text())
@@ -114,7 +117,8 @@ type World {
   authors: List<Text> = [""],  // the team that made each revision
   frozen_until: Int = 0,
   outcomes: Set<Text> = Set(),
-  cut_short: Set<Text> = Set(),  // the outcomes that had more edits than they could list
+  cut_short: Set<Text> = Set(),       // the outcomes that had more edits than they could list
+  after_tapering: Set<Text> = Set(),  // those that listed an edit, and had a `since` after 0
 }
 
 fn World.latest(self) -> Int { @revisions.size - 1 }
@@ -199,6 +203,8 @@ fn World.expect_not_misled(self, reply: Reply, base: Int, merged: Items, failure
   guilty = body.at("in_this_edit").decode<List<Text>>()
   latest = @revisions[@latest()]
 
+  if failure.kind is :breach(_) { expect not guilty.is_empty() }
+
   // Taking back what's named gets rid of this failure, and nothing that's named is a bystander.
   expect not model_blame.outlasts_undoing(failure, guilty, latest, merged)
   for name in guilty {
@@ -241,18 +247,24 @@ fn World.try_edit(edit self, team: Str, base: Int, steps: [Step]) {
     return
   }
 
-  failures = model_replay.first_failures(merged)
+  failures = model_replay.first_failures(merged).map(it => it.dated(@revisions[@latest()], merged))
   if not failures.is_empty() {
     expect refusal(reply) == "409 replay_failed"
     shown = failures.map(failure => failure.json(merged))
     expect shown.has(reply.json_at("failure"))
     failure = failures[shown.find(reply.json_at("failure")) else panic("it's there")]
+    if failure.kind is :breach(breach) and breach.since > 0 and reply.int_at("edits.size") > 0 {
+      @after_tapering.add(outcome(reply))
+    }
+
     @expect_no_large_use_hidden(reply, merged, failure)
     @expect_blame(reply, base, merged, failure)
     @expect_not_misled(reply, base, merged, failure)
 
     // If it would have been fine on its own base, an edit that its author hadn't seen is behind it.
+    // That needn't be so if those edits changed when the level was last at the limit that's passed.
     alone = model.apply(@revisions[base], 0, team, steps) catch _ { return }
+    if failure.is_overdone() and not model_blame.starts_alike(failure, alone) { return }
     if model_replay.first_failures(alone).is_empty() {
       expect json.parse(reply.body).at("edits").items().any(it => it.at("revision").int() > base)
     }
@@ -389,4 +401,57 @@ test "the model's long histories have more edits behind each limit than are list
   set_time_limit(5m)
   expect compare_long_history(0).keys().sorted()
     == ["too_high of battery", "too_high of storage", "too_low of battery", "too_low of storage"]
+}
+
+// The rates are large, so that each level keeps going from one of its limits to the other.
+fn random_tapering_step(edit rng: Rng, seen: Items, team: Str, resource: Str) -> Step {
+  name = "{team}-{rng.below(6)}"
+  start = 3 * rng.below(30)
+  tapers = rng.below(3) > 0
+  (duration, rate) = (3 * (1 + rng.below(12)), [10_000, 7000, 2500, -7000, -10_000][rng.below(5)])
+  (battery, storage) = if resource == "battery" { (rate, 0) } else { (0, -rate / 5) }
+  job = Job { ..level_job(duration, battery, storage), tapers }
+  if not seen.has(name) { return :add(name, start, job) }
+  match rng.below(5) {
+    0 | 1 => :move(name, start)
+    2 => :revise(name, job)
+    3 => :revise(name, Job { ..seen[name].job, tapers: not seen[name].job.tapers })
+    else => :remove(name)
+  }
+}
+
+// Returns the kinds of refusal that listed an edit, and had a `since` after 0.
+fn compare_tapering(seed: u64, resource: Str) -> Set<Text> {
+  var rng = random.new(seed), world = World {}
+  with_server(() => {
+    for _ in 0..100 {
+      team = ["imaging", "power", "communications"][rng.below(3)]
+      base = max(world.latest() - [0, 0, 1, 3][rng.below(4)], 0)
+      steps = List.filled_by(1 + rng.below(3), _ => {
+        random_tapering_step(edit rng, world.revisions[base], team, resource)
+      })
+
+      world.try_edit(team, base, steps)
+      at = rng.below(130)
+      status = client(team).get("/status?at={at}")
+      tally = model_replay.tally(world.revisions[world.latest()].values(), resource, at)
+      expect status.int_at("{resource}.level") == tally.level
+      expect status.int_at("{resource}.unused") == tally.unused
+    }
+  })
+
+  world.after_tapering
+}
+
+test "the server agrees with the model on plans that keep tapering" (seed: u64) {
+  set_time_limit(5m)
+  for resource in ["battery", "storage"] { _ = compare_tapering(seed, resource) }
+}
+
+test "the model's tapering plans pass each limit after something was held back" {
+  set_time_limit(5m)
+  resource = each("battery", "storage")
+  var seen = Set<Text>()
+  for seed in 0..4 { seen.add_all(compare_tapering(u64(seed), resource)) }
+  expect seen.keys().sorted() == ["too_high of {resource}", "too_low of {resource}"]
 }

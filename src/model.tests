@@ -5,7 +5,15 @@
 pub type Modes = Map<Text, Text>
 
 // `rates` has one for the battery and one for storage.
-pub data Job { duration: Int, needs: Modes, on_start: Modes, on_end: Modes, rates: Map<Text, Int> }
+pub data Job {
+  duration: Int,
+  needs: Modes,
+  on_start: Modes,
+  on_end: Modes,
+  rates: Map<Text, Int>,
+  tapers: Bool = false,
+}
+
 pub data Item { team: Text, start: Int, job: Job, prepares: Text? = none }
 pub type Items = Map<Text, Item>
 

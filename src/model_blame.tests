@@ -36,7 +36,17 @@ pub fn amount(failure: Failure, before: Items, since: [Items]) -> Int? {
 // How far the activity has pushed the level toward the limit that was passed.
 pub fn push(failure: Failure, item: Item?) -> Int {
   :breach(breach) = failure.kind else return 0
-  added = model_replay.added(item else return 0, failure.part, failure.when.0)
+  present = item else return 0
+  var added = 0
+  for second in breach.since..failure.when.0 {
+    is_failing = second + 1 == failure.when.0
+    if is_failing and failure.is_overdone() and model_replay.is_tapering(present, failure.part) {
+      continue
+    }
+
+    added += model_replay.rate(present, failure.part, second)
+  }
+
   if breach.level > breach.limit { added } else { -added }
 }
 
@@ -86,20 +96,32 @@ pub fn is_in_the_way(name: Text, was: Items, now: Items, ours: [Text]) -> Bool {
 
 // The rest doesn't go by NOTES.md's rule, but by what would mislead whoever reads a refusal.
 
-// Whether the same failure is still there once these activities are as they were.
+// Whether a level's pushes tell the whole story in this plan too. It last holds something back at
+// the failure's `since`, and is within its limits then. Every plan with no tapering passes.
+pub fn starts_alike(failure: Failure, items: Items) -> Bool {
+  :breach(breach) = failure.kind else return true
+  failure.held_until(items) == breach.since
+    and model_replay.failures_at(items.values(), failure.part, (breach.since, 0)).is_empty()
+}
+
+// Whether the same failure is still there once these activities are as they were. A failure that
+// then has another `since` isn't the same.
 pub fn outlasts_undoing(failure: Failure, names: [Text], was: Items, now: Items) -> Bool {
-  kept = now.filter((name, _) => not names.has(name)).values()
-  undone = kept + names.filter_map(name => was.get(name))
-  left = model_replay.failures_at(undone, failure.part, failure.when)
+  var undone = now.filter((name, _) => not names.has(name))
+  for name in names { undone[name] = was.get(name) else continue }
+  if not starts_alike(failure, undone) { return false }
+  left = model_replay.failures_at(undone.values(), failure.part, failure.when)
   match failure.kind {
     :breach(breach) => left.any(kind => kind is :breach(it) and it.limit == breach.limit)
     :unmet(_) | :clash => left.has(failure.kind)
   }
 }
 
-// Whether the activity had begun by the time of the failure, and has any use for what failed.
+// Whether the activity had begun by the time of the failure, and has any use for what failed. For a
+// level, it also has to run after `since`.
 pub fn is_involved(failure: Failure, item: Item?) -> Bool {
   Item { start, job, .. } = item else return false
+  if failure.kind is :breach(breach) and start + job.duration <= breach.since { return false }
   uses_equipment = [job.needs, job.on_start, job.on_end].any(modes => modes.has(failure.part))
   start <= failure.when.0 and (uses_equipment or (job.rates.get(failure.part) else 0) != 0)
 }

@@ -1,4 +1,4 @@
-// The model's replay, which looks at every moment of the plan afresh.
+// The model's replay, which looks at every moment of the plan.
 import json
 import ./model { Item, Items }
 
@@ -25,7 +25,7 @@ const starts = 1
 const needs = 2
 
 pub data Unmet { needed: Text, found: Text, since: When }
-pub data Breach { level: Int, limit: Int }
+pub data Breach { level: Int, limit: Int, since: Int = 0 }
 pub type Kind = unmet(Unmet) | clash | breach(Breach)
 
 // `part` is a piece of equipment or a resource.
@@ -42,10 +42,48 @@ pub fn need(item: Item, part: Str, when: When) -> Text? {
   if (item.start, needs) <= when < (item.end(), ends) { item.job.needs.get(part) } else { none }
 }
 
-pub fn added(item: Item, resource: Str, second: Int) -> Int {
-  var total = 0
-  for _ in item.start..min(item.end(), second) { total += item.job.rates[resource] }
-  total
+// The rate as it's written, in the second that starts at `second`.
+pub fn rate(item: Item, resource: Str, second: Int) -> Int {
+  if item.start <= second < item.end() { item.job.rates[resource] } else { 0 }
+}
+
+pub fn is_tapering(item: Item, resource: Str) -> Bool {
+  written = item.job.rates[resource]
+  item.job.tapers and if resource == "battery" { written > 0 } else { written < 0 }
+}
+
+// `held_until` is the end of the latest second in which something was held back.
+pub data Tally { level: Int, unused: Int = 0, held_until: Int = 0 }
+
+// A resource once `until` seconds have passed.
+pub fn tally(items: [Item], resource: Str, until: Int) -> Tally {
+  tallies(items, resource, until)[until]
+}
+
+// The same for each second from 0 to `until`.
+fn tallies(items: [Item], resource: Str, until: Int) -> List<Tally> {
+  gauge = gauges.first_where(it => it.resource == resource) else panic("there's no such resource")
+  tapering = items.filter(it => is_tapering(it, resource))
+  ordinary = items.filter(it => not is_tapering(it, resource))
+  var now = Tally { level: gauge.initial }
+  var all: List<Tally> = [now]
+  for second in 0..until {
+    now.level += ordinary.sum(it => rate(it, resource, second))
+    offered = tapering.sum(it => rate(it, resource, second)).abs()
+    room = if resource == "battery" { 500_000 - now.level } else { now.level }
+    given = min(offered, max(room, 0))
+    now.level += if resource == "battery" { given } else { -given }
+    now.unused += offered - given
+    if given < offered { now.held_until = second + 1 }
+    all.push(now)
+  }
+
+  all
+}
+
+fn Gauge.breach(self, level: Int) -> Kind? {
+  limit = level.clamp(@lowest, @highest)
+  if level == limit { none } else { :breach(Breach { level, limit }) }
 }
 
 // When the equipment was last switched, and to which modes.
@@ -59,9 +97,7 @@ pub fn latest_switches(items: [Item], part: Str, when: When) -> (When, Set<Text>
 // All that's wrong with one part at one moment, whatever went wrong before.
 pub fn failures_at(items: [Item], part: Str, when: When) -> List<Kind> {
   if gauges.first_where(it => it.resource == part) is some(gauge) {
-    level = gauge.initial + items.sum(it => added(it, part, when.0))
-    limit = level.clamp(gauge.lowest, gauge.highest)
-    return if level == limit { [] } else { [:breach(Breach { level, limit })] }
+    return [gauge.breach(tally(items, part, when.0).level) else return []]
   }
 
   (since, found_modes) = latest_switches(items, part, when)
@@ -79,8 +115,20 @@ pub fn failures_at(items: [Item], part: Str, when: When) -> List<Kind> {
 // One piece of equipment can fail in several ways at once, and a refusal may give any of them.
 pub fn first_failures(items: Items) -> List<Failure> {
   all = items.values()
-  parts = gauges.map(it => it.resource) + equipment.map(it => it.0)
-  for second in 0..=(all.map(it => it.end()).max() else 0) {
+  last = all.map(it => it.end()).max() else 0
+  levels = gauges.map(it => tallies(all, it.resource, last))
+
+  // Equipment that nothing needs or switches can't fail.
+  parts = equipment.map(it => it.0).filter(part => {
+    all.any(it => it.job.needs.has(part) or not switches(it, part).is_empty())
+  })
+
+  for second in 0..=last {
+    for index, gauge in gauges {
+      kind = gauge.breach(levels[index][second].level) else continue
+      return [Failure { when: (second, ends), part: gauge.resource, kind }]
+    }
+
     for phase in [ends, starts, needs] {
       for part in parts {
         kinds = failures_at(all, part, (second, phase))
@@ -92,6 +140,21 @@ pub fn first_failures(items: Items) -> List<Failure> {
   }
 
   []
+}
+
+// Whether it's an overcharge, or storage below 0.
+pub fn Failure.is_overdone(self) -> Bool { @kind is :breach(Breach { limit: 500_000 | 0, .. }) }
+
+// The end of the latest second before the failing one in which this plan holds something back.
+pub fn Failure.held_until(self, items: Items) -> Int {
+  tally(items.values(), @part, @when.0 - 1).held_until
+}
+
+// Fills in a level's `since`, which may depend on the plan that the edit was made to.
+pub fn Failure.dated(self, accepted: Items, refused: Items) -> Failure {
+  :breach(breach) = @kind else return self
+  since = @held_until(if @is_overdone() { accepted } else { refused })
+  Failure { ..self, kind: :breach(Breach { ..breach, since }) }
 }
 
 pub fn Failure.is_needed_by(self, item: Item) -> Bool {
@@ -132,7 +195,11 @@ pub fn Failure.json(self, items: Items) -> Text {
       .put("switched_by", switched_by)
       .finish()
     :clash => head.put("equipment", @part).put("switched_by", switched_by).finish()
-    :breach(Breach { level, limit }) =>
-      head.put("resource", @part).put("level", level).put("limit", limit).put("since", 0).finish()
+    :breach(Breach { level, limit, since }) => head
+      .put("resource", @part)
+      .put("level", level)
+      .put("limit", limit)
+      .put("since", since)
+      .finish()
   }
 }

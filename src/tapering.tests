@@ -161,3 +161,23 @@ test "an ordinary downlink still sends too much, if a tapering one got there fir
       == `too_low at 2001: -20 since 0 ["early"] 2 communications: late (20)`
   })
 }
+
+test "an unseen edit that filled the battery before `since` isn't listed for an overcharge" {
+  with_server(() => {
+    accept("power", [sun(0)])
+    expect breach(submit("communications", [add("boost", 500, 100, battery(500))], base: 0))
+      == `too_high at 501: 500500 since 500 ["boost"]`
+  })
+}
+
+test "taking back what a refusal names can uncover an earlier failure, with another `since`" {
+  with_server(() => {
+    accept("power", [add("sun", 0, 100, tapering(battery(4000)))])
+    accept("imaging", [add("scan", 0, 100, battery(-2000)), add("turn", 200, 100, battery(-3000))])
+    survey = add("survey", 0, 100, battery(-2900))
+    expect breach(submit("imaging", [survey, move("scan", 400)]))
+      == `too_low at 451: 98000 since 100 ["scan"] 2 imaging: turn (300000)`
+    expect breach(submit("imaging", [survey]))
+      == `too_low at 271: 97000 since 0 ["survey"] 2 imaging: scan turn (413000)`
+  })
+}
