@@ -69,9 +69,7 @@ pub fn reading_at(activities: [Activity], resource: Resource, second: Size) -> R
   claim result.unused == unused(activities, resource, second)
   claim result.last_held_back == last_held_back(activities, resource, second)
 
-  stretch = stretches(activities, resource).first_where(it => second <= it.end)
-    else panic("the last stretch never ends")
-  stretch.reading_at(second)
+  replay(activities, resource, until: second, stops_at_breach: false).reading_at(second)
 }
 
 // A level that's outside its limits.
@@ -96,17 +94,14 @@ pub fn first_breach(activities: [Activity], resource: Resource) -> Breach? {
       and not is_within_limits(activities, resource, breach.second)
   }
 
-  for stretch in stretches(activities, resource) {
-    if stretch.rate == 0 { continue }
-    limit = if stretch.rate > 0 { resource.highest } else { resource.lowest }
-    second = stretch.start + (limit - stretch.first.level) / stretch.rate + 1
-    if second <= stretch.end {
-      return Breach { resource, second, level: stretch.reading_at(second).level }
-    }
-  }
-
-  none
+  stretch = replay(activities, resource, until: end_of_time, stops_at_breach: true)
+  if resource.allows(stretch.reading_at(stretch.end).level) { return none }
+  limit = if stretch.rate > 0 { resource.highest } else { resource.lowest }
+  second = stretch.start + (limit - stretch.first.level) / stretch.rate + 1
+  Breach { resource, second, level: stretch.reading_at(second).level }
 }
+
+const end_of_time = Int.max_value()
 
 // In each second from `start` to `end`, the level changes by `rate`, and the same amount is held
 // back. `first` is the reading at `start`.
@@ -121,24 +116,29 @@ fn Stretch.reading_at(self, second: Int) -> Reading {
   }
 }
 
-// Cuts all of time into stretches. There are only a few between one bend and the next, however far
-// apart those are.
-fn stretches(activities: [Activity], resource: Resource) -> List<Stretch> {
-  var found = List<Stretch>(), now = 0, ordinary = 0, tapering = 0
-  var current = Reading { level: resource.initial }
+// Jumps from one stretch to the next, and returns the first that reaches `until`. With
+// `stops_at_breach`, it returns sooner if one ends outside the limits. There are only a few between
+// one bend and the next, however far apart those are.
+fn replay(
+  activities: [Activity],
+  resource: Resource,
+  until: Int,
+  stops_at_breach: Bool,
+) -> Stretch {
+  var now = 0, current = Reading { level: resource.initial }, ordinary = 0, tapering = 0
   for bend in bends_in_order(activities, resource) {
     while now < bend.second {
       stretch = next_stretch(resource, now, current, ordinary, tapering, until: bend.second)
-      found.push(stretch)
       now = stretch.end
       current = stretch.reading_at(now)
+      if now >= until or (stops_at_breach and not resource.allows(current.level)) { return stretch }
     }
 
     ordinary += bend.ordinary
     tapering += bend.tapering
   }
 
-  found
+  panic("the last bend is at the end of time")
 }
 
 // The tapering rates give the same in each second, for as long as another such second wouldn't take
@@ -173,6 +173,6 @@ fn bends_in_order(activities: [Activity], resource: Resource) -> List<Bend> {
   }
 
   bends.sort_by_int(bend => bend.second)
-  bends.push(Bend { second: Int.max_value() })
+  bends.push(Bend { second: end_of_time })
   bends
 }

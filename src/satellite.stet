@@ -45,6 +45,8 @@ pub table Resource | lowest: Int | initial: Int | highest: Int {
 
 pub Resource is Json
 
+pub fn Resource.allows(self, level: Int) -> Bool { @lowest <= level <= @highest }
+
 // The limit at which tapering rates are held back.
 pub fn Resource.taper_limit(self) -> Int {
   match self {
