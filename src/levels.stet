@@ -1,4 +1,6 @@
 // Replays the level of the battery or of storage.
+part levels_proofs
+
 import ./activity { Activity, Rate, Work }
 import ./satellite { Resource }
 
@@ -26,15 +28,19 @@ spec fn tapering_rates(activities: [Activity], resource: Resource, second: Int) 
   activities.sum(it => if tapers(it.work, resource) { rate_in(it, resource, second) } else { 0 })
 }
 
+// The level once the tapering rates have given as much as they can.
+spec fn tapered(resource: Resource, so_far: Int, tapering: Int) -> Int {
+  match resource {
+    :battery => max(so_far, min(so_far + tapering, resource.highest))
+    :storage => min(so_far, max(so_far + tapering, resource.lowest))
+  }
+}
+
 // The level when `second` seconds have passed.
 pub spec fn level(activities: [Activity], resource: Resource, second: Int) -> Int {
   if second <= 0 { return resource.initial }
-  ordinary = level(activities, resource, second - 1) + ordinary_rates(activities, resource, second)
-  in_full = ordinary + tapering_rates(activities, resource, second)
-  match resource {
-    :battery => max(ordinary, min(in_full, resource.highest))
-    :storage => min(ordinary, max(in_full, resource.lowest))
-  }
+  so_far = level(activities, resource, second - 1) + ordinary_rates(activities, resource, second)
+  tapered(resource, so_far, tapering_rates(activities, resource, second))
 }
 
 // How much less the rates gave in that second than is written.
@@ -63,6 +69,12 @@ pub spec fn is_within_limits(activities: [Activity], resource: Resource, second:
 // `unused` is the total that has been held back so far, and `last_held_back` is the end of the
 // latest second in which any was, or 0.
 pub data Reading { level: Int, unused: Int = 0, last_held_back: Int = 0 }
+
+spec fn Reading.is_true_at(self, activities: [Activity], resource: Resource, second: Int) -> Bool {
+  @level == level(activities, resource, second)
+    and @unused == unused(activities, resource, second)
+    and @last_held_back == last_held_back(activities, resource, second)
+}
 
 pub fn reading_at(activities: [Activity], resource: Resource, second: Size) -> Reading {
   claim result.level == level(activities, resource, second)
@@ -107,6 +119,22 @@ const end_of_time = Int.max_value()
 // back. `first` is the reading at `start`.
 data Stretch { start: Int, end: Int, first: Reading, rate: Int, held_back: Int }
 
+spec fn Stretch.is_true_at(self, activities: [Activity], resource: Resource, second: Int) -> Bool {
+  seconds = second - @start
+  level(activities, resource, second) == @first.level + @rate * seconds
+    and unused(activities, resource, second) == @first.unused + @held_back * seconds
+    and last_held_back(activities, resource, second)
+      == if @held_back > 0 and seconds > 0 { second } else { @first.last_held_back }
+}
+
+// Whether this is what the rates do in each of its seconds.
+spec fn Stretch.follows(self, resource: Resource, ordinary: Int, tapering: Int) -> Bool {
+  @held_back == (ordinary + tapering - @rate).abs() and every passed in 0..@end - @start {
+    before = @first.level + @rate * passed
+    tapered(resource, before + ordinary, tapering) == before + @rate
+  }
+}
+
 fn Stretch.reading_at(self, second: Int) -> Reading {
   seconds = second - @start
   Reading {
@@ -125,10 +153,58 @@ fn replay(
   until: Int,
   stops_at_breach: Bool,
 ) -> Stretch {
+  claim 0 <= result.start < result.end and (result.start < until or result.start == 0)
+  claim every second in result.start..=result.end {
+    result.is_true_at(activities, resource, second)
+  }
+
+  claim result.end >= until
+    or (stops_at_breach and not is_within_limits(activities, resource, result.end))
+  claim if stops_at_breach {
+    every second: Int {
+      second > result.start or is_within_limits(activities, resource, second)
+    }
+  }
+
+  bends = bends_in_order(activities, resource)
   var now = 0, current = Reading { level: resource.initial }, ordinary = 0, tapering = 0
-  for bend in bends_in_order(activities, resource) {
+  for done, bend in bends {
+    invariant now == if done == 0 { 0 } else { bends[done - 1].second }
+    invariant now == 0 or now < until
+    invariant ordinary == bends[..done].sum(each => each.ordinary)
+    invariant tapering == bends[..done].sum(each => each.tapering)
+    invariant current.is_true_at(activities, resource, now)
+    invariant if stops_at_breach {
+      every second: Int {
+        second > now or is_within_limits(activities, resource, second)
+      }
+    }
+
+    spec from = now
+    prove every second in from + 1..=bend.second {
+      ordinary_rates(activities, resource, second) == ordinary
+        and tapering_rates(activities, resource, second) == tapering
+    } by {
+      only_earlier_count(bends, done, second)
+    }
+
     while now < bend.second {
+      invariant from <= now <= bend.second and (now == 0 or now < until)
+      invariant current.is_true_at(activities, resource, now)
+      invariant if stops_at_breach {
+        every second: Int {
+          second > now or is_within_limits(activities, resource, second)
+        }
+      }
+
+      proof rates_add_up(activities, resource, now + 1)
       stretch = next_stretch(resource, now, current, ordinary, tapering, until: bend.second)
+      prove every second in stretch.start..=stretch.end {
+        stretch.is_true_at(activities, resource, second)
+      } by {
+        is_straight(activities, resource, stretch, ordinary, tapering, second)
+      }
+
       now = stretch.end
       current = stretch.reading_at(now)
       if now >= until or (stops_at_breach and not resource.allows(current.level)) { return stretch }
@@ -151,6 +227,10 @@ fn next_stretch(
   tapering: Int,
   until: Int,
 ) -> Stretch {
+  proved require start < until and if resource is :battery { tapering >= 0 } else { tapering <= 0 }
+  claim result.start == start and start < result.end <= until and result.first == first
+  claim result.follows(resource, ordinary, tapering)
+
   gap = resource.taper_limit() - first.level
   given = (gap - ordinary).clamp(min(tapering, 0), max(tapering, 0))
   rate = ordinary + given
@@ -161,10 +241,27 @@ fn next_stretch(
 // At `second`, the totals of the ordinary and the tapering rates change by this much.
 data Bend { second: Int, ordinary: Rate = 0, tapering: Rate = 0 }
 
+// The bends before a second add up to its rates.
+spec fn add_up_to(bends: [Bend], activities: [Activity], resource: Resource, second: Int) -> Bool {
+  bends.sum(it => if it.second < second { it.ordinary } else { 0 })
+      == ordinary_rates(activities, resource, second)
+    and bends.sum(it => if it.second < second { it.tapering } else { 0 })
+      == tapering_rates(activities, resource, second)
+}
+
 // The last one is at the end of time, and changes nothing.
 fn bends_in_order(activities: [Activity], resource: Resource) -> List<Bend> {
+  claim every i in 0..result.size { result[i].second >= 0 }
+  claim every j in 0..result.size {
+    every i in 0..j { result[i].second <= result[j].second }
+  }
+
+  claim every second: Int { add_up_to(result, activities, resource, second) }
+
   var bends = List<Bend>()
-  for activity in activities {
+  for done, activity in activities {
+    invariant every second: Int { add_up_to(bends, activities[..done], resource, second) }
+
     rate = activity.rate(resource)
     if rate == 0 { continue }
     (ordinary, tapering) = if activity.is_tapering(resource) { (0, rate) } else { (rate, 0) }

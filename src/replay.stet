@@ -104,6 +104,12 @@ pub proof fn order_is_ignored(one: [Activity], other: [Activity]) {
   claim is_sound(one) == is_sound(other)
 
   prove every instant: Int { is_sound_at(one, instant) == is_sound_at(other, instant) } by {
+    prove every resource: Resource {
+      levels.level(one, resource, instant / 3) == levels.level(other, resource, instant / 3)
+    } by {
+      levels.order_is_ignored(one, other, resource, instant / 3)
+    }
+
     prove every equipment: Equipment {
       modes.is_fine(one, equipment, instant) == modes.is_fine(other, equipment, instant)
     } by {
