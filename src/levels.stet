@@ -66,6 +66,50 @@ pub spec fn is_within_limits(activities: [Activity], resource: Resource, second:
   resource.lowest <= level(activities, resource, second) <= resource.highest
 }
 
+// What an activity has added when `second` seconds have passed, at its rate as written.
+pub spec fn added(activity: Activity, resource: Resource, second: Int) -> Int {
+  Activity { start, work, .. } = activity
+  written_rate(work, resource) * min(max(second - start, 0), work.duration)
+}
+
+// The level is what the written rates add up to, less all that was ever held back, which only
+// grows. So tapering never leaves the battery fuller, or storage emptier, than those rates would.
+pub proof fn held_back_is_lost(activities: [Activity], resource: Resource, second: Int) {
+  spec as_written = resource.initial + activities.sum(it => added(it, resource, second))
+  spec lost = unused(activities, resource, second)
+  claim level(activities, resource, second)
+    == if resource is :battery { as_written - lost } else { as_written + lost }
+  claim 0 <= unused(activities, resource, second - 1) <= lost
+
+  // With nothing that tapers, the level is just what's written.
+  claim if activities.all(it => not it.work.tapers) {
+    lost == 0 and last_held_back(activities, resource, second) == 0
+  }
+
+  decreases max(second, 0)
+
+  if second > 0 {
+    held_back_is_lost(activities, resource, second - 1)
+    rates_add_up(activities, resource, second)
+    adds_its_rates(activities, resource, second)
+  }
+}
+
+// Nothing is held back while there's room for it, and an ordinary rate never is.
+pub proof fn holds_back_only_at_limit(activities: [Activity], resource: Resource, second: Int) {
+  require second > 0
+
+  spec now = level(activities, resource, second)
+  claim 0
+    <= held_back(activities, resource, second)
+    <= tapering_rates(activities, resource, second).abs()
+  claim if held_back(activities, resource, second) > 0 {
+    if resource is :battery { now >= 500_000 } else { now <= 0 }
+  }
+
+  rates_add_up(activities, resource, second)
+}
+
 // `unused` is the total that has been held back so far, and `last_held_back` is the end of the
 // latest second in which any was, or 0.
 pub data Reading { level: Int, unused: Int = 0, last_held_back: Int = 0 }

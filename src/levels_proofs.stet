@@ -8,6 +8,16 @@ proof fn rates_add_up(activities: [Activity], resource: Resource, second: Int) {
   claim if resource is :battery { tapering >= 0 } else { tapering <= 0 }
 }
 
+proof fn adds_its_rates(activities: [Activity], resource: Resource, second: Int) {
+  claim activities.sum(it => added(it, resource, second))
+    == activities.sum(it => added(it, resource, second - 1))
+      + activities.sum(it => rate_in(it, resource, second))
+
+  if not activities.is_empty() {
+    adds_its_rates(activities[..activities.size - 1], resource, second)
+  }
+}
+
 proof fn only_earlier_count(bends: [Bend], passed: Int, second: Int) {
   require 0 <= passed <= bends.size
   require every i in 0..passed { bends[i].second < second }
