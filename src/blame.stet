@@ -97,9 +97,39 @@ pub fn find(
   proposed: Map<Name, Change>,
   failure: Failure,
 ) -> Blame {
+  proved require every name: Name { plan.is_listed(proposed, latest, refused, name) }
+  proved require failure.is_true_of(refused.activities.values())
+  proved require every instant in 0..failure.instant() {
+    replay.is_sound_at(refused.activities.values(), instant)
+  }
+
+  // A refusal for a level always names an activity of the refused edit.
+  claim if failure is :breach(_) and replay.is_sound(latest.activities.values()) {
+    result.proposed.size > 0
+  }
+
+  claim if failure is :breach(breach) {
+    result.since < breach.second
+      and Span { breach, since: result.since }.is_between(
+        latest.activities.values(),
+        refused.activities.values(),
+      )
+  }
+
   match failure {
     :breach(breach) => {
       span = Span(breach, latest.activities.values(), refused.activities.values())
+      prove if replay.is_sound(latest.activities.values()) {
+        any name: Name {
+          span.pushed(refused.activities.get(name)) > span.pushed(latest.activities.get(name))
+        }
+      } by {
+        prove replay.is_sound_at(refused.activities.values(), 3 * span.since)
+        prove replay.is_sound_at(latest.activities.values(), 3 * span.since)
+        prove replay.is_sound_at(latest.activities.values(), 3 * breach.second)
+        pushes.some_push_rose(span, latest.activities, refused.activities)
+      }
+
       of_breach(saved, base, proposed, span)
     }
     :fault(fault) => of_fault(saved, base, proposed, fault)
@@ -107,8 +137,16 @@ pub fn find(
 }
 
 fn of_breach(saved: State, base: Revision, proposed: Map<Name, Change>, span: Span) -> Blame {
+  claim result.since == span.since
+  claim every name: Name {
+    result.proposed.has(name)
+      == (proposed.get(name) is some(change)
+        and span.pushed(change.after) > span.pushed(change.before))
+  }
+
+  names = proposed.filter((_, change) => span.push(change.after) > span.push(change.before)).keys()
   var tracer = Tracer {}
-  names = proposed.filter((name, change) => tracer.lasting_push(span, name, change) > 0).keys()
+  for name, change in proposed { _ = tracer.lasting_push(span, name, change) }
   ranked = ranking.search(saved, (revision, name, change) => {
     rise = tracer.lasting_push(span, name, change)
     if rise > 0 or (revision > base and redirects(name, change, proposed)) { rise } else { none }

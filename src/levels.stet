@@ -11,20 +11,20 @@ spec fn written_rate(work: Work, resource: Resource) -> Int {
   if resource is :battery { work.battery_rate } else { work.storage_rate }
 }
 
-spec fn tapers(work: Work, resource: Resource) -> Bool {
+pub spec fn tapers(work: Work, resource: Resource) -> Bool {
   work.tapers and if resource is :battery { work.battery_rate > 0 } else { work.storage_rate < 0 }
 }
 
-spec fn rate_in(activity: Activity, resource: Resource, second: Int) -> Int {
+pub spec fn rate_in(activity: Activity, resource: Resource, second: Int) -> Int {
   Activity { start, work, .. } = activity
   if start < second <= start + work.duration { written_rate(work, resource) } else { 0 }
 }
 
-spec fn ordinary_rates(activities: [Activity], resource: Resource, second: Int) -> Int {
+pub spec fn ordinary_rates(activities: [Activity], resource: Resource, second: Int) -> Int {
   activities.sum(it => if tapers(it.work, resource) { 0 } else { rate_in(it, resource, second) })
 }
 
-spec fn tapering_rates(activities: [Activity], resource: Resource, second: Int) -> Int {
+pub spec fn tapering_rates(activities: [Activity], resource: Resource, second: Int) -> Int {
   activities.sum(it => if tapers(it.work, resource) { rate_in(it, resource, second) } else { 0 })
 }
 
@@ -57,6 +57,9 @@ pub spec fn unused(activities: [Activity], resource: Resource, second: Int) -> I
 
 // The latest second so far in which something was held back, or 0.
 pub spec fn last_held_back(activities: [Activity], resource: Resource, second: Int) -> Int {
+  claim 0 <= result <= max(second, 0)
+  claim result == 0 or held_back(activities, resource, result) > 0
+
   if second <= 0 { return 0 }
   if held_back(activities, resource, second) > 0 { return second }
   last_held_back(activities, resource, second - 1)

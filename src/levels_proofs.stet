@@ -1,7 +1,7 @@
 // The lemmas that levels.stet uses.
 part of levels
 
-proof fn rates_add_up(activities: [Activity], resource: Resource, second: Int) {
+pub proof fn rates_add_up(activities: [Activity], resource: Resource, second: Int) {
   spec tapering = tapering_rates(activities, resource, second)
   claim activities.sum(it => rate_in(it, resource, second))
     == ordinary_rates(activities, resource, second) + tapering
@@ -70,4 +70,27 @@ pub proof fn order_is_ignored(one: [Activity], other: [Activity], resource: Reso
   decreases max(second, 0)
 
   if second > 0 { order_is_ignored(one, other, resource, second - 1) }
+}
+
+// From the last second that held something back, the rates apply as they're written.
+pub proof fn none_held_since(activities: [Activity], resource: Resource, second: Int) {
+  claim unused(activities, resource, second)
+    == unused(activities, resource, last_held_back(activities, resource, second))
+  decreases max(second, 0)
+
+  if second > 0 {
+    none_held_since(activities, resource, second - 1)
+    holds_back_only_at_limit(activities, resource, second)
+  }
+}
+
+pub proof fn unused_grows(activities: [Activity], resource: Resource, from: Int, to: Int) {
+  require from <= to
+  claim unused(activities, resource, from) <= unused(activities, resource, to)
+  decreases to - from
+
+  if from < to {
+    unused_grows(activities, resource, from, to - 1)
+    held_back_is_lost(activities, resource, to)
+  }
 }

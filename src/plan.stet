@@ -389,7 +389,7 @@ pub fn Change.alters_before(self, until: Second) -> Bool {
 }
 
 // Whether `found` has just what happened to this name.
-spec fn is_listed(found: Map<Name, Change>, before: Plan, after: Plan, name: Name) -> Bool {
+pub spec fn is_listed(found: Map<Name, Change>, before: Plan, after: Plan, name: Name) -> Bool {
   (was, now) = (before.activities.get(name), after.activities.get(name))
   if found.get(name) is some(change) {
     was != now and change.before == was and change.after == now

@@ -2,15 +2,19 @@
 //
 // When a tapering rate is held back, the level is at its limit whatever came earlier. So only the
 // seconds after that can explain a failure.
-import ./activity { Activity }
+part pushes_proofs
+
+import ./activity { Activity, Name }
 import ./levels { Breach }
 
 // The seconds that count, which are those from `since` to the breach.
-pub data Span { breach: Breach, since: Size }
+pub data Span { breach: Breach, since: Size } where since < breach.second
 
 // The refused edit may itself be what brought the level to the limit where rates taper, so a breach
 // of that limit goes by the accepted plan.
 pub fn Span.new(breach: Breach, accepted: [Activity], refused: [Activity]) -> Span {
+  claim result.breach == breach and result.is_between(accepted, refused)
+
   activities = if is_past_taper_limit(breach) { accepted } else { refused }
   before = levels.reading_at(activities, breach.resource, breach.second - 1)
   Span { breach, since: before.last_held_back }
@@ -19,7 +23,33 @@ pub fn Span.new(breach: Breach, accepted: [Activity], refused: [Activity]) -> Sp
 // Whether it's an overcharge, or storage below 0.
 fn is_past_taper_limit(breach: Breach) -> Bool { breach.limit() == breach.resource.taper_limit() }
 
+// NOTES.md's rules for `since` and for a push. The claims use these.
+
+spec fn is_overdone(breach: Breach) -> Bool {
+  if breach.resource is :battery { breach.level >= 100_000 } else { breach.level < 0 }
+}
+
+pub spec fn Span.is_between(self, accepted: [Activity], refused: [Activity]) -> Bool {
+  activities = if is_overdone(@breach) { accepted } else { refused }
+  @since == levels.last_held_back(activities, @breach.resource, @breach.second - 1)
+}
+
+pub spec fn Span.pushed(self, activity: Activity?) -> Int {
+  present = activity else return 0
+  Breach { resource, second, level } = @breach
+  is_cut_short = is_overdone(@breach) and levels.tapers(present.work, resource)
+  added = levels.added(present, resource, second)
+    - levels.added(present, resource, @since)
+    - if is_cut_short { levels.rate_in(present, resource, second) } else { 0 }
+  if level < resource.lowest { -added } else { added }
+}
+
 pub fn Span.push(self, activity: Activity?) -> Int {
+  claim result == @pushed(activity)
+
+  // What was over by `since` has no part in the failure.
+  claim if activity is some(it) and it.start + it.work.duration <= @since { result == 0 }
+
   present = activity else return 0
   Breach { resource, second, level } = @breach
 

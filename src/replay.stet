@@ -14,7 +14,7 @@ pub fn Failure.instant(self) -> Int {
   }
 }
 
-spec fn is_sound_at(activities: [Activity], instant: Int) -> Bool {
+pub spec fn is_sound_at(activities: [Activity], instant: Int) -> Bool {
   (every resource: Resource { levels.is_within_limits(activities, resource, instant / 3) })
     and every equipment: Equipment { modes.is_fine(activities, equipment, instant) }
 }
@@ -24,7 +24,7 @@ pub spec fn is_sound(activities: [Activity]) -> Bool {
   every instant: Int { instant < 0 or is_sound_at(activities, instant) }
 }
 
-spec fn Failure.is_true_of(self, activities: [Activity]) -> Bool {
+pub spec fn Failure.is_true_of(self, activities: [Activity]) -> Bool {
   match self {
     :breach(Breach { resource, second, level }) => second > 0
       and level == levels.level(activities, resource, second)
