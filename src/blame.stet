@@ -125,7 +125,6 @@ pub fn find(
         }
       } by {
         prove replay.is_sound_at(refused.activities.values(), 3 * span.since)
-        prove replay.is_sound_at(latest.activities.values(), 3 * span.since)
         prove replay.is_sound_at(latest.activities.values(), 3 * breach.second)
         pushes.some_push_rose(span, latest.activities, refused.activities)
       }

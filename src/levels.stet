@@ -217,7 +217,8 @@ fn replay(
   var now = 0, current = Reading { level: resource.initial }, ordinary = 0, tapering = 0
   for done, bend in bends {
     invariant now == if done == 0 { 0 } else { bends[done - 1].second }
-    invariant now == 0 or now < until
+
+    // The rates are the totals of the bends that have been passed.
     invariant ordinary == bends[..done].sum(each => each.ordinary)
     invariant tapering == bends[..done].sum(each => each.tapering)
     invariant current.is_true_at(activities, resource, now)

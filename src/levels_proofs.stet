@@ -58,8 +58,6 @@ proof fn is_straight(
     passed = second - 1 - stretch.start
     before = stretch.first.level + stretch.rate * passed
     prove tapered(resource, before + ordinary, tapering) == before + stretch.rate
-    prove level(activities, resource, second) == before + stretch.rate
-    prove held_back(activities, resource, second) == stretch.held_back
   }
 }
 

@@ -23,6 +23,8 @@ pub proof fn some_push_rose(
 
   ties_level_to_pushes(span, accepted.values())
   ties_level_to_pushes(span, refused.values())
+
+  // The refused plan was no nearer to the limit at `since`, and yet went past it.
   prove refused.values().sum(it => span.pushed(it)) > accepted.values().sum(it => span.pushed(it))
   if every name: Name {
     span.pushed(refused.get(name)) <= span.pushed(accepted.get(name))
