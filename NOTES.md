@@ -1,7 +1,7 @@
 # Notes
 
 ## Open questions
-None.
+- **Should an overcharge list an unseen edit that filled the battery?** It doesn't, if that edit pushes nothing after `since`. Say power adds a tapering `sun`, and communications, who hasn't seen it, adds an ordinary `boost` that was fine on its own base. The refusal names `boost` and no edits, so nothing points to `sun`. The same goes for storage below 0. Without tapering, an edit that's fine on its own base always has an unseen edit behind its failure.
 
 ## What must always hold
 1. Every activity in the accepted plan has the equipment modes that it requires, from its start to its end.
@@ -47,6 +47,7 @@ None.
 - The failing second of a level is the one that ends at `at`. Its `since` is the end of the latest second before that one in which some of the level's rates were held back, or 0 if there's none. For a flat battery or full storage, that's in the refused plan. For an overcharge or storage below 0, it's in the latest accepted plan.
 - An activity's push counts the seconds from `since` to `at`, at its rates as written, and that one span is used for every version of it. In an overcharge or storage below 0, a tapering rate pushes nothing in the failing second.
 - An edit's `amount` is a sum over the activities that it changed. For each, take the least that it pushes in any plan from that edit on, including the refused one, and subtract what it pushed just before the edit. Only results above 0 count. A charge's push toward a flat battery is negative, and an absent activity's is 0. So an edit that's listed only because it was unseen has an `amount` of 0.
+- An activity of the refused edit that only matters before `since` isn't named. So taking back what's named can uncover an earlier failure.
 - An edit's charges don't count against its drains in `amount`. One that adds a drain of 300,000 J and an equal charge has an `amount` of 300,000.
 - A listed edit names its first 100 such activities, and `has_more_activities` says if there are others. Its `amount` counts them all. A conflict names activities in the same way.
 

@@ -38,6 +38,38 @@ Once the warm-up is linked to the photo, it moves with it, until it's frozen:
 
 Linking a preparation is its team's consent to the other team's moving it. That team can put it anywhere that passes the replay, even without its activity: it moves the activity, unlinks the preparation, and moves the activity back.
 
+### Tapering
+
+An activity with `"tapers":true` stops charging while the battery is full, and stops sending while storage is empty. Only a positive `battery_rate` and a negative `storage_rate` taper, and the rest of the activity is unaffected. In each second the ordinary rates apply in full, and the tapering rates together then give as much as there's room for. The rest is held back, and lost for good. So an ordinary rate can still overcharge, or send down too much.
+
+Going on from the edits above, a survey nearly empties the battery, and power charges it for as long as there's sunlight:
+
+    call imaging /edits '{"base":4,"operations":[{"op":"add","name":"survey","start":1000,"duration":100,"battery_rate":-2900}]}'
+    call power /edits '{"base":5,"operations":[{"op":"add","name":"sun","start":1100,"duration":1000,"battery_rate":1000,"tapers":true}]}'
+    call power '/status?at=2100'
+
+In the status, `unused` is the total that has been held back so far:
+
+    "battery":{"level":500000,"lowest":100000,"highest":500000,"unused":607600}
+
+Two more drains would then flatten the battery:
+
+    call radio /edits '{"base":6,"operations":[{"op":"add","name":"call","start":2000,"duration":300,"battery_rate":-500}]}'
+    call power /edits '{"base":7,"operations":[{"op":"add","name":"bake","start":3000,"duration":400,"battery_rate":-1000}]}'
+
+Charge was last held back at 2100, so only the seconds `since` then count. The survey isn't listed, and the call answers for just its last 200 seconds:
+
+    {"error":"replay_failed","message":"at 3301 s, battery is 99000, which is under 100000",
+     "failure":{"kind":"too_low","at":3301,"resource":"battery","level":99000,"limit":100000,"since":2100},
+     "in_this_edit":["bake"],
+     "edits":[{"revision":7,"team":"communications","accepted_at":"…","note":"","amount":100000,
+               "activities":["call"],"has_more_activities":false}],
+     "has_more_edits":false}
+
+For an overcharge, or storage below 0, `since` comes from the latest accepted plan, as the refused edit may be what brought the level to its limit. It's 0 if nothing was held back.
+
+Data that was saved before there was tapering opens with `tapers` false throughout. Going back to that older program may take a backup.
+
 ### What the history costs
 
 The whole history is kept in memory, with no quota, and never shrinks. It grows with each activity that an edit changes, including those that it carries. STET_MEMORY sets the server's memory limit, as in `STET_MEMORY=2G`, and the data may use three quarters of that. A failed replay may read the whole history, and one for a level always does, while other writers wait.
@@ -64,13 +96,14 @@ An activity has a `name`, a `start` and a `duration`, in whole seconds from the 
 - `requires`: the modes that it needs from its start to its end.
 - `on_start` and `on_end`: the modes that it switches to. They last until the next switch.
 - `battery_rate` and `storage_rate`: what it adds in each second. A negative rate takes away.
+- `tapers`: whether its charge or its downlink tapers off at the limit. It's false if left out.
 
 ## Routes
 
 | Route | What it does |
 |-|-|
 | `GET /plan` | The `revision`, `frozen_until`, and the activities in order of time |
-| `GET /status?at=SECOND` | The modes, the levels and what's running then |
+| `GET /status?at=SECOND` | The modes, the levels with their `unused`, and what's running then |
 | `POST /edits` | A team sends `base` (the revision that it saw), `operations` and an optional `note`. Returns the new revision and its changes |
 | `GET /edits?after=0&limit=100` | The accepted edits, oldest first |
 | `GET /edits/REVISION` | One edit, with each activity before and after |
@@ -97,7 +130,7 @@ A refusal has an `error` and a `message`:
 | 409 | `no_such_revision`, `cannot_thaw` | |
 | 403 | `not_yours`, `not_a_team`, `not_the_director` | `activity`, for the first |
 
-A conflict, a clash or an unmet requirement lists the latest 50 edits behind it, newest first. For `too_low` and `too_high`, each edit has an `amount`: how far it pushed the level toward that limit by the second of the failure, in joules or megabytes. Those refusals list the latest 50 and the 50 largest, each once, with the largest first. In a tie the newer edit wins. In every list, `has_more_edits` says whether any were left out.
+A conflict, a clash or an unmet requirement lists the latest 50 edits behind it, newest first. For `too_low` and `too_high`, each edit has an `amount`: how far it pushed the level toward that limit from the failure's `since` to its `at`, at the rates as written, in joules or megabytes. Those refusals list the latest 50 and the 50 largest, each once, with the largest first. In a tie the newer edit wins. In every list, `has_more_edits` says whether any were left out.
 
 NOTES.md has the finer rules, and the open questions.
 
@@ -116,8 +149,10 @@ It's also proved that a save that changes the plan leaves each preparation endin
 
 **Proved of the replay,** for any plan:
 - It passes a plan exactly when every requirement is met for its whole duration, no switches clash, and battery and storage are always within their limits.
-- A failure that it finds is real, there's none earlier, and a tie goes as NOTES.md says. Its `since` is the latest switch.
-- The modes and levels that are worked out for `/status` are those of the replay.
+- A failure that it finds is real, there's none earlier, and a tie goes as NOTES.md says. An unmet requirement's `since` is the latest switch.
+- The modes, the levels and the `unused` that are worked out for `/status` are those of the replay. The levels are those that you'd get by going one second at a time.
+- Only tapering rates are held back, and only in a second that ends with the level at their limit or past it.
+- A level is what the written rates add up to, less all that has been held back, and that total never falls. So tapering never leaves the battery fuller, or storage emptier, than the written rates would. If no activity tapers, nothing is held back.
 
 **Proved of an edit or a freeze,** once its caller and its `base` have been accepted:
 - An accepted edit stores just what its operations give, done in order, and none of them was forbidden. src/meaning.stet says what each does, and what forbids it.
@@ -126,6 +161,10 @@ It's also proved that a save that changes the plan leaves each preparation endin
 - An edit is refused only if it has a conflict, an operation is forbidden, a preparation is late, or the replay fails. A refused edit changes nothing. The reason that's found for refusing an operation is true of the first one that can't be done.
 - A freeze that isn't a thaw goes through exactly when the activities that start before `until` have the names, times and work that they had at its base, going by the history.
 
+**Proved of what's found behind `too_low` or `too_high`:**
+- `since`, and each activity's push, are as NOTES.md says. An activity that was over by `since` pushes nothing. Adding the pushes up into an `amount` is only tested.
+- `in_this_edit` has just the activities whose push the refused edit raised. There's at least one, supposing that the stored plan passes the replay, as every saved one does.
+
 **Proved of the list that's chosen for `too_low` or `too_high`,** from the edits and amounts that were found:
 - The edit with the largest amount is listed first, and the rest follow by amount, the newer first in a tie.
 - The latest 50 and the 50 largest are all listed, each once, and there are 100 at most.
@@ -133,8 +172,8 @@ It's also proved that a save that changes the plan leaves each preparation endin
 
 **Only tested:**
 - What a refusal says beyond that: which of several true reasons it gives, the edits that a conflict lists, `needed_by` and `switched_by`, finding the edits behind a failure and their amounts, and that a level lists none beyond the latest and the largest.
-- Sign-in, reading requests and writing replies, and surviving crashes, retries and races.
+- Sign-in, reading requests and writing replies, and opening older data, and surviving crashes, retries and races.
 
-The server is compared with a plain model on random edits and freezes, by all three teams and on the whole satellite. That compares the plan, each refusal's code, every field of a failure, and the edits that are listed, name for name and with their amounts. Some of its histories have more edits behind each limit than can be listed. A script runs the built program on a full plan. There an ordinary edit takes about 0.02 s, and 100 moves that each carry the whole plan about 2 s.
+The server is compared with a plain model on random edits and freezes, by all three teams and on the whole satellite. That compares the plan, each refusal's code, every field of a failure, and the edits that are listed, name for name and with their amounts. Some of its histories have more edits behind each limit than can be listed. Others keep tapering, and compare the status too. Scripts run the built program on a full plan. There an ordinary edit takes about 0.02 s, even with tapering rates and the longest durations, and 100 moves that each carry the whole plan about 2 s.
 
 `PROGRAM=tmp/main PORT=8081 slow/history.py` tries the refusals on a history of over a million changes, where each takes 1 to 3 s. It runs for about a minute, so `stet test` leaves it out.

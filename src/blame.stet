@@ -144,6 +144,8 @@ fn of_breach(saved: State, base: Revision, proposed: Map<Name, Change>, span: Sp
   }
 
   names = proposed.filter((_, change) => span.push(change.after) > span.push(change.before)).keys()
+
+  // What the refused edit takes back doesn't count against an earlier one.
   var tracer = Tracer {}
   for name, change in proposed { _ = tracer.lasting_push(span, name, change) }
   ranked = ranking.search(saved, (revision, name, change) => {

@@ -4,7 +4,7 @@ part levels_proofs
 import ./activity { Activity, Rate, Work }
 import ./satellite { Resource }
 
-// The claims use the definitions from here to `is_within_limits`. They go a second at a time, and
+// The claims use the definitions from here to `added`. They go a second at a time, and
 // name a second by the time at which it ends.
 
 spec fn written_rate(work: Work, resource: Resource) -> Int {

@@ -23,7 +23,7 @@ pub fn Span.new(breach: Breach, accepted: [Activity], refused: [Activity]) -> Sp
 // Whether it's an overcharge, or storage below 0.
 fn is_past_taper_limit(breach: Breach) -> Bool { breach.limit() == breach.resource.taper_limit() }
 
-// NOTES.md's rules for `since` and for a push. The claims use these.
+// The next three are NOTES.md's rules for `since` and for a push, which the claims use.
 
 spec fn is_overdone(breach: Breach) -> Bool {
   if breach.resource is :battery { breach.level >= 100_000 } else { breach.level < 0 }

@@ -1,7 +1,7 @@
 // Charges and downlinks that taper off at the limit.
 import server/scenarios { Reply, kill, start }
 import ./helpers {
-  accept, add, battery, client, edits_behind, freeze, move, refusal, remove, revise, storage,
+  accept, add, battery, client, edits_behind, freeze, link, move, refusal, remove, revise, storage,
   submit, with_server,
 }
 
@@ -179,5 +179,30 @@ test "taking back what a refusal names can uncover an earlier failure, with anot
       == `too_low at 451: 98000 since 100 ["scan"] 2 imaging: turn (300000)`
     expect breach(submit("imaging", [survey]))
       == `too_low at 271: 97000 since 0 ["survey"] 2 imaging: scan turn (413000)`
+  })
+}
+
+test "the example of tapering is just as README.md shows it" {
+  with_server(() => {
+    accept("power", [add("warm", 0, 60, battery(-40))])
+    accept("imaging", [add("photo", 100, 30, storage(200))])
+    accept("power", [link("warm", "photo")])
+    accept("imaging", [move("photo", 400)])
+    expect freeze(360).status() == 200
+
+    accept("imaging", [add("survey", 1000, 100, battery(-2900))])
+    accept("power", [sun(1100)])
+    expect client("power").get("/status?at=2100").json_at("battery")
+      == `{"level":500000,"lowest":100000,"highest":500000,"unused":607600}`
+
+    accept("communications", [add("call", 2000, 300, battery(-500))])
+    reply = submit("power", [add("bake", 3000, 400, battery(-1000))])
+    expect reply.body.replace(reply.text_at("edits.0.accepted_at"), "…")
+      == `{"error":"replay_failed","message":"at 3301 s, battery is 99000, which is under 100000",`
+        + `"failure":{"kind":"too_low","at":3301,"resource":"battery","level":99000,`
+        + `"limit":100000,"since":2100},"in_this_edit":["bake"],`
+        + `"edits":[{"revision":7,"team":"communications","accepted_at":"…","note":"",`
+        + `"amount":100000,"activities":["call"],"has_more_activities":false}],`
+        + `"has_more_edits":false}`
   })
 }
