@@ -1,7 +1,7 @@
 # Notes
 
 ## Open questions
-- **Should an overcharge list an unseen edit that filled the battery?** It doesn't, if that edit pushes nothing after `since`. Say power adds a tapering `sun`, and communications, who hasn't seen it, adds an ordinary `boost` that was fine on its own base. The refusal names `boost` and no edits, so nothing points to `sun`. The same goes for storage below 0. Without tapering, an edit that's fine on its own base always has an unseen edit behind its failure.
+- **Should a delay carry preparations?** It does. Its ticket says that the rest of the plan stays where it is, but SPEC.md and rule 4 say that a preparation moves with its activity. So a delayed activity's preparations go too, even if they're another team's or start before the named activity, and a frozen one gets the delay refused. To leave one behind, unlink it earlier in the same edit.
 
 ## What must always hold
 1. Every activity in the accepted plan has the equipment modes that it requires, from its start to its end.
@@ -16,6 +16,8 @@
 10. What a tapering rate held back is never available later, and tapering never hides a flat battery or full storage.
 11. A refusal for a level always names at least one activity of the refused edit, and no `amount` counts anything from before `since`.
 12. Where no activity has ever tapered, every answer is as it would be without tapering, apart from the fields `tapers`, `unused` and a level's `since`.
+13. Whatever a delay moves goes exactly `by` seconds, or else nothing moves. It changes only starts.
+14. If an edit would have been accepted on its own base, its refusal for a level lists at least one edit that its author hadn't seen.
 
 ## Other rules
 **The replay**
@@ -30,19 +32,21 @@
 
 **Which refusal**
 - A conflict comes first, then the first operation that can't be done, then a late preparation, and last the replay.
-- An operation is refused first for its name, then for its team, then for the frozen portion, and last for a full plan or a preparation that can't be carried.
-- If several preparations are in the way, or one piece of equipment fails in several ways at once, the refusal gives one of them.
+- An operation is refused first for its name, then for its team, then for the frozen portion, and last for a full plan, a start that's out of range or a preparation that can't be carried.
+- If several activities are in the way, or one piece of equipment fails in several ways at once, the refusal gives one of them.
 
 **Merging**
 - An activity's time, its work and its link are merged separately, and `tapers` is part of its work. An operation conflicts if the one that it sets has changed since `base`, even if it was changed back, or by the same team. A removal conflicts with any change, and with a new link to the activity, which it would undo. A link conflicts with the removal of its target.
-- A move carries the preparations that are linked in the latest plan, even those that its author hadn't seen.
+- A delay conflicts with each edit since `base` that added, removed or changed the start of any of the sending team's activities, even one that the delay wouldn't move, or that another team carried.
+- A move or a delay carries the preparations that are linked in the latest plan, even those that its author hadn't seen.
 - A link doesn't conflict with a move of its target, and doesn't move the preparation to catch up.
-- A retry with the same `idempotency-key`, within a day, gets the first reply. If that was too large to keep, as when thousands of activities were carried, it gets 409 `already_done`. A team's tokens share their keys.
+- A retry with the same `idempotency-key`, within a day, gets the first reply. If that was too large to keep, as when thousands of activities were moved, it gets 409 `already_done`. A team's tokens share their keys.
 
 **The edits behind a failure**
 - An accepted edit is listed if it added a need or a switch that's at fault, took away a switch that would have helped, or pushed the level toward the limit that it passed. It isn't if that has since been undone. A switch wouldn't have helped if its own activity switched away again before the failure.
 - If an earlier plan had the needed mode at the moment of the failure, the edit that last took it away is listed, unless the latest plan has it again.
 - An edit since `base` is also listed if it changed an activity that the refused edit changes, or a link to one.
+- An overcharge or storage below 0 lists more, if any activity in the history or in the refused edit's changes has a tapering rate for that level. It also lists each edit since `base` that added, removed, or changed the time or work of an activity which, before or after that edit, had a rate for that level and started before `at`. The edit names those activities too, and they add nothing to its `amount` on that account.
 - Each activity is judged by itself, and only at the moment of the failure. So if a need was moved earlier to reach that moment, the move is listed, and not the edit that added it.
 - The failing second of a level is the one that ends at `at`. Its `since` is the end of the latest second before that one in which some of the level's rates were held back, or 0 if there's none. For a flat battery or full storage, that's in the refused plan. For an overcharge or storage below 0, it's in the latest accepted plan.
 - An activity's push counts the seconds from `since` to `at`, at its rates as written, and that one span is used for every version of it. In an overcharge or storage below 0, a tapering rate pushes nothing in the failing second.
@@ -55,7 +59,8 @@
 - A preparation is for one activity, which may be another team's, and has to end by the time that one starts.
 - Only the preparation's team links it, and either team may unlink it.
 - Linking a preparation is its team's consent to the other team's moving it, even by move, unlink and move back.
-- A move whose preparation is frozen is refused. To go alone, unlink the preparation earlier in the same edit.
+- A delay moves each activity once, even one that's both delayed and carried. It doesn't move what a delayed preparation is for, unless that's delayed or carried too.
+- A move or a delay is refused if it would carry a frozen preparation. To go alone, unlink the preparation earlier in the same edit.
 - Removing an activity leaves its preparations in the plan, unlinked.
 
 **Freezing**
@@ -69,7 +74,7 @@
 **Sizes**
 - The sequence is finite, with at most 20,000 activities and no archive. Frozen ones count, and one team can use them all. A longer mission needs a new sequence, which begins from the satellite's first state.
 - The whole history is kept in memory, with no quota.
-- An edit has at most 100 operations, and a note 1,000 characters.
+- An edit has at most 100 operations, however many activities they move, and a note 1,000 characters.
 - A name is 1 to 64 lower-case letters, digits, hyphens or underscores.
-- A start is 0 to 10,000,000,000, a duration 1 to 100,000,000, and a rate -10,000 to 10,000. `at` and `until` have the same range as a start.
+- A start is 0 to 10,000,000,000, a duration 1 to 100,000,000, and a rate -10,000 to 10,000. `at` and `until` have the same range as a start, and a delay's `by` is 1 to 10,000,000,000.
 - An edit with an unknown field gets 400.
