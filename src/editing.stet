@@ -40,7 +40,7 @@ fn try_save(edit state: State, signed: Edit, base: Revision, operations: [Operat
   claim if result is not none { identical(state, old state) }
 
   // It's refused only if it conflicts, or breaks a rule of editing, or fails its replay.
-  claim if result is not none and merging.is_clear(old state, base, operations) {
+  claim if result is not none and merging.is_clear(old state, base, signed.team, operations) {
     (any refusal: Refusal {
       meaning.is_fair(refusal, latest.activities, latest.frozen_until, signed.team, operations)
     })
@@ -52,7 +52,7 @@ fn try_save(edit state: State, signed: Edit, base: Revision, operations: [Operat
 
   // What's stored is just what was asked for, and it overwrites nothing since `base`.
   claim if result is none {
-    merging.is_clear(old state, base, operations) and any edited: Map<Name, Activity> {
+    merging.is_clear(old state, base, signed.team, operations) and any edited: Map<Name, Activity> {
       state.holds(edited)
         and meaning.are_steps(
           latest.activities, latest.frozen_until, signed.team, operations, edited,
@@ -64,7 +64,7 @@ fn try_save(edit state: State, signed: Edit, base: Revision, operations: [Operat
 
   claim if result is none { replay.is_sound(state.in_order()) }
 
-  if merging.conflicts(state, base, operations) is some(unseen) {
+  if merging.conflicts(state, base, signed.team, operations) is some(unseen) {
     return refusals.of_conflict(state, unseen)
   }
 

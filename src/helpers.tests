@@ -24,6 +24,10 @@ pub fn move(name: Str, start: Int) -> Text {
   json.object().put("op", "move").put("name", name).put("start", start).finish()
 }
 
+pub fn delay(name: Str, by: Int) -> Text {
+  json.object().put("op", "delay").put("name", name).put("by", by).finish()
+}
+
 pub fn revise(name: Str, duration: Int, more: Str = "") -> Text {
   fields = if more.is_empty() { "" } else { ",{more}" }
   "\{\"op\":\"revise\",\"name\":\"{name}\",\"duration\":{duration}{fields}}"

@@ -62,37 +62,44 @@ pub spec fn leads_to(activities: Map<Name, Activity>, name: Name, root: Name) ->
   any hops: Size { leads_in(activities, name, root, hops) }
 }
 
-// Returns the activity, its preparations, their preparations and so on.
-pub fn Links.with_preparations(self, activities: Map<Name, Activity>, root: Name) -> Set<Name> {
+// Returns the `roots`, then their preparations, the preparations of those and so on.
+pub fn Links.with_preparations(self, activities: Map<Name, Activity>, roots: [Name]) -> Set<Name> {
   proved require @covers(activities)
-  claim result.has(root)
   claim every name: Name {
-    name == root or result.has(name) == prepares_one_of(activities, name, result)
+    result.has(name) == (roots.has(name) or prepares_one_of(activities, name, result))
   }
 
-  claim every name: Name { result.has(name) == leads_to(activities, name, root) }
+  claim every name: Name {
+    result.has(name) == any root in roots { leads_to(activities, name, root) }
+  }
 
-  prove leads_in(activities, root, root, 0)
-  var found = Set.of([root]), waiting: List<Name> = [root]
+  prove every root in roots { leads_in(activities, root, root, 0) }
+  var found = Set.of(roots), waiting: List<Name> = copy roots
   while waiting.pop() is some(target) {
-    invariant found.has(root) and every name in waiting { found.has(name) }
+    invariant every root in roots { found.has(root) }
+    invariant every name in waiting { found.has(name) }
     invariant every each in found {
-      any hops in 0..found.size { leads_in(activities, each, root, hops) }
+      any root in roots {
+        any hops in 0..found.size { leads_in(activities, each, root, hops) }
+      }
     }
 
-    invariant every name in found { name == root or prepares_one_of(activities, name, found) }
+    invariant every name in found { roots.has(name) or prepares_one_of(activities, name, found) }
     invariant every name, activity in activities {
       if activity.prepares is some(to) and found.has(to) { found.has(name) or waiting.has(to) }
     }
 
     listed = @by_target.get(target) else continue
     for name in listed {
-      invariant found.has(root) and found.has(target) and every each in waiting { found.has(each) }
+      invariant every root in roots { found.has(root) }
+      invariant found.has(target) and every each in waiting { found.has(each) }
       invariant every each in found {
-        any hops in 0..found.size { leads_in(activities, each, root, hops) }
+        any root in roots {
+          any hops in 0..found.size { leads_in(activities, each, root, hops) }
+        }
       }
 
-      invariant every each in found { each == root or prepares_one_of(activities, each, found) }
+      invariant every each in found { roots.has(each) or prepares_one_of(activities, each, found) }
       invariant every each, activity in activities {
         if activity.prepares is some(to) and found.has(to) {
           found.has(each) or waiting.has(to) or (to == target and _rest.has(each))
@@ -104,8 +111,10 @@ pub fn Links.with_preparations(self, activities: Map<Name, Activity>, root: Name
   }
 
   prove every name: Name {
-    every hops: Size {
-      if leads_in(activities, name, root, hops) { found.has(name) }
+    every root in roots {
+      every hops: Size {
+        if leads_in(activities, name, root, hops) { found.has(name) }
+      }
     }
   } by {
     misses_none(activities, found, name, root, hops)

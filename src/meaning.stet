@@ -6,10 +6,22 @@ import ./plan { Operation, Refusal }
 
 type Activities = Map<Name, Activity>
 
-// How far the operation moves this activity, whether it's named or carried along.
+// Whether it's the activity that a delay names, or one of that team's that starts no earlier.
+pub spec fn is_delayed(before: Activities, named: Name, name: Name) -> Bool {
+  first = before.get(named) else return false
+  before.get(name) is some(it) and it.team == first.team and it.start >= first.start
+}
+
+// How far the operation moves this activity, whether it's named, delayed or carried along.
 pub spec fn distance(before: Activities, operation: Operation, name: Name) -> Int {
   if operation is :move(move) and before.get(move.name) is some(moved) {
     if links.leads_to(before, name, move.name) { move.start - moved.start } else { 0 }
+  } else if operation is :delay(delay) {
+    goes = any root: Name {
+      is_delayed(before, delay.name, root) and links.leads_to(before, name, root)
+    }
+
+    if goes { delay.by } else { 0 }
   } else {
     0
   }
@@ -23,7 +35,7 @@ pub spec fn outcome(before: Activities, team: Team, operation: Operation, name: 
 
   was = try before.get(name)
   match operation {
-    :move(_) => Activity {
+    :move(_) | :delay(_) => Activity {
       ..was,
       start: try Second.of(was.start + distance(before, operation, name)),
     }
@@ -62,9 +74,11 @@ pub spec fn forbids(
   is_for_us = was.prepares is some(target) and before.get(target)?.team == team
   match reason {
     :not_yours => is_named and was.team != team and not (operation is :unlink(_) and is_for_us)
-    :frozen => is_named and is_frozen and operation is :move(_) | :revise(_) | :remove(_)
+    :frozen =>
+      is_named and is_frozen and operation is :move(_) | :delay(_) | :revise(_) | :remove(_)
     :frozen_preparation => not is_named and start != was.start and is_frozen
-    :out_of_range => not (0 <= start <= 10_000_000_000)
+    :out_of_range => operation is :move(_) and not (0 <= start <= 10_000_000_000)
+    :delayed_too_far => operation is :delay(_) and start > 10_000_000_000
     :name_taken | :no_such_activity | :late_preparation | :plan_full => false
   }
 }

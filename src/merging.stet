@@ -7,12 +7,13 @@ import ./plan { Change, Operation, Plan, Refusal }
 import ./state { Revision, State }
 
 // NOTES.md's rule for merging. `unseen` is a change that was made to `name` after the base.
-spec fn conflicts_with(operation: Operation, name: Name, unseen: Change) -> Bool {
+spec fn conflicts_with(team: Team, operation: Operation, name: Name, unseen: Change) -> Bool {
   Change { before, after } = unseen
   is_relinked = before?.prepares != after?.prepares
   match operation {
     :add(_) => false
     :move(move) => move.name == name and before?.start != after?.start
+    :delay(_) => (before?.team == team or after?.team == team) and before?.start != after?.start
     :revise(revise) => revise.name == name and before?.work != after?.work
     :remove(removed) => removed.name == name or (is_relinked and after?.prepares == removed.name)
     :link(link) => (link.name == name and (is_relinked or after is none))
@@ -21,22 +22,25 @@ spec fn conflicts_with(operation: Operation, name: Name, unseen: Change) -> Bool
   }
 }
 
-pub spec fn is_clear(saved: State, base: Revision, operations: [Operation]) -> Bool {
+pub spec fn is_clear(saved: State, base: Revision, team: Team, operations: [Operation]) -> Bool {
   every key: (Revision, Name) {
     if key.0 > base and saved.changes.row(key) is some(unseen) {
-      every operation in operations { not conflicts_with(operation, key.1, unseen) }
+      every operation in operations { not conflicts_with(team, operation, key.1, unseen) }
     }
   }
 }
 
 // Returns the edits since `base` that these operations would overwrite, if there are any.
-pub fn conflicts(saved: State, base: Revision, operations: [Operation]) -> Matches? {
-  claim (result is none) == is_clear(saved, base, operations)
+pub fn conflicts(saved: State, base: Revision, team: Team, operations: [Operation]) -> Matches? {
+  claim (result is none) == is_clear(saved, base, team, operations)
 
   by_name = operations.group_by(operation => operation.name())
 
   // Once an activity has been removed, its name may mean another one.
   link_targets = Set.of(operations.filter_map(operation => operation.link_target()))
+
+  // What a delay moves depends on when all of the team's activities start.
+  has_delay = operations.any(it => it is :delay(_))
 
   // A removal unlinks the activity's preparations.
   removed = Set.of(operations.filter(it => it is :remove(_)).map(it => it.name()))
@@ -54,9 +58,16 @@ pub fn conflicts(saved: State, base: Revision, operations: [Operation]) -> Match
 
   history.obstacles(saved, base, (name, unseen) => {
     (by_name.get(name) is some(ours) and ours.any(operation => overwrites(operation, unseen)))
+      or (has_delay and reschedules(team, unseen))
       or (unseen.after is none and link_targets.has(name))
       or (unseen.new_target() is some(target) and removed.has(target))
   })
+}
+
+// Whether the change added, removed or moved one of this team's activities.
+fn reschedules(team: Team, change: Change) -> Bool {
+  Change { before, after } = change
+  before?.start != after?.start and (before?.team == team or after?.team == team)
 }
 
 // `unseen` is a change to the activity that the operation names. Its time, its work and its link
@@ -66,6 +77,7 @@ fn overwrites(operation: Operation, unseen: Change) -> Bool {
   match operation {
     :add(_) => false  // It's refused anyway if the name is still in use.
     :move(_) => before?.start != after?.start
+    :delay(_) => false  // Its conflicts go by team, and not by name.
     :revise(_) => before?.work != after?.work
     :link(_) | :unlink(_) => after is none or before?.prepares != after?.prepares
     :remove(_) => true
@@ -121,7 +133,7 @@ pub proof fn overwrites_nothing(
   operations: [Operation],
   after: Map<Name, Activity>,
 ) {
-  require is_clear(saved, base, operations)
+  require is_clear(saved, base, team, operations)
   require meaning.are_steps(before.activities, before.frozen_until, team, operations, after)
   claim keeps_unseen(saved, base, before.activities, operations, after)
 
@@ -144,7 +156,7 @@ proof fn keeps_one(
   operations: [Operation],
   after: Map<Name, Activity>,
 ) {
-  require every operation in operations { not conflicts_with(operation, name, theirs) }
+  require every operation in operations { not conflicts_with(team, operation, name, theirs) }
   claim if meaning.are_steps(before.activities, before.frozen_until, team, operations, after) {
     is_kept(name, theirs, before.activities, operations, after)
   }
@@ -176,7 +188,7 @@ proof fn step_keeps(
   operation: Operation,
   after: Map<Name, Activity>,
 ) {
-  require not conflicts_with(operation, name, theirs)
+  require not conflicts_with(team, operation, name, theirs)
   require meaning.is_step(before, frozen_until, team, operation, after)
   claim is_kept(name, theirs, before, [operation], after)
 

@@ -11,8 +11,11 @@ pub const max_activities = 20_000
 // An activity is frozen, as a whole, if it starts before `frozen_until`.
 pub data Plan { activities: Map<Name, Activity> = Map(), frozen_until: Second = 0 }
 
+pub type Lateness = Int where 1 <= it <= 10_000_000_000
+
 pub data Add { name: Name, start: Second, work: Flat<Work> }
 pub data Move { name: Name, start: Second }
+pub data Delay { name: Name, by: Lateness }
 pub data Revise { name: Name, work: Flat<Work> }
 pub data Link { name: Name, prepares: Name }
 pub data Named { name: Name }
@@ -20,6 +23,7 @@ pub data Named { name: Name }
 pub type Operation =
   | add(Add)
   | move(Move)
+  | delay(Delay)
   | revise(Revise)
   | remove(Named)
   | link(Link)
@@ -27,10 +31,11 @@ pub type Operation =
 
 pub Operation is Json { tag = :member("op") }
 
-// The activity that an operation changes.
+// The activity that an operation names.
 pub fn Operation.name(self) -> Name {
   match self {
     :add(Add { name, .. }) | :move(Move { name, .. }) | :revise(Revise { name, .. }) => name
+    :delay(Delay { name, .. }) => name
     :remove(Named { name }) | :link(Link { name, .. }) | :unlink(Named { name }) => name
   }
 }
@@ -46,8 +51,14 @@ pub table Reason     | words: Str {
   frozen             | "is in the frozen portion, or would be"
   frozen_preparation | "is a preparation, and carrying it along would alter the frozen portion"
   out_of_range       | "is a preparation, and would be carried outside the sequence's times"
+  delayed_too_far    | "would be delayed past the last of the sequence's times"
   late_preparation   | "has to end before the activity that it prepares starts"
   plan_full          | "doesn't fit, since the plan has as many activities as it can"
+}
+
+// The `error` that a client is sent.
+pub fn Reason.code(self) -> Text {
+  if self is :delayed_too_far { "out_of_range" } else { @name }
 }
 
 // Why an operation can't be done, and the activity that's in its way.
@@ -222,6 +233,7 @@ fn Draft.apply(edit self, team: Team, operation: Operation) {
   match operation {
     :add(Add { name, start, work }) => @add(team, name, start, work.value)
     :move(Move { name, start }) => @move(team, name, start)
+    :delay(Delay { name, by }) => @delay(team, name, by)
     :revise(Revise { name, work }) => @revise(team, name, work.value)
     :remove(Named { name }) => @remove(team, name)
     :link(Link { name, prepares }) => @link(team, name, prepares)
@@ -292,7 +304,7 @@ fn Draft.move(edit self, team: Team, name: Name, start: Second) {
   distance = start - @editable(team, name).start
   @check_open(name, start)
   if distance == 0 { return }
-  carried = @links.with_preparations(@activities, name)
+  carried = @links.with_preparations(@activities, [name])
   for each in carried {
     invariant differ_only_in_times(old @activities, @activities)
     invariant same_before(@frozen_until, old @activities, @activities)
@@ -301,14 +313,26 @@ fn Draft.move(edit self, team: Team, name: Name, start: Second) {
         == if carried.has(other) and not _rest.has(other) { distance } else { 0 }
     }
 
-    @carry(each, distance)
+    @carry(each, distance, if_outside: :out_of_range)
   }
 }
 
-fn Draft.carry(edit self, name: Name, distance: Int) {
+fn Draft.delay(edit self, team: Team, name: Name, by: Lateness) {
+  from = @editable(team, name).start
+  delayed = @activities.filter_map((each, it) => if it.team == team and it.start >= from {
+    some(each)
+  } else {
+    none
+  })
+
+  moved = @links.with_preparations(@activities, delayed)
+  for each in moved { @carry(each, by, if_outside: :delayed_too_far) }
+}
+
+fn Draft.carry(edit self, name: Name, distance: Int, if_outside: Reason) {
   edit activity = @activities[name]
   start = Second.of(activity.start + distance)
-    else fail Refusal { reason: :out_of_range, activity: name }
+    else fail Refusal { reason: if_outside, activity: name }
   if min(start, activity.start) < @frozen_until {
     fail Refusal { reason: :frozen_preparation, activity: name }
   }

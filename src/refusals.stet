@@ -17,7 +17,7 @@ data RefusalView is Json { error: Text, message: Text, activity: Name }
 
 pub fn of_operation(refusal: Refusal) -> Response {
   Refusal { reason, activity } = refusal
-  view = RefusalView { error: reason.name, message: "{activity} {reason.words}", activity }
+  view = RefusalView { error: reason.code(), message: "{activity} {reason.words}", activity }
   http.json(if reason is :not_yours { 403 } else { 409 }, json.encode(view))
 }
 
