@@ -50,7 +50,7 @@ fn random_step(edit rng: Rng, seen: Items, team: Str, earliest: Int, busy: [Int]
   own = seen.filter((_, item) => item.team == team and item.start >= earliest).keys()
   name = random_name(edit rng, own)
   start = earliest + 4 * rng.below(10)
-  match rng.below(if own.is_empty() { 4 } else { 17 }) {
+  match rng.below(if own.is_empty() { 4 } else { 19 }) {
     0..=3 => {
       unused = names.filter(each => not seen.has(each))
       :add(random_name(edit rng, unused), start, random_job(edit rng, busy))
@@ -62,6 +62,7 @@ fn random_step(edit rng: Rng, seen: Items, team: Str, earliest: Int, busy: [Int]
       later = seen.filter((_, item) => item.start >= (seen.get(name)?.end() else 0)).keys()
       :link(name, random_name(edit rng, later))
     }
+    16 | 17 => :delay(name, 4 * (1 + rng.below(3)))
     else => :unlink(random_name(edit rng, seen.filter((_, it) => it.prepares is not none).keys()))
   }
 }
@@ -77,6 +78,7 @@ fn step_json(step: Step) -> Text {
   match step {
     :add(name, start, job) => helpers.add(name, start, job.duration, fields(job))
     :move(name, start) => helpers.move(name, start)
+    :delay(name, by) => helpers.delay(name, by)
     :revise(name, job) => helpers.revise(name, job.duration, fields(job))
     :remove(name) => helpers.remove(name)
     :link(name, target) => helpers.link(name, target)
@@ -234,7 +236,9 @@ fn World.try_edit(edit self, team: Str, base: Int, steps: [Step]) {
   @outcomes.add(outcome(reply))
   if reply.body.contains(`"has_more_edits":true`) { @cut_short.add(outcome(reply)) }
   overwritten = @edits_since(base, (revision, name) => {
-    steps.any(step => model.overwrites(step, name, @revisions[revision - 1], @revisions[revision]))
+    steps.any(
+      step => model.overwrites(team, step, name, @revisions[revision - 1], @revisions[revision])
+    )
   })
 
   if not overwritten.is_empty() {
@@ -412,10 +416,11 @@ fn random_tapering_step(edit rng: Rng, seen: Items, team: Str, resource: Str) ->
   (battery, storage) = if resource == "battery" { (rate, 0) } else { (0, -rate / 5) }
   job = Job { ..level_job(duration, battery, storage), tapers }
   if not seen.has(name) { return :add(name, start, job) }
-  match rng.below(5) {
+  match rng.below(6) {
     0 | 1 => :move(name, start)
     2 => :revise(name, job)
     3 => :revise(name, Job { ..seen[name].job, tapers: not seen[name].job.tapers })
+    4 => :delay(name, 1 + rng.below(12))
     else => :remove(name)
   }
 }

@@ -22,6 +22,7 @@ pub fn Item.end(self) -> Int { @start + @job.duration }
 pub type Step =
   | add(Text, Int, Job)
   | move(Text, Int)
+  | delay(Text, Int)
   | revise(Text, Job)
   | remove(Text)
   | link(Text, Text)
@@ -37,7 +38,7 @@ fn leads_to(items: Items, name: Text, target: Text) -> Bool {
   false
 }
 
-// Each is a status, a code and an activity, as in "409 frozen photo". If several preparations are
+// Each is a status, a code and an activity, as in "409 frozen photo". If several activities are
 // in the way, a refusal may give any of them.
 pub data Refused { answers: List<Text> }
 
@@ -60,7 +61,7 @@ fn check_step(items: Items, frozen_until: Int, team: Str, step: Step) {
       check_own(items, team, name)
       if min(start, items[name].start) < frozen_until { fail refused("frozen", name) }
     }
-    :revise(name, _) | :remove(name) => {
+    :delay(name, _) | :revise(name, _) | :remove(name) => {
       check_own(items, team, name)
       if items[name].start < frozen_until { fail refused("frozen", name) }
     }
@@ -81,6 +82,12 @@ fn after_step(before: Items, team: Str, step: Step) -> Items {
     :add(name, start, job) => items[name] = Item { team, start, job }
     :move(name, start) => for other, _ in before {
       if leads_to(before, other, name) { items[other].start += start - before[name].start }
+    }
+    :delay(name, by) => {
+      later = before.filter((_, it) => it.team == team and it.start >= before[name].start).keys()
+      for other, _ in before {
+        if later.any(delayed => leads_to(before, other, delayed)) { items[other].start += by }
+      }
     }
     :revise(name, job) => items[name].job = job
     :remove(name) => {
@@ -132,14 +139,16 @@ pub fn changed(was: Items, now: Items) -> List<Text> {
   Set.of(was.keys() + now.keys()).keys().filter(name => was.get(name) != now.get(name)).sorted()
 }
 
-// Whether the step would overwrite what happened to `name` in the edit that turned `was` into
-// `now`.
-pub fn overwrites(step: Step, name: Text, was: Items, now: Items) -> Bool {
+// Whether the team's step would overwrite what happened to `name` in the edit that turned `was`
+// into `now`.
+pub fn overwrites(team: Text, step: Step, name: Text, was: Items, now: Items) -> Bool {
   (before, after) = (was.get(name), now.get(name))
   is_relinked = before?.prepares != after?.prepares
   match step {
     :add(_, _, _) => false
     :move(ours, _) => ours == name and before?.start != after?.start
+    :delay(_, _) => [before, after].any(side => side?.team == team)
+      and (before is none or after is none or before?.start != after?.start)
     :revise(ours, _) => ours == name and before?.job != after?.job
     :remove(ours) => ours == name or (is_relinked and after?.prepares == ours)
     :link(ours, target) =>

@@ -4,14 +4,14 @@ import server/access_test { Customer }
 import server/request_search
 import server/scenarios { Reply }
 import ./helpers {
-  accept, add, client, freeze, heater_on, link, move, needs_heater, proposal, remove, unlink,
+  accept, add, client, delay, freeze, heater_on, link, move, needs_heater, proposal, remove, unlink,
   revise, revision, timeline, with_server,
 }
 
 with scenarios
 
-fn send_once(team: Str, operation: Text) -> Reply {
-  client(team).with_header("idempotency-key", "once").post("/edits", proposal(2, [operation]))
+fn send_once(team: Str, operation: Text, key: Str = "once") -> Reply {
+  client(team).with_header("idempotency-key", key).post("/edits", proposal(2, [operation]))
 }
 
 test "whatever fails, an edit is saved whole or not at all, and a retry doesn't repeat it" {
@@ -35,13 +35,29 @@ test "whatever fails, an edit is saved whole or not at all, and a retry doesn't 
   })
 }
 
+test "whatever fails, a delay that's sent twice at once and then retried happens once" {
+  with_server(() => {
+    accept("imaging", [add("photo", 100, 30), add("scan", 200, 30)])
+    accept("power", [add("warm", 0, 60, heater_on), link("warm", "photo")])
+    keys = ["first", "second"]
+    replies = simulate(() => tasks.map(keys, key => send_once("imaging", delay("photo", 7), key)))
+
+    delayed = "warm@7 photo@107 scan@207"
+    expect timeline() == delayed or timeline() == "warm@0 photo@100 scan@200"
+    if replies.any(reply => reply.end is :status(201)) { expect timeline() == delayed }
+
+    statuses = keys.map(key => send_once("imaging", delay("photo", 7), key).status())
+    expect statuses.sorted() == [201, 409] and timeline() == delayed and revision() == 3
+  })
+}
+
 // There's one plan, so both of the library's "customers" are the same people. Their requests give
 // the searches something to vary.
 fn set_up(name: Str) -> Customer {
   (photo, warm) = ("photo-{name}", "warm-{name}")
   accept("imaging", [add(photo, 100, 30)])
   accept("power", [add(warm, 10, 60, heater_on), link(warm, photo)])
-  accept("imaging", [revise(photo, 30, needs_heater), move(photo, 110)])
+  accept("imaging", [revise(photo, 30, needs_heater), move(photo, 110), delay(photo, 5)])
   accept("imaging", [add("turn", 70, 5, `"on_end":{"pointing":"target"}`), link("turn", photo)])
   accept("imaging", [unlink("turn"), remove("turn")])
   expect freeze(5).status() == 200
