@@ -88,6 +88,11 @@ def strain(last):
     carried = edit(moves, label="100 moves that each carry the whole plan")
     assert len(carried["changes"]) == MAX_ACTIVITIES
 
+    delays = [{"op": "delay", "name": name(200 * i), "by": 1} for i in range(100)]
+    delayed = edit(delays, label="100 delays that each move or carry the whole plan")["changes"]
+    assert [it["after"]["start"] - it["before"]["start"] for it in delayed] == [100] * MAX_ACTIVITIES
+    assert edit(delays, 409, label="a delay's conflict", base=0)["error"] == "conflict"
+
     needy = {"op": "revise", "name": name(last), "duration": 5, "requires": {"heater": "on"}}
     refused = edit([needy], 409, label="a failure at the very end")
     assert refused["failure"]["switched_by"] == [name(last - 1)]
@@ -100,8 +105,9 @@ def strain(last):
     status = call("power", f"/status?at={10 * last}", label="the status")
     assert 100_000 <= status["battery"]["level"] <= 500_000
     call("director", "/freeze", {"base": 0, "until": 10**10}, 409, label="a stale freeze")
-    call("director", "/freeze", {"base": revision, "until": 101})
+    call("director", "/freeze", {"base": revision, "until": 201})
     assert edit([{**moves[0], "start": 10**10}], 409)["error"] == "frozen_preparation"
+    assert edit(delays[-1:], 409)["error"] == "frozen_preparation"
 
 
 if __name__ == "__main__":
