@@ -172,11 +172,15 @@ fn World.expect_blame(self, reply: Reply, base: Int, merged: Items, failure: Fai
   guilty = ours.filter(name => model_blame.is_behind(failure, name, plans[@latest()], [merged]))
   expect reply.json_at("in_this_edit") == json.encode(guilty)
 
+  is_tapered = model_blame.is_overdone_with_tapering(failure, plans)
   var behind = @edits_since(0, (revision, name) => {
     model_blame.is_behind(failure, name, plans[revision - 1], plans[revision..])
       or model_blame.took_mode(failure, name, plans[revision - 1], @revisions[revision..])
       or (revision > base
         and model_blame.is_in_the_way(name, plans[revision - 1], plans[revision], ours))
+      or (revision > base
+        and is_tapered
+        and model_blame.changed_early_rate(failure, name, plans[revision - 1], plans[revision]))
   })
 
   for edit cause in behind {
@@ -266,9 +270,7 @@ fn World.try_edit(edit self, team: Str, base: Int, steps: [Step]) {
     @expect_not_misled(reply, base, merged, failure)
 
     // If it would have been fine on its own base, an edit that its author hadn't seen is behind it.
-    // That needn't be so if those edits changed when the level was last at the limit that's passed.
     alone = model.apply(@revisions[base], 0, team, steps) catch _ { return }
-    if failure.is_overdone() and not model_blame.starts_alike(failure, alone) { return }
     if model_replay.first_failures(alone).is_empty() {
       expect json.parse(reply.body).at("edits").items().any(it => it.at("revision").int() > base)
     }

@@ -8,16 +8,18 @@
 // So is the edit that took away a mode that's needed, even if a later switch has taken its share.
 //
 // An edit that the author hadn't seen is also behind the failure if it altered what their own edit
-// does, as by unlinking a preparation that they expected to carry.
+// does, as by unlinking a preparation that they expected to carry. And where rates taper, it may
+// have brought a level to its limit without pushing it at all, as by filling the battery earlier.
 import ./activity { Activity, Name }
 import ./history { Matches }
+import ./levels { Breach }
 import ./modes { Fault }
 import ./plan { Change, Plan }
 import ./pushes { Span }
 import ./ranking
 import ./replay { Failure }
 import ./rewind { Need, Rewind }
-import ./satellite { Mode }
+import ./satellite { Mode, Resource }
 import ./state { Revision, State }
 
 // The ways to have a share in a failure. A `remedy` is a switch that would have prevented it, so
@@ -145,15 +147,37 @@ fn of_breach(saved: State, base: Revision, proposed: Map<Name, Change>, span: Sp
 
   names = proposed.filter((_, change) => span.push(change.after) > span.push(change.before)).keys()
 
+  lists_unseen_rates = base < saved.revision()
+    and pushes.is_past_taper_limit(span.breach)
+    and has_tapered(saved, proposed, span.breach.resource)
+
   // What the refused edit takes back doesn't count against an earlier one.
   var tracer = Tracer {}
   for name, change in proposed { _ = tracer.lasting_push(span, name, change) }
   ranked = ranking.search(saved, (revision, name, change) => {
     rise = tracer.lasting_push(span, name, change)
-    if rise > 0 or (revision > base and redirects(name, change, proposed)) { rise } else { none }
+    is_unseen_cause = revision > base
+      and (redirects(name, change, proposed)
+        or (lists_unseen_rates and alters_rates(change, span.breach)))
+    if rise > 0 or is_unseen_cause { rise } else { none }
   })
 
   Blame { proposed: names.sorted(), accepted: ranked, since: span.since }
+}
+
+// Whether any activity in the history or the refused edit has a tapering rate for this resource.
+// Each change's `before` is an earlier one's `after`, so one side is enough.
+fn has_tapered(saved: State, proposed: Map<Name, Change>, resource: Resource) -> Bool {
+  proposed.any((_, change) => change.after is some(it) and it.is_tapering(resource))
+    or saved.changes.all().any(row => row.value().after is some(it) and it.is_tapering(resource))
+}
+
+// Whether a change added, removed, moved or revised something that had a rate before the breach.
+fn alters_rates(change: Change, breach: Breach) -> Bool {
+  Change { before, after } = change
+  (before?.start != after?.start or before?.work != after?.work) and [before, after].any(side => {
+    side is some(it) and it.rate(breach.resource) != 0 and it.start < breach.second
+  })
 }
 
 fn of_fault(saved: State, base: Revision, proposed: Map<Name, Change>, fault: Fault) -> Blame {

@@ -94,11 +94,26 @@ pub fn is_in_the_way(name: Text, was: Items, now: Items, ours: [Text]) -> Bool {
   ours.any(each => each == name or (from == each) != (to == each))
 }
 
+// Whether it's an overcharge or storage below 0, and any of these plans tapers that level.
+pub fn is_overdone_with_tapering(failure: Failure, plans: [Items]) -> Bool {
+  failure.is_overdone()
+    and plans.any(items => items.any((_, it) => model_replay.is_tapering(it, failure.part)))
+}
+
+// Whether an edit added, removed, or changed the time or work of an activity which, before or after
+// it, had a rate for the level that failed and started before the failure.
+pub fn changed_early_rate(failure: Failure, name: Text, was: Items, now: Items) -> Bool {
+  sides = [was.get(name), now.get(name)].filter_map(side => side.map(it => (it.start, it.job)))
+  is_changed = sides.size == 1 or sides[0] != sides[1]
+  is_changed
+    and sides.any(((start, job)) => job.rates[failure.part] != 0 and start < failure.when.0)
+}
+
 // The rest doesn't go by NOTES.md's rule, but by what would mislead whoever reads a refusal.
 
 // Whether a level's pushes tell the whole story in this plan too. It last holds something back at
 // the failure's `since`, and is within its limits then. Every plan with no tapering passes.
-pub fn starts_alike(failure: Failure, items: Items) -> Bool {
+fn starts_alike(failure: Failure, items: Items) -> Bool {
   :breach(breach) = failure.kind else return true
   failure.held_until(items) == breach.since
     and model_replay.failures_at(items.values(), failure.part, (breach.since, 0)).is_empty()

@@ -21,7 +21,9 @@ pub fn Span.new(breach: Breach, accepted: [Activity], refused: [Activity]) -> Sp
 }
 
 // Whether it's an overcharge, or storage below 0.
-fn is_past_taper_limit(breach: Breach) -> Bool { breach.limit() == breach.resource.taper_limit() }
+pub fn is_past_taper_limit(breach: Breach) -> Bool {
+  breach.limit() == breach.resource.taper_limit()
+}
 
 // The next three are NOTES.md's rules for `since` and for a push, which the claims use.
 

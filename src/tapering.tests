@@ -162,11 +162,65 @@ test "an ordinary downlink still sends too much, if a tapering one got there fir
   })
 }
 
-test "an unseen edit that filled the battery before `since` isn't listed for an overcharge" {
+test "an unseen edit that filled the battery before `since` is listed for an overcharge" {
   with_server(() => {
     accept("power", [sun(0)])
+    accept("imaging", [add("scan", 2000, 10, battery(-100))])
     expect breach(submit("communications", [add("boost", 500, 100, battery(500))], base: 0))
+      == `too_high at 501: 500500 since 500 ["boost"] 1 power: sun (0)`
+    expect breach(submit("communications", [add("boost", 500, 100, battery(500))], base: 1))
       == `too_high at 501: 500500 since 500 ["boost"]`
+  })
+}
+
+test "an unseen move that let a tapering pass empty storage is listed after the pass" {
+  with_server(() => {
+    accept("imaging", [add("photo", 200, 10, storage(100))])
+    accept("communications", [add("early", 100, 10, tapering(storage(-100)))])
+    accept("imaging", [move("photo", 0)])
+    expect breach(submit("communications", [add("late", 300, 10, storage(-100))], base: 2))
+      == `too_low at 301: -100 since 0 ["late"] 2 communications: early (1000), 3 imaging: photo (0)`
+  })
+}
+
+test "an overcharge names just the unseen times and work of what has its rate before it" {
+  with_server(() => {
+    accept("power", [sun(0), add("gone", 0, 1, battery(-1)), add("away", 0, 1, battery(-1))])
+    accept("imaging", [
+      add("just-before", 500, 1, battery(-1)),
+      add("just-after", 501, 1, battery(-1)),
+      add("photo", 0, 1, storage(1)),
+    ])
+
+    accept("imaging", [link("just-before", "just-after")])
+    accept("power", [remove("gone"), move("away", 900)])
+    expect edits_behind(submit("communications", [add("boost", 500, 100, battery(500))], base: 1))
+      == "4 power: away gone (0), 2 imaging: just-before (0)"
+  })
+}
+
+test "an overcharge lists an unseen drain only if a charge tapers, in it or anywhere in the past" {
+  (past, ours, listed) = each(
+    (battery(1), battery(1), ""),
+    (tapering(battery(-1)), tapering(storage(-1)), ""),
+    (tapering(battery(1)), battery(1), "3 imaging: scan (0)"),
+    (battery(1), tapering(battery(1)), "3 imaging: scan (0)"),
+  )
+
+  with_server(() => {
+    accept("power", [add("past", 9000, 1, past)])
+    accept("power", [remove("past")])
+    accept("imaging", [add("scan", 0, 1, battery(-1))])
+    operations = [add("boost", 0, 100, battery(2000)), add("later", 9000, 1, ours)]
+    expect edits_behind(submit("power", operations, base: 2)) == listed
+  })
+}
+
+test "a flat battery doesn't list an unseen charge, though it tapers" {
+  with_server(() => {
+    accept("power", [sun(0)])
+    expect breach(submit("imaging", [add("scan", 2000, 100, battery(-5000))], base: 0))
+      == `too_low at 2081: 95000 since 1000 ["scan"]`
   })
 }
 
