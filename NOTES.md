@@ -47,6 +47,7 @@
 - If an earlier plan had the needed mode at the moment of the failure, the edit that last took it away is listed, unless the latest plan has it again.
 - An edit since `base` is also listed if it changed an activity that the refused edit changes, or a link to one.
 - An overcharge or storage below 0 lists more, if any activity in the history or in the refused edit's changes has a tapering rate for that level. It also lists each edit since `base` that added, removed, or changed the time or work of an activity which, before or after that edit, had a rate for that level and started before `at`. The edit names those activities too, and they add nothing to its `amount` on that account.
+- If a refused edit would have been accepted on its own base, ignoring freezes, and those rules list no edit since `base`, each one since then that changed a link is listed. That happens when an unseen link carries back what an earlier operation moved, as in a delay and then a move back.
 - Each activity is judged by itself, and only at the moment of the failure. So if a need was moved earlier to reach that moment, the move is listed, and not the edit that added it.
 - The failing second of a level is the one that ends at `at`. Its `since` is the end of the latest second before that one in which some of the level's rates were held back, or 0 if there's none. For a flat battery or full storage, that's in the refused plan. For an overcharge or storage below 0, it's in the latest accepted plan.
 - An activity's push counts the seconds from `since` to `at`, at its rates as written, and that one span is used for every version of it. In an overcharge or storage below 0, a tapering rate pushes nothing in the failing second.

@@ -121,6 +121,7 @@ type World {
   outcomes: Set<Text> = Set(),
   cut_short: Set<Text> = Set(),       // the outcomes that had more edits than they could list
   after_tapering: Set<Text> = Set(),  // those that listed an edit, and had a `since` after 0
+  has_blamed_links: Bool = false,     // whether a refusal had only an unseen link to point to
 }
 
 fn World.latest(self) -> Int { @revisions.size - 1 }
@@ -166,7 +167,14 @@ fn World.try_freeze(edit self, base: Int, until: Int) {
   }
 }
 
-fn World.expect_blame(self, reply: Reply, base: Int, merged: Items, failure: Failure) {
+fn World.expect_blame(
+  edit self,
+  reply: Reply,
+  base: Int,
+  merged: Items,
+  failure: Failure,
+  is_fine_alone: Bool,
+) {
   plans = @revisions + [merged]
   ours = model.changed(@revisions[@latest()], merged)
   guilty = ours.filter(name => model_blame.is_behind(failure, name, plans[@latest()], [merged]))
@@ -182,6 +190,13 @@ fn World.expect_blame(self, reply: Reply, base: Int, merged: Items, failure: Fai
         and is_tapered
         and model_blame.changed_early_rate(failure, name, plans[revision - 1], plans[revision]))
   })
+
+  if is_fine_alone and behind.all(cause => cause.revision <= base) {
+    @has_blamed_links = true
+    behind = @edits_since(base, (revision, name) => {
+      plans[revision - 1].get(name)?.prepares != plans[revision].get(name)?.prepares
+    }) + behind
+  }
 
   for edit cause in behind {
     cause.amount = model_blame.amount(failure, plans[cause.revision - 1], plans[cause.revision..])
@@ -235,6 +250,11 @@ fn World.expect_not_misled(self, reply: Reply, base: Int, merged: Items, failure
   }
 }
 
+fn World.is_fine_on(self, base: Int, team: Str, steps: [Step]) -> Bool {
+  alone = model.apply(@revisions[base], 0, team, steps) catch _ { return false }
+  model_replay.first_failures(alone).is_empty()
+}
+
 fn World.try_edit(edit self, team: Str, base: Int, steps: [Step]) {
   reply = submit(team, steps.map(step_json), base)
   @outcomes.add(outcome(reply))
@@ -265,13 +285,13 @@ fn World.try_edit(edit self, team: Str, base: Int, steps: [Step]) {
       @after_tapering.add(outcome(reply))
     }
 
+    is_fine_alone = @is_fine_on(base, team, steps)
     @expect_no_large_use_hidden(reply, merged, failure)
-    @expect_blame(reply, base, merged, failure)
+    @expect_blame(reply, base, merged, failure, is_fine_alone)
     @expect_not_misled(reply, base, merged, failure)
 
     // If it would have been fine on its own base, an edit that its author hadn't seen is behind it.
-    alone = model.apply(@revisions[base], 0, team, steps) catch _ { return }
-    if model_replay.first_failures(alone).is_empty() {
+    if is_fine_alone {
       expect json.parse(reply.body).at("edits").items().any(it => it.at("revision").int() > base)
     }
 
@@ -461,4 +481,48 @@ test "the model's tapering plans pass each limit after something was held back" 
   var seen = Set<Text>()
   for seed in 0..4 { seen.add_all(compare_tapering(u64(seed), resource)) }
   expect seen.keys().sorted() == ["too_high of {resource}", "too_low of {resource}"]
+}
+
+// One team's photos and passes take turns, so most changes of order send down too much. Its edits
+// delay them and put one back, without having seen the latest links. Returns whether some refusal
+// had only such a link to point to.
+fn compare_putting_back(seed: u64) -> Bool {
+  var rng = random.new(seed), world = World {}
+  used = names[..4]
+  with_server(() => {
+    for _ in 0..20 {
+      world.try_edit(
+        "imaging",
+        world.latest(),
+        List.filled_by(used.size, i => {
+          Step.add(used[i], 4 * i, level_job(1, 0, if i % 2 == 0 { 100 } else { -100 }))
+        }),
+      )
+
+      for _ in 0..3 {
+        at = rng.below(used.size - 1)
+        target = used[at + 1 + rng.below(used.size - 1 - at)]
+        step: Step = if rng.below(4) == 0 { :unlink(used[at]) } else { :link(used[at], target) }
+        world.try_edit("imaging", world.latest(), [step])
+      }
+
+      base = world.latest() - 2 - rng.below(2)
+      (first, kept) = (used[rng.below(2)], used[rng.below(used.size)])
+      put_back = Step.move(kept, world.revisions[base][kept].start)
+      world.try_edit("imaging", base, [:delay(first, 1 + rng.below(12)), put_back])
+      world.try_edit("imaging", world.latest(), used.map(name => Step.remove(name)))
+    }
+  })
+
+  world.has_blamed_links
+}
+
+test "the server agrees with the model on delays that put an activity back" (seed: u64) {
+  set_time_limit(5m)
+  _ = compare_putting_back(seed)
+}
+
+test "the model's delays that put an activity back are spoiled by unseen links" {
+  set_time_limit(5m)
+  expect List.filled_by(8, seed => u64(seed)).any(seed => compare_putting_back(seed))
 }

@@ -10,11 +10,11 @@
 // An edit that the author hadn't seen is also behind the failure if it altered what their own edit
 // does, as by unlinking a preparation that they expected to carry. And where rates taper, it may
 // have brought a level to its limit without pushing it at all, as by filling the battery earlier.
-import ./activity { Activity, Name }
+import ./activity { Activity, Name, Team }
 import ./history { Matches }
 import ./levels { Breach }
 import ./modes { Fault }
-import ./plan { Change, Plan }
+import ./plan { Change, Operation, Plan }
 import ./pushes { Span }
 import ./ranking
 import ./replay { Failure }
@@ -90,7 +90,8 @@ fn Tracer.is_behind(edit self, fault: Fault, name: Name, change: Change) -> Bool
 // If a level failed, their pushes count from `since`.
 pub data Blame { proposed: List<Name>, accepted: Matches, since: Size = 0 }
 
-// `proposed` has the changes that turn the `latest` plan into the `refused` one.
+// `proposed` has the changes that turn the `latest` plan into the `refused` one. With
+// `blames_links`, every link that has changed since `base` is behind the failure too.
 pub fn find(
   saved: State,
   base: Revision,
@@ -98,6 +99,7 @@ pub fn find(
   refused: Plan,
   proposed: Map<Name, Change>,
   failure: Failure,
+  blames_links: Bool = false,
 ) -> Blame {
   proved require every name: Name { plan.is_listed(proposed, latest, refused, name) }
   proved require failure.is_true_of(refused.activities.values())
@@ -131,13 +133,19 @@ pub fn find(
         pushes.some_push_rose(span, latest.activities, refused.activities)
       }
 
-      of_breach(saved, base, proposed, span)
+      of_breach(saved, base, proposed, span, blames_links)
     }
-    :fault(fault) => of_fault(saved, base, proposed, fault)
+    :fault(fault) => of_fault(saved, base, proposed, fault, blames_links)
   }
 }
 
-fn of_breach(saved: State, base: Revision, proposed: Map<Name, Change>, span: Span) -> Blame {
+fn of_breach(
+  saved: State,
+  base: Revision,
+  proposed: Map<Name, Change>,
+  span: Span,
+  blames_links: Bool,
+) -> Blame {
   claim result.since == span.since
   claim every name: Name {
     result.proposed.has(name)
@@ -157,7 +165,7 @@ fn of_breach(saved: State, base: Revision, proposed: Map<Name, Change>, span: Sp
   ranked = ranking.search(saved, (revision, name, change) => {
     rise = tracer.lasting_push(span, name, change)
     is_unseen_cause = revision > base
-      and (redirects(name, change, proposed)
+      and (redirects(name, change, proposed, blames_links)
         or (lists_unseen_rates and alters_rates(change, span.breach)))
     if rise > 0 or is_unseen_cause { rise } else { none }
   })
@@ -180,7 +188,13 @@ fn alters_rates(change: Change, breach: Breach) -> Bool {
   })
 }
 
-fn of_fault(saved: State, base: Revision, proposed: Map<Name, Change>, fault: Fault) -> Blame {
+fn of_fault(
+  saved: State,
+  base: Revision,
+  proposed: Map<Name, Change>,
+  fault: Fault,
+  blames_links: Bool,
+) -> Blame {
   var tracer = Tracer {}
   names = proposed.filter((name, change) => tracer.is_behind(fault, name, change)).keys().sorted()
   var rewind = unmet_need(fault).map(need => Rewind(need, saved.activities.all().values()))
@@ -189,7 +203,7 @@ fn of_fault(saved: State, base: Revision, proposed: Map<Name, Change>, fault: Fa
     behind = changes.filter(((name, change)) => {
       tracer.is_behind(fault, name, change)
         or takers.has(name)
-        or (revision > base and redirects(name, change, proposed))
+        or (revision > base and redirects(name, change, proposed, blames_links))
     })
 
     behind.map(it => it.0)
@@ -204,9 +218,28 @@ fn unmet_need(fault: Fault) -> Need? {
 }
 
 // Whether a change was to an activity that the refused edit changes too, or to a link to one.
-fn redirects(name: Name, change: Change, proposed: Map<Name, Change>) -> Bool {
+// With `blames_links`, any link counts.
+fn redirects(name: Name, change: Change, proposed: Map<Name, Change>, blames_links: Bool) -> Bool {
   targets = [change.before?.prepares, change.after?.prepares]
   proposed.has(name)
     or (targets[0] != targets[1]
-      and targets.any(end => end is some(target) and proposed.has(target)))
+      and (blames_links or targets.any(end => end is some(target) and proposed.has(target))))
+}
+
+// Whether this lists no unseen edit, though the refused one was fine on its own base. Only a link
+// can cause that: one operation carries back what another moved, so neither end shows a change.
+pub fn Blame.misses_a_link(
+  self,
+  saved: State,
+  base: Revision,
+  team: Team,
+  operations: [Operation],
+) -> Bool {
+  if @accepted.edits.any(listed => listed.revision > base) { return false }
+  is_relinked = saved.changes.all()
+    .after(base)
+    .any(row => row.value().before?.prepares != row.value().after?.prepares)
+  if not is_relinked { return false }
+  alone = history.plan_at(saved, base).edited(team, operations) catch _ { return false }
+  replay.first_failure(alone.activities.values()) is none
 }

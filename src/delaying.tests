@@ -1,8 +1,8 @@
 // Delaying the rest of a team's plan in one operation.
 import server/scenarios
 import ./helpers {
-  accept, add, client, delay, edits_behind, freeze, link, move, needs_heater, refusal, remove,
-  revise, submit, timeline, unlink, with_server,
+  accept, add, battery, client, delay, edits_behind, freeze, heater_on, link, move, needs_heater,
+  refusal, remove, revise, submit, timeline, unlink, with_server,
 }
 
 with scenarios
@@ -153,5 +153,31 @@ test "a delayed preparation doesn't push another team's activity" {
     expect refused("power", [delay("warm", 11)]) == "409 late_preparation warm"
     accept("power", [delay("warm", 10)])
     expect timeline() == "warm@60 focus@70 scan@80 photo@100 rest@100"
+  })
+}
+
+test "an unseen link is listed, if it took a delayed activity back to where it fails" {
+  (first, second, listed) = each(
+    (battery(10_000), battery(-10_000), "1 imaging: scan (310000), 2 imaging: scan (0)"),
+    (Text(heater_on), Text(needs_heater), "2 imaging: scan, 1 imaging: scan"),
+  )
+
+  with_server(() => {
+    accept("imaging", [
+      add("ready", 100, 10, first),
+      add("scan", 200, 35, second),
+      add("photo", 1000, 10),
+    ])
+    accept("imaging", [link("scan", "photo")])
+    accept("power", [add("rest", 0, 1)])
+    all_but_photo = [delay("ready", 200), move("photo", 1000)]
+    reply = submit("imaging", all_but_photo, base: 1)
+    expect reply.json_at("in_this_edit") == `["ready"]` and edits_behind(reply) == listed
+
+    // This would have failed on its own base too, so the link isn't behind it.
+    expect not edits_behind(submit("imaging", [move("ready", 300)], base: 1)).contains("2 imaging")
+
+    accept("imaging", [unlink("scan")])
+    accept("imaging", all_but_photo)
   })
 }

@@ -75,7 +75,11 @@ fn try_save(edit state: State, signed: Edit, base: Revision, operations: [Operat
 
   changes = plan.changes(current, edited)
   if replay.first_failure(edited.activities.values()) is some(failure) {
-    behind = blame.find(state, base, current, edited, changes, failure)
+    var behind = blame.find(state, base, current, edited, changes, failure)
+    if behind.misses_a_link(state, base, signed.team, operations) {
+      behind = blame.find(state, base, current, edited, changes, failure, blames_links: true)
+    }
+
     return refusals.of_failure(state, edited, failure, behind)
   }
 
