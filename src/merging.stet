@@ -90,7 +90,8 @@ spec fn is_linked_by(operations: [Operation], name: Name) -> Bool {
 
 // Rule 5, from the side of whoever made the change. The activity is still in the plan, with the
 // work and the link that they gave it, unless an edit in between has replaced those. It's at their
-// time too, unless it's been carried along as a preparation.
+// time too, unless it's been carried along as a preparation. A delay may also move an activity of
+// its own team that has since taken the name, which isn't the one that they changed.
 spec fn is_kept(
   name: Name,
   theirs: Change,
@@ -101,12 +102,15 @@ spec fn is_kept(
   was = before.get(name) else return true
   now = after.get(name) else return false
   is_preparation = was.prepares is not none or is_linked_by(operations, name)
-  (theirs.after?.work == theirs.before?.work or now.work == was.work)
+  is_namesake = theirs.before?.team != was.team and theirs.after?.team != was.team
+  now.team == was.team
+    and (theirs.after?.work == theirs.before?.work or now.work == was.work)
     and (theirs.after?.prepares == theirs.before?.prepares
       or theirs.after?.prepares != was.prepares
       or now.prepares == was.prepares)
     and (theirs.after?.start == theirs.before?.start
       or is_preparation
+      or (is_namesake and plan.has_delay(operations))
       or (now.start == was.start and now.prepares is none))
 }
 
@@ -192,6 +196,15 @@ proof fn step_keeps(
   require meaning.is_step(before, frozen_until, team, operation, after)
   claim is_kept(name, theirs, before, [operation], after)
 
+  // So a delay begins with the team's own activities.
+  prove not meaning.forbids(
+    Refusal { reason: :not_yours, activity: operation.name() },
+    before,
+    frozen_until,
+    team,
+    operation,
+  )
+
   // So it isn't replaced by an `add`, or lost by being carried out of range.
   prove not meaning.forbids(
     Refusal { reason: :name_taken, activity: name },
@@ -201,7 +214,10 @@ proof fn step_keeps(
     operation,
   )
   prove not meaning.forbids(
-    Refusal { reason: :out_of_range, activity: name },
+    Refusal {
+      reason: if operation is :delay(_) { :delayed_too_far } else { :out_of_range },
+      activity: name,
+    },
     before,
     frozen_until,
     team,

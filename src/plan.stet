@@ -120,9 +120,15 @@ pub spec fn keeps_others(
   }
 }
 
-// Whether the team itself sets this activity's time or its link, or removes it.
+pub spec fn has_delay(operations: [Operation]) -> Bool {
+  any operation in operations { operation is :delay(_) }
+}
+
+// Whether the team itself sets this activity's time or its link, or removes it. A delay may set the
+// time of any of them, so `Draft.delay` has the claim that their preparations follow.
 pub spec fn is_placed_by(operations: [Operation], name: Name) -> Bool {
-  any operation in operations { operation.name() == name and operation is not :revise(_) }
+  has_delay(operations)
+    or any operation in operations { operation.name() == name and operation is not :revise(_) }
 }
 
 // Every activity follows, except the team's own that it has placed itself. This leaves out one
@@ -318,6 +324,40 @@ fn Draft.move(edit self, team: Team, name: Name, start: Second) {
 }
 
 fn Draft.delay(edit self, team: Team, name: Name, by: Lateness) {
+  spec asked = Operation.delay(Delay { name, by })
+  claim if succeeds {
+    meaning.is_step(old @activities, @frozen_until, team, asked, @activities)
+  }
+
+  claim if fails refusal {
+    meaning.forbids(refusal, old @activities, @frozen_until, team, asked)
+  }
+
+  // The team's activities from the named one on go exactly `by` seconds. Each other activity moves
+  // just as far as the one that it prepares, or else stays put.
+  claim if succeeds {
+    (old @activities).get(name) is some(first) and every other, was in old @activities {
+      shift(old @activities, @activities, other)
+        == if was.team == team and was.start >= first.start {
+          by
+        } else {
+          shift(old @activities, @activities, was.prepares)
+        }
+    }
+  }
+
+  // Nothing goes twice, and no preparation is left behind.
+  claim if succeeds {
+    every other, was in old @activities {
+      gone = shift(old @activities, @activities, other)
+      gone == by or (gone == 0 and shift(old @activities, @activities, was.prepares) == 0)
+    }
+  }
+
+  claim differ_only_in_times(old @activities, @activities)
+  claim same_before(@frozen_until, old @activities, @activities)
+  claim keeps_others(team, old @activities, @activities)
+
   from = @editable(team, name).start
   delayed = @activities.filter_map((each, it) => if it.team == team and it.start >= from {
     some(each)
@@ -326,7 +366,16 @@ fn Draft.delay(edit self, team: Team, name: Name, by: Lateness) {
   })
 
   moved = @links.with_preparations(@activities, delayed)
-  for each in moved { @carry(each, by, if_outside: :delayed_too_far) }
+  for each in moved {
+    invariant differ_only_in_times(old @activities, @activities)
+    invariant same_before(@frozen_until, old @activities, @activities)
+    invariant every other: Name {
+      shift(old @activities, @activities, other)
+        == if moved.has(other) and not _rest.has(other) { by } else { 0 }
+    }
+
+    @carry(each, by, if_outside: :delayed_too_far)
+  }
 }
 
 fn Draft.carry(edit self, name: Name, distance: Int, if_outside: Reason) {
