@@ -27,6 +27,31 @@ def strain(last):
         assert len(json.dumps(each)) < 1_000_000
 
     flatten_battery(last, base=sent)
+    overcharge(last, base=sent)
+
+
+def overcharge(last, base):
+    charge = {"op": "revise", "name": name(last), "duration": 50, "battery_rate": 10_000}
+    refused = edit([charge], 409, "an overcharge, which looks for tapering too", base)
+    assert refused["failure"]["kind"] == "too_high"
+
+
+def miss_a_link(last):
+    # The last three activities go far away, and become a photo, a downlink and a rest. The downlink
+    # sends the 50,000 MB that the others leave, and the photo's 1.
+    photo, downlink, rest = name(last - 2), name(last - 1), name(last)
+    base = edit([{"op": "remove", "name": each} for each in [photo, downlink, rest]] + [
+        {"op": "add", "name": photo, "start": 10**6, "duration": 1, "storage_rate": 1},
+        {"op": "add", "name": downlink, "start": 10**6 + 10, "duration": 7, "storage_rate": -7143},
+        {"op": "add", "name": rest, "start": 10**7, "duration": 1},
+    ])["revision"]
+    linked = edit([{"op": "link", "name": downlink, "prepares": rest}])["revision"]
+
+    delays = [{"op": "delay", "name": name(0), "by": 1}] * 99
+    put_back = {"op": "move", "name": rest, "start": 10**7}
+    refused = edit(delays + [put_back], 409, "a delay that an unseen link spoils", base)
+    assert (refused["failure"]["resource"], refused["failure"]["level"]) == ("storage", -1)
+    assert refused["edits"][-1]["revision"] == linked
 
 
 with tempfile.TemporaryDirectory() as folder:
@@ -35,6 +60,7 @@ with tempfile.TemporaryDirectory() as folder:
     try:
         fill(MAX_ACTIVITIES - 1)
         strain(MAX_ACTIVITIES - 1)
+        miss_a_link(MAX_ACTIVITIES - 1)
     finally:
         server.kill()
         server.wait()
