@@ -38,6 +38,10 @@ Once the warm-up is linked to the photo, it moves with it, until it's frozen:
 
 Linking a preparation is its team's consent to the other team's moving it. That team can put it anywhere that passes the replay, even without its activity: it moves the activity, unlinks the preparation, and moves the activity back.
 
+### Running late
+
+`{"op":"delay","name":"photo","by":60}` starts the photo 60 seconds later, along with each other activity of its team that starts at or after its start. It's one operation, however many activities it moves. Their preparations are carried, as in a move, so a frozen one gets the delay refused. The rest of the plan stays where it is. A delay conflicts with each edit since `base` that added, removed or moved any of the team's activities.
+
 ### Tapering
 
 An activity with `"tapers":true` stops charging while the battery is full, and stops sending while storage is empty. Only a positive `battery_rate` and a negative `storage_rate` taper, and the rest of the activity is unaffected. In each second the ordinary rates apply in full, and the tapering rates together then give as much as there's room for. The rest is held back, and lost for good. So an ordinary rate can still overcharge, or send down too much.
@@ -66,20 +70,20 @@ Charge was last held back at 2100, so only the seconds `since` then count. The s
                "activities":["call"],"has_more_activities":false}],
      "has_more_edits":false}
 
-For an overcharge, or storage below 0, `since` comes from the latest accepted plan, as the refused edit may be what brought the level to its limit. It's 0 if nothing was held back.
+For an overcharge, or storage below 0, `since` comes from the latest accepted plan, as the refused edit may be what brought the level to its limit. It's 0 if nothing was held back. If that level has ever had a tapering rate, such a refusal also lists the edits since `base` that changed what uses the level before the failure, even with an `amount` of 0. So it points to an unseen charge that filled the battery.
 
 Data that was saved before there was tapering opens with `tapers` false throughout. Going back to that older program may take a backup.
 
 ### What the history costs
 
-The whole history is kept in memory, with no quota, and never shrinks. It grows with each activity that an edit changes, including those that it carries. STET_MEMORY sets the server's memory limit, as in `STET_MEMORY=2G`, and the data may use three quarters of that. A failed replay may read the whole history, and one for a level always does, while other writers wait.
+The whole history is kept in memory, with no quota, and never shrinks. It grows with each activity that an edit changes, including those that it delays or carries. STET_MEMORY sets the server's memory limit, as in `STET_MEMORY=2G`, and the data may use three quarters of that. A failed replay may read the whole history, and one for a level always does, at times more than once, while other writers wait.
 
 | Measured after | Memory | Disk | A refusal for a level |
 |-|-|-|-|
 | Ordinary use: 100,000 edits of one activity each, with no notes | 24 MB | 26 MB | 0.1 s |
 | At worst: 138 moves that each carry a full plan, with the longest names | 750 MB | 1.5 GB | 2 s |
 
-So one team can fill a 1 GB server for good with about 140 small requests. It then refuses such edits, and takes 10 s to restart. The only remedy is more memory.
+So one team can fill a 1 GB server for good with about 140 small requests, such as delays of a full plan. It then refuses such edits, and takes 10 s to restart. The only remedy is more memory.
 
 A history can also outgrow the 20 s of CPU and 256 MB that one edit may use. An edit that fails its replay is then still refused, but with 422 `over_cpu` or 413 `over_memory` in place of the explanation. Extrapolating, the first takes about 1,000 moves of a full plan. The second takes about 2 million different names that have used the level that fails.
 
@@ -116,6 +120,7 @@ Each operation has an `op` and an activity's `name`. An edit's operations take e
 |-|-|
 | `add` | All of the activity's |
 | `move` | `start`. Its preparations move just as far, and so do theirs |
+| `delay` | `by`, from 1 to 10,000,000,000. The team's activities from this one's start on move that many seconds later, with their preparations |
 | `revise` | All of the activity's but `start`. Those left out are cleared |
 | `link` | `prepares`, the name of the activity that this one is for |
 | `unlink`, `remove` | None |
@@ -156,8 +161,9 @@ It's also proved that a save that changes the plan leaves each preparation endin
 
 **Proved of an edit or a freeze,** once its caller and its `base` have been accepted:
 - An accepted edit stores just what its operations give, done in order, and none of them was forbidden. src/meaning.stet says what each does, and what forbids it.
-- Over a whole edit, each preparation moves just as far as what it prepares, and any other activity stays put. The exceptions are the team's own activities that it moved, linked, unlinked or removed by name, and preparations that it parted from its own activities.
-- An accepted edit has no conflict with any edit since its base. So what those changed is still in the plan, with the work and the link that they gave it, and at their time unless it's a preparation, which may be carried.
+- Over a whole edit, each preparation moves just as far as what it prepares, and any other activity stays put. The exceptions are the team's own activities that it moved, linked, unlinked or removed by name, and preparations that it parted from its own activities. In an edit with a delay, this covers only other teams' activities.
+- Each delay moves the team's activities from the named one's start on, their preparations and nothing else. Each goes exactly `by` seconds, and only its start changes.
+- An accepted edit has no conflict with any edit since its base. So what those changed is still in the plan, with the work and the link that they gave it, and at their time unless it's a preparation, which may be carried. A delay may move an activity that has since taken the name of another team's.
 - An edit is refused only if it has a conflict, an operation is forbidden, a preparation is late, or the replay fails. A refused edit changes nothing. The reason that's found for refusing an operation is true of the first one that can't be done.
 - A freeze that isn't a thaw goes through exactly when the activities that start before `until` have the names, times and work that they had at its base, going by the history.
 
@@ -172,8 +178,9 @@ It's also proved that a save that changes the plan leaves each preparation endin
 
 **Only tested:**
 - What a refusal says beyond that: which of several true reasons it gives, the edits that a conflict lists, `needed_by` and `switched_by`, finding the edits behind a failure and their amounts, and that a level lists none beyond the latest and the largest.
+- That an edit which was fine on its own base, and fails its replay, is told of an edit that its author hadn't seen.
 - Sign-in, reading requests and writing replies, and opening older data, and surviving crashes, retries and races.
 
-The server is compared with a plain model on random edits and freezes, by all three teams and on the whole satellite. That compares the plan, each refusal's code, every field of a failure, and the edits that are listed, name for name and with their amounts. Some of its histories have more edits behind each limit than can be listed. Others keep tapering, and compare the status too. Scripts run the built program on a full plan. There an ordinary edit takes about 0.02 s, even with tapering rates and the longest durations, and 100 moves that each carry the whole plan about 2 s.
+The server is compared with a plain model on random edits and freezes, by all three teams and on the whole satellite. That compares the plan, each refusal's code, every field of a failure, and the edits that are listed, name for name and with their amounts. Some of its histories have more edits behind each limit than can be listed. Others keep tapering, and compare the status too, or delay activities and move one back without having seen the latest links. Scripts run the built program on a full plan. There an ordinary edit takes about 0.02 s, even with tapering rates and the longest durations, a delay of the whole plan about 0.3 s, and 100 moves or delays that each carry the whole plan 1 to 2 s.
 
-`PROGRAM=tmp/main PORT=8081 slow/history.py` tries the refusals on a history of over a million changes, where each takes 1 to 3 s. It runs for about a minute, so `stet test` leaves it out.
+`PROGRAM=tmp/main PORT=8081 slow/history.py` tries the refusals on a history of over a million changes, where each takes 1 to 3 s, or 5 s if only an unseen link explains it. It runs for about a minute, so `stet test` leaves it out.
