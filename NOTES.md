@@ -37,7 +37,7 @@
 
 **Merging**
 - An activity's time, its work and its link are merged separately, and `tapers` is part of its work. An operation conflicts if the one that it sets has changed since `base`, even if it was changed back, or by the same team. A removal conflicts with any change, and with a new link to the activity, which it would undo. A link conflicts with the removal of its target.
-- A delay conflicts with each edit since `base` that added, removed or changed the start of any of the sending team's activities, even one that the delay wouldn't move, or that another team carried.
+- A delay conflicts with each edit since `base` that added, removed or changed the start of any of the sending team's activities, even one that the delay wouldn't move, or that another team carried. An edit that removes an activity and adds it back at the same start does none of those, since the history has only its net changes.
 - A move or a delay carries the preparations that are linked in the latest plan, even those that its author hadn't seen.
 - A link doesn't conflict with a move of its target, and doesn't move the preparation to catch up.
 - A retry with the same `idempotency-key`, within a day, gets the first reply. If that was too large to keep, as when thousands of activities were moved, it gets 409 `already_done`. A team's tokens share their keys.
