@@ -141,13 +141,13 @@ NOTES.md has the finer rules, and the open questions.
 
 ## What's proved, and what isn't
 
-The proofs are about calls that return, and take the store's word for how its tables behave. The claims share a few things with the code, so these are only tested: the satellite's limits and first state, which field is which equipment's, and which activities an operation names.
+The proofs are about requests that run to their end, so a server that's short of memory, disk or CPU time may still refuse a good edit or freeze. They take the store's word for how its tables behave. The claims share a few things with the code, so these are only tested: the satellite's limits and first state, which field is which equipment's, and which activities an operation names.
 
 **Proved of every save,** whichever route makes it, and also checked as the server runs:
 - A plan that has changed passes the replay.
 - The times and the work in the frozen portion stay as they were, and nothing is added to it. Only the director freezes, and nobody thaws.
 - A team changes only its own activities, except that it may carry or unlink a linked preparation.
-- Another team's preparation moves just as far as what it prepares, unless that's the editor's and they unlink it. A save can't show whether a team asked to move its own preparation, so those are covered under edits, below.
+- Another team's preparation moves just as far as the activity that it's for, unless the editing team owns that activity, and removes it or undoes the link. A team's own preparations are covered under edits, below.
 - The history has every change and no others, under the team that made it, and is never rewritten.
 
 It's also proved that a save that changes the plan leaves each preparation ending by the time that its activity starts, whatever was stored before. The proof about carrying supposes that this was true before the save, as it is of a new server. Nothing checks the links, or replays the plan, when the data is opened.
@@ -161,9 +161,10 @@ It's also proved that a save that changes the plan leaves each preparation endin
 
 **Proved of an edit or a freeze,** once its caller and its `base` have been accepted:
 - An accepted edit stores just what its operations give, done in order, and none of them was forbidden. src/meaning.stet says what each does, and what forbids it.
-- Over a whole edit, each preparation moves just as far as what it prepares, and any other activity stays put. The exceptions are the team's own activities that it moved, linked, unlinked or removed by name, and preparations that it parted from its own activities. In an edit with a delay, this covers only other teams' activities.
+- Over a whole edit, each preparation moves just as far as what it prepares, and any other activity stays put. The exceptions are the team's own activities that it moved, linked, unlinked or removed by name, and preparations whose link to one of its activities it undid. In an edit with a delay, this covers only other teams' activities.
 - Each delay moves the team's activities from the named one's start on, their preparations and nothing else. Each goes exactly `by` seconds, and only its start changes.
-- An accepted edit has no conflict with any edit since its base. So what those changed is still in the plan, with the work and the link that they gave it, and at their time unless it's a preparation, which may be carried. A delay may move an activity that has since taken the name of another team's.
+- An accepted edit has no conflict with any edit since its base. It doesn't remove an activity that those edits changed, or change the work, link or start that they gave it. The exception is that a preparation may be carried, even by a link that this edit makes.
+- That doesn't protect a removal. An `add` never conflicts, so it can bring back an activity that was removed since its base (see REVIEWS.md).
 - An edit is refused only if it has a conflict, an operation is forbidden, a preparation is late, or the replay fails. A refused edit changes nothing. The reason that's found for refusing an operation is true of the first one that can't be done.
 - A freeze that isn't a thaw goes through exactly when the activities that start before `until` have the names, times and work that they had at its base, going by the history.
 
