@@ -47,6 +47,30 @@ test "a name that was used again isn't taken for the old activity" {
   })
 }
 
+test "an add doesn't undo a removal that its author hadn't seen" {
+  with_server(() => {
+    photo = add("photo", 100, 10)
+    accept("imaging", [photo])
+    expect refusal(submit("imaging", [photo], base: 0)) == "409 name_taken"
+    accept("imaging", [remove("photo")])
+    for (team, base) in [("imaging", 0), ("imaging", 1), ("power", 0)] {
+      reply = submit(team, [photo], base)
+      expect reply.status() == 409
+      expect refusal(reply) == "409 conflict" and edits_behind(reply) == "2 imaging: photo"
+      expect reply.json_at("has_more_edits") == "false" and timeline() == ""
+    }
+
+    expect submit("imaging", [photo], base: 2).status() == 201
+    stale = submit("imaging", [photo], base: 1)
+    expect refusal(stale) == "409 conflict" and edits_behind(stale) == "2 imaging: photo"
+
+    // An edit that replaces an activity hasn't removed it.
+    expect submit("imaging", [remove("photo"), add("photo", 200, 10)], base: 3).status() == 201
+    expect refusal(submit("imaging", [photo], base: 3)) == "409 name_taken"
+    expect timeline() == "photo@200"
+  })
+}
+
 test "a base that doesn't exist yet is refused" {
   with_server(() => {
     expect refusal(submit("power", [add("rest", 0, 5)], base: 1)) == "409 no_such_revision"
