@@ -88,10 +88,11 @@ spec fn is_linked_by(operations: [Operation], name: Name) -> Bool {
   any operation in operations { operation is :link(link) and link.name == name }
 }
 
-// Rule 5, from the side of whoever made the change. The activity is still in the plan, with the
-// work and the link that they gave it, unless an edit in between has replaced those. It's at their
-// time too, unless it's been carried along as a preparation. A delay may also move an activity of
-// its own team that has since taken the name, which isn't the one that they changed.
+// Rule 5, from the side of whoever made the change. What they removed stays out of the plan. What's
+// in the plan stays there, with the work and the link that they gave it, unless an edit in between
+// has replaced those. It's at their time too, unless it's been carried along as a preparation. A
+// delay may also move an activity of its own team that has since taken the name, which isn't the
+// one that they changed.
 spec fn is_kept(
   name: Name,
   theirs: Change,
@@ -99,7 +100,7 @@ spec fn is_kept(
   operations: [Operation],
   after: Map<Name, Activity>,
 ) -> Bool {
-  was = before.get(name) else return true
+  was = before.get(name) else return theirs.after is not none or not after.has(name)
   now = after.get(name) else return false
   is_preparation = was.prepares is not none or is_linked_by(operations, name)
   is_namesake = theirs.before?.team != was.team and theirs.after?.team != was.team
