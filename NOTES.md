@@ -18,6 +18,7 @@
 12. Where no activity has ever tapered, every answer is as it would be without tapering, apart from the fields `tapers`, `unused` and a level's `since`.
 13. Whatever a delay moves goes exactly `by` seconds, or else nothing moves. It changes only starts.
 14. If an edit would have been accepted on its own base, its refusal for a level lists at least one edit that its author hadn't seen.
+15. A removed activity is never brought back by someone who hadn't seen its removal.
 
 ## Other rules
 **The replay**
@@ -37,6 +38,7 @@
 
 **Merging**
 - An activity's time, its work and its link are merged separately, and `tapers` is part of its work. An operation conflicts if the one that it sets has changed since `base`, even if it was changed back, or by the same team. A removal conflicts with any change, and with a new link to the activity, which it would undo. A link conflicts with the removal of its target.
+- An `add` conflicts with each edit since `base` that removed an activity of that name, whichever team's it was, even if the name is in use again. An edit that removes an activity and adds it back hasn't removed it.
 - A delay conflicts with each edit since `base` that added, removed or changed the start of any of the sending team's activities, even one that the delay wouldn't move, or that another team carried. An edit that removes an activity and adds it back at the same start does none of those, since the history has only its net changes.
 - A move or a delay carries the preparations that are linked in the latest plan, even those that its author hadn't seen.
 - A link doesn't conflict with a move of its target, and doesn't move the preparation to catch up.

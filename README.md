@@ -163,8 +163,7 @@ It's also proved that a save that changes the plan leaves each preparation endin
 - An accepted edit stores just what its operations give, done in order, and none of them was forbidden. src/meaning.stet says what each does, and what forbids it.
 - Over a whole edit, each preparation moves just as far as what it prepares, and any other activity stays put. The exceptions are the team's own activities that it moved, linked, unlinked or removed by name, and preparations whose link to one of its activities it undid. In an edit with a delay, this covers only other teams' activities.
 - Each delay moves the team's activities from the named one's start on, their preparations and nothing else. Each goes exactly `by` seconds, and only its start changes.
-- An accepted edit has no conflict with any edit since its base. It doesn't remove an activity that those edits changed, or change the work, link or start that they gave it. The exception is that a preparation may be carried, even by a link that this edit makes.
-- That doesn't protect a removal. An `add` never conflicts, so it can bring back an activity that was removed since its base (see REVIEWS.md).
+- An accepted edit has no conflict with any edit since its base. It doesn't bring back an activity that those edits removed, remove one that they changed, or change the work, link or start that they gave it. The exception is that a preparation may be carried, even by a link that this edit makes.
 - An edit is refused only if it has a conflict, an operation is forbidden, a preparation is late, or the replay fails. A refused edit changes nothing. The reason that's found for refusing an operation is true of the first one that can't be done.
 - A freeze that isn't a thaw goes through exactly when the activities that start before `until` have the names, times and work that they had at its base, going by the history.
 

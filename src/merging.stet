@@ -11,7 +11,7 @@ spec fn conflicts_with(team: Team, operation: Operation, name: Name, unseen: Cha
   Change { before, after } = unseen
   is_relinked = before?.prepares != after?.prepares
   match operation {
-    :add(_) => false
+    :add(add) => add.name == name and after is none
     :move(move) => move.name == name and before?.start != after?.start
     :delay(_) => (before?.team == team or after?.team == team) and before?.start != after?.start
     :revise(revise) => revise.name == name and before?.work != after?.work
@@ -75,7 +75,7 @@ fn reschedules(team: Team, change: Change) -> Bool {
 fn overwrites(operation: Operation, unseen: Change) -> Bool {
   Change { before, after } = unseen
   match operation {
-    :add(_) => false  // It's refused anyway if the name is still in use.
+    :add(_) => after is none
     :move(_) => before?.start != after?.start
     :delay(_) => false  // Its conflicts go by team, and not by name.
     :revise(_) => before?.work != after?.work

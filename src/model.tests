@@ -145,7 +145,7 @@ pub fn overwrites(team: Text, step: Step, name: Text, was: Items, now: Items) ->
   (before, after) = (was.get(name), now.get(name))
   is_relinked = before?.prepares != after?.prepares
   match step {
-    :add(_, _, _) => false
+    :add(ours, _, _) => ours == name and was.has(name) and not now.has(name)
     :move(ours, _) => ours == name and before?.start != after?.start
     :delay(_, _) => [before, after].any(side => side?.team == team)
       and (before is none or after is none or before?.start != after?.start)
