@@ -79,6 +79,56 @@ test "the edit that took the heater away isn't hidden by a later one that left i
   })
 }
 
+// An unmet requirement whose list of edits is whole, as in "at 100 since 50: " and then `blamed`.
+fn unmet(reply: Reply) -> Text {
+  expect reply.text_at("failure.kind") == "unmet_requirement"
+  expect reply.json_at("has_more_edits") == "false"
+  "at {reply.int_at("failure.at")} since {reply.int_at("failure.since")}: {blamed(reply)}"
+}
+
+fn short_photo() -> Text { add("photo", 100, 10, needs_heater) }
+
+test "carrying a switch-off doesn't hide the edit that added it" {
+  with_server(() => {
+    accept("imaging", [
+      add("warm", 0, 10, heater_on),
+      add("rewarm", 80, 10, heater_on),
+      short_photo(),
+    ])
+    accept("communications", [add("pass", 200, 10)])
+    accept("power", [add("save", 50, 10, heater_off), link("save", "pass")])
+    accept("communications", [move("pass", 201)])
+    expect unmet(submit("imaging", [remove("rewarm")], base: 1))
+      == `at 100 since 51: ["rewarm"] 4 communications: save, 3 power: save, 1 imaging: photo`
+
+    accept("communications", [move("pass", 200)])
+    expect unmet(submit("imaging", [remove("rewarm")], base: 1))
+      == `at 100 since 50: ["rewarm"] 5 communications: save, 3 power: save, 1 imaging: photo`
+  })
+}
+
+test "if nothing switches the heater on, only the last switch-off is in the way" {
+  with_server(() => {
+    accept("power", [add("x", 50, 1, heater_off)])
+    accept("communications", [add("y", 60, 1, heater_off)])
+    accept("communications", [move("y", 61)])
+    expect unmet(submit("imaging", [short_photo()]))
+      == `at 100 since 61: ["photo"] 3 communications: y, 2 communications: y`
+  })
+}
+
+test "every turn away from the satellite's first pointing is in the way" {
+  with_server(() => {
+    slew = `"on_start":{"pointing":"slewing"},"on_end":{"pointing":"ground"}`
+    accept("communications", [add("turn", 20, 10, slew)])
+    accept("imaging", [add("aim", 50, 10, `"on_end":{"pointing":"target"}`)])
+    accept("communications", [add("again", 70, 10, `"on_end":{"pointing":"ground"}`)])
+    accept("communications", [move("turn", 21)])
+    expect unmet(submit("power", [add("bask", 100, 10, `"requires":{"pointing":"sun"}`)]))
+      == `at 100 since 80: ["bask"] 3 communications: again, 2 imaging: aim, 1 communications: turn`
+  })
+}
+
 test "a carried preparation that clashes is named" {
   with_server(() => {
     accept("imaging", [add("warm", 0, 60, heater_on), photo(), link("warm", "photo")])
