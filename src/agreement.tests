@@ -219,6 +219,33 @@ fn World.expect_no_large_use_hidden(self, reply: Reply, merged: Items, failure: 
   }
 }
 
+// Whether a failed replay lists this edit, and it names this activity. The refused edit counts as
+// the next revision.
+fn World.names(self, reply: Reply, revision: Int, name: Text) -> Bool {
+  body = json.parse(reply.body)
+  if revision > @latest() {
+    return body.at("in_this_edit").decode<List<Text>>().has(name)
+  }
+
+  body.at("edits").items().any(listed => {
+    listed.at("revision").int() == revision
+      and listed.at("activities").decode<List<Text>>().has(name)
+  })
+}
+
+// Whatever has to give way before a need can be met, its author is told who put it there.
+fn World.expect_no_spoiler_hidden(self, reply: Reply, merged: Items, failure: Failure) {
+  if reply.json_at("has_more_edits") == "true" { return }
+  for name, item in merged {
+    if not model_blame.spoils_alone(failure, item, merged) { continue }
+    last_harmless = @revisions.find_last_where(items => {
+      not model_blame.spoils_alone(failure, items.get(name), merged)
+    })
+
+    expect @names(reply, (last_harmless else panic("0 is empty")) + 1, name)
+  }
+}
+
 fn World.expect_not_misled(self, reply: Reply, base: Int, merged: Items, failure: Failure) {
   body = json.parse(reply.body)
   guilty = body.at("in_this_edit").decode<List<Text>>()
@@ -287,6 +314,7 @@ fn World.try_edit(edit self, team: Str, base: Int, steps: [Step]) {
 
     is_fine_alone = @is_fine_on(base, team, steps)
     @expect_no_large_use_hidden(reply, merged, failure)
+    @expect_no_spoiler_hidden(reply, merged, failure)
     @expect_blame(reply, base, merged, failure, is_fine_alone)
     @expect_not_misled(reply, base, merged, failure)
 
@@ -525,4 +553,52 @@ test "the server agrees with the model on delays that put an activity back" (see
 test "the model's delays that put an activity back are spoiled by unseen links" {
   set_time_limit(5m)
   expect List.filled_by(8, seed => u64(seed)).any(seed => compare_putting_back(seed))
+}
+
+fn random_mode(edit rng: Rng, equipment: Int) -> Modes {
+  (part, choices) = model_replay.equipment[equipment]
+  Map.of_pairs([(part, choices[rng.below(choices.size)])])
+}
+
+// Few of these need anything, so most are accepted, and the switches pile up and get moved about.
+fn random_switching_step(edit rng: Rng, seen: Items, team: Str, equipment: Int) -> Step {
+  name = "{team}-{rng.below(4)}"
+  var job = level_job(1 + rng.below(4), 0, 0)
+  if rng.below(2) == 0 { job.on_start = random_mode(edit rng, equipment) }
+  if rng.below(2) == 0 { job.on_end = random_mode(edit rng, equipment) }
+  if rng.below(6) == 0 { job.needs = random_mode(edit rng, equipment) }
+  item = seen.get(name) else return :add(name, rng.below(30), job)
+  match rng.below(6) {
+    0 => :move(name, rng.below(30))
+    1 => :move(name, item.start + 1)
+    2 => :delay(name, 1)
+    3 => :revise(name, job)
+    4 => :link(name, random_name(edit rng, seen.filter((_, it) => it.start >= item.end()).keys()))
+    else => :remove(name)
+  }
+}
+
+test "the server agrees with the model on plans that keep switching one thing" (seed: u64) {
+  set_time_limit(5m)
+  var rng = random.new(seed), world = World {}
+  equipment = each(0, 3)  // the heater, and the pointing
+  with_server(() => {
+    for turn in 0..150 {
+      team = ["imaging", "power", "communications"][rng.below(3)]
+      base = max(world.latest() - [0, 0, 1, 3][rng.below(4)], 0)
+      var steps = List.filled_by(1 + rng.below(2), _ => {
+        random_switching_step(edit rng, world.revisions[base], team, equipment)
+      })
+
+      if turn % 2 == 1 {
+        job = Job { ..level_job(3, 0, 0), needs: random_mode(edit rng, equipment) }
+        steps.push(:add("probe", rng.below(35), job))
+      }
+
+      world.try_edit(team, base, steps)
+      if world.revisions[world.latest()].has("probe") {
+        world.try_edit(team, world.latest(), [:remove("probe")])
+      }
+    }
+  })
 }

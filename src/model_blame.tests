@@ -163,3 +163,16 @@ pub fn is_red_herring(
     and not (was.get(name) is some(item) and would_be_met(failure, refused.values() + [item]))
     and not (would_be_met(failure, was.values()) and not would_be_met(failure, now.values()))
 }
+
+// Whether this activity would spoil the need all by itself, even if the rest of the refused plan
+// only ever switched to the mode that's needed.
+pub fn spoils_alone(failure: Failure, item: Item?, refused: Items) -> Bool {
+  :unmet(unmet) = failure.kind else return false
+  var helpful = refused.values()
+  for edit other in helpful {
+    other.job.on_start.retain((_, mode) => mode == unmet.needed)
+    other.job.on_end.retain((_, mode) => mode == unmet.needed)
+  }
+
+  would_be_met(failure, helpful) and not would_be_met(failure, helpful + [item else return false])
+}
