@@ -19,6 +19,7 @@
 13. Whatever a delay moves goes exactly `by` seconds, or else nothing moves. It changes only starts.
 14. If an edit would have been accepted on its own base, its refusal for a level lists at least one edit that its author hadn't seen.
 15. A removed activity is never brought back by someone who hadn't seen its removal.
+16. The edit that put a switch in the way stays behind the failure, however that switch is moved, so long as it stays in the way.
 
 ## Other rules
 **The replay**
@@ -46,6 +47,9 @@
 
 **The edits behind a failure**
 - An accepted edit is listed if it added a need or a switch that's at fault, took away a switch that would have helped, or pushed the level toward the limit that it passed. It isn't if that has since been undone. A switch wouldn't have helped if its own activity switched away again before the failure.
+- An activity is *in the way* of an unmet requirement if its own last switch of that equipment, up to the failure, is to another mode, and comes no earlier than the refused plan's last switch to the needed mode, up to the failure. The satellite's first mode counts as a switch before all others. Every version of the activity is judged against that same moment.
+- If the refused plan has no such switch, only the activities in `switched_by` can be in the way, in each version whose last switch up to the failure is to another mode than the needed one.
+- For each activity that's in the way in the refused plan, the edit that last put it in the way is listed, and names it. If that's the refused edit, it's in `in_this_edit`.
 - If an earlier plan had the needed mode at the moment of the failure, the edit that last took it away is listed, unless the latest plan has it again.
 - An edit since `base` is also listed if it changed an activity that the refused edit changes, or a link to one.
 - An overcharge or storage below 0 lists more, if any activity in the history or in the refused edit's changes has a tapering rate for that level. It also lists each edit since `base` that added, removed, or changed the time or work of an activity which, before or after that edit, had a rate for that level and started before `at`. The edit names those activities too, and they add nothing to its `amount` on that account.

@@ -185,7 +185,7 @@ fn World.expect_blame(
     model_blame.is_behind(failure, name, plans[revision - 1], plans[revision..])
       or model_blame.took_mode(failure, name, plans[revision - 1], @revisions[revision..])
       or (revision > base
-        and model_blame.is_in_the_way(name, plans[revision - 1], plans[revision], ours))
+        and model_blame.touches_ours(name, plans[revision - 1], plans[revision], ours))
       or (revision > base
         and is_tapered
         and model_blame.changed_early_rate(failure, name, plans[revision - 1], plans[revision]))

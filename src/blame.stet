@@ -20,11 +20,13 @@ import ./ranking
 import ./replay { Failure }
 import ./rewind { Need, Rewind }
 import ./satellite { Mode, Resource }
+import ./spoilers { Spoilers }
 import ./state { Revision, State }
 
 // The ways to have a share in a failure. A `remedy` is a switch that would have prevented it, so
-// its share is negative.
-type Part = level | need | switch(Mode) | remedy
+// its share is negative. A `switch` is one at the very instant that's at fault, while an activity
+// may stay `in_the_way` as it's moved about.
+type Part = level | need | switch(Mode) | remedy | in_the_way
 
 const fault_parts: List<Part> = all_fault_parts()
 
@@ -56,7 +58,7 @@ fn plays(fault: Fault, part: Part, activity: Activity) -> Bool {
       and mode == unmet.needed
     (:unmet(unmet), :need) => activity.work.requires.of(equipment) == unmet.needed
       and modes.first_needed_instant(activity) <= instant < modes.end_instant(activity)
-    (:clash, :need | :remedy) | (_, :level) => false
+    (:clash, :need | :remedy) | (_, :level | :in_the_way) => false
   }
 }
 
@@ -76,8 +78,20 @@ fn Tracer.lasting_push(edit self, span: Span, name: Name, change: Change) -> Int
   @lasting_rise(name, :level, span.push(change.before), span.push(change.after))
 }
 
-fn Tracer.is_behind(edit self, fault: Fault, name: Name, change: Change) -> Bool {
-  var is_behind = false
+fn Tracer.put_in_the_way(edit self, spoilers: Spoilers, name: Name, change: Change) -> Bool {
+  before = Int(spoilers.is_in_the_way(name, change.before))
+  after = Int(spoilers.is_in_the_way(name, change.after))
+  @lasting_rise(name, :in_the_way, before, after) > 0
+}
+
+fn Tracer.is_behind(
+  edit self,
+  fault: Fault,
+  spoilers: Spoilers?,
+  name: Name,
+  change: Change,
+) -> Bool {
+  var is_behind = spoilers is some(it) and @put_in_the_way(it, name, change)
   for part in fault_parts {
     (before, after) = (share(fault, part, change.before), share(fault, part, change.after))
     if @lasting_rise(name, part, before, after) > 0 { is_behind = true }
@@ -135,7 +149,7 @@ pub fn find(
 
       of_breach(saved, base, proposed, span, blames_links)
     }
-    :fault(fault) => of_fault(saved, base, proposed, fault, blames_links)
+    :fault(fault) => of_fault(saved, base, refused, proposed, fault, blames_links)
   }
 }
 
@@ -191,17 +205,19 @@ fn alters_rates(change: Change, breach: Breach) -> Bool {
 fn of_fault(
   saved: State,
   base: Revision,
+  refused: Plan,
   proposed: Map<Name, Change>,
   fault: Fault,
   blames_links: Bool,
 ) -> Blame {
+  spoilers = spoilers_of(fault, refused)
   var tracer = Tracer {}
-  names = proposed.filter((name, change) => tracer.is_behind(fault, name, change)).keys().sorted()
-  var rewind = unmet_need(fault).map(need => Rewind(need, saved.activities.all().values()))
+  names = proposed.filter((name, change) => tracer.is_behind(fault, spoilers, name, change)).keys()
+  var rewind = spoilers.map(it => Rewind(it.need, saved.activities.all().values()))
   accepted = history.search(saved, 0, (revision, changes) => {
     takers = if edit rewind is some(it) { it.undo(changes) } else { Set<Name>() }
     behind = changes.filter(((name, change)) => {
-      tracer.is_behind(fault, name, change)
+      tracer.is_behind(fault, spoilers, name, change)
         or takers.has(name)
         or (revision > base and redirects(name, change, proposed, blames_links))
     })
@@ -209,12 +225,18 @@ fn of_fault(
     behind.map(it => it.0)
   })
 
-  Blame { proposed: names, accepted }
+  Blame { proposed: names.sorted(), accepted }
 }
 
-fn unmet_need(fault: Fault) -> Need? {
+// A clash has none.
+fn spoilers_of(fault: Fault, refused: Plan) -> Spoilers? {
   Fault { equipment, instant, trouble: :unmet(unmet) } = fault else return none
-  Need { equipment, mode: unmet.needed, instant }
+  switched_by = refused.activities.filter((_, each) => switches(:fault(fault), each)).keys()
+  Spoilers(
+    Need { equipment, mode: unmet.needed, instant },
+    refused.activities.values(),
+    switched_by,
+  )
 }
 
 // Whether a change was to an activity that the refused edit changes too, or to a link to one.

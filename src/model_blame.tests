@@ -19,7 +19,28 @@ pub fn is_behind(failure: Failure, name: Text, before: Items, since: [Items]) ->
   })
 
   took_help = would_help(failure, was) and not later.any(now => would_help(failure, now))
-  added_need or added_switch or took_help
+  refused = since[since.size - 1]
+  put_in_the_way =
+    stays_in_the_way(failure, name, since) and not is_in_the_way(failure, name, before, refused)
+  added_need or added_switch or took_help or put_in_the_way
+}
+
+// Whether an activity, as it is in `items`, is in the way of the refused plan's unmet requirement.
+fn is_in_the_way(failure: Failure, name: Text, items: Items, refused: Items) -> Bool {
+  :unmet(unmet) = failure.kind else return false
+  own = model_replay.switches(items.get(name) else return false, failure.part)
+  (when, mode) = own.filter(it => it.0 <= failure.when).last() else return false
+  if mode == unmet.needed { return false }
+  all = model_replay.switches_until(refused.values(), failure.part, failure.when)
+  match all.filter(it => it.1 == unmet.needed).map(it => it.0).max() {
+    some(last_right) => when >= last_right
+    none => not switched_to(failure, refused.get(name)).is_empty()
+  }
+}
+
+// The same for all of these plans, the last of which is the refused one.
+fn stays_in_the_way(failure: Failure, name: Text, since: [Items]) -> Bool {
+  since.all(items => is_in_the_way(failure, name, items, since[since.size - 1]))
 }
 
 // The edit's `amount`, if it's a level that failed. `before` and `since` are as for `is_behind`.
@@ -89,7 +110,7 @@ pub fn took_mode(failure: Failure, name: Text, before: Items, since: [Items]) ->
 }
 
 // Whether an edit that the author hadn't seen changed one of `ours`, or a link to one.
-pub fn is_in_the_way(name: Text, was: Items, now: Items, ours: [Text]) -> Bool {
+pub fn touches_ours(name: Text, was: Items, now: Items, ours: [Text]) -> Bool {
   (from, to) = (was.get(name)?.prepares, now.get(name)?.prepares)
   ours.any(each => each == name or (from == each) != (to == each))
 }
@@ -160,6 +181,7 @@ pub fn is_red_herring(
   failure.kind is :unmet(_)
     and not needs(failure, refused.get(name))
     and switched_to(failure, refused.get(name)).is_empty()
+    and not spoils_alone(failure, refused.get(name), refused)
     and not (was.get(name) is some(item) and would_be_met(failure, refused.values() + [item]))
     and not (would_be_met(failure, was.values()) and not would_be_met(failure, now.values()))
 }

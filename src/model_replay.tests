@@ -86,11 +86,16 @@ fn Gauge.breach(self, level: Int) -> Kind? {
   if level == limit { none } else { :breach(Breach { level, limit }) }
 }
 
+// Every switch up to this moment, beginning with the first mode.
+pub fn switches_until(items: [Item], part: Str, when: When) -> List<(When, Text)> {
+  (_, modes) = equipment.first_where(it => it.0 == part) else panic("there's no such part")
+  [((0, ends), modes[0])] + items.flat_map(it => switches(it, part)).filter(it => it.0 <= when)
+}
+
 // When the equipment was last switched, and to which modes.
 pub fn latest_switches(items: [Item], part: Str, when: When) -> (When, Set<Text>) {
-  (_, modes) = equipment.first_where(it => it.0 == part) else panic("there's no such part")
-  made = [((0, ends), modes[0])] + items.flat_map(it => switches(it, part))
-  since = made.map(it => it.0).filter(at => at <= when).max() else panic("it has a first mode")
+  made = switches_until(items, part, when)
+  since = made.map(it => it.0).max() else panic("it has a first mode")
   (since, Set.of(made.filter(it => it.0 == since).map(it => it.1)))
 }
 
