@@ -107,6 +107,31 @@ test "carrying a switch-off doesn't hide the edit that added it" {
   })
 }
 
+test "every switch-off that's in the way is listed, and one that was withdrawn isn't" {
+  with_server(() => {
+    accept("power", [add("warm", 0, 10, heater_on)])
+    accept("power", [add("x", 50, 1, heater_off)])
+    accept("communications", [add("y", 60, 1, heater_off)])
+    accept("power", [add("z", 70, 1, heater_off)])
+    accept("communications", [add("early", 5, 1, heater_off)])
+    reply = submit("imaging", [short_photo()])
+    expect reply.json_at("failure.switched_by") == `["z"]`
+    expect unmet(reply) == `at 100 since 70: ["photo"] 4 power: z, 3 communications: y, 2 power: x`
+
+    without_x = `at 100 since 70: ["photo"] 4 power: z, 3 communications: y`
+    expect unmet(submit("power", [remove("x"), short_photo()])) == without_x
+    accept("power", [remove("x")])
+    expect unmet(submit("imaging", [short_photo()])) == without_x
+    expect unmet(submit("imaging", [short_photo(), add("own", 55, 1, heater_off)]))
+      == `at 100 since 70: ["own","photo"] 4 power: z, 3 communications: y`
+
+    // It's the edit that brought it back that counts.
+    accept("power", [add("x", 50, 1, heater_off)])
+    expect unmet(submit("imaging", [short_photo()]))
+      == `at 100 since 70: ["photo"] 7 power: x, 4 power: z, 3 communications: y`
+  })
+}
+
 test "if nothing switches the heater on, only the last switch-off is in the way" {
   with_server(() => {
     accept("power", [add("x", 50, 1, heater_off)])
