@@ -257,7 +257,7 @@ fn World.expect_not_misled(self, reply: Reply, base: Int, merged: Items, failure
   expect not model_blame.outlasts_undoing(failure, guilty, latest, merged)
   for name in guilty {
     expect [latest, merged].any(items => model_blame.is_involved(failure, items.get(name)))
-    expect not model_blame.is_red_herring(failure, name, latest, merged, merged)
+    expect not model_blame.is_red_herring(failure, name, latest, [merged])
   }
 
   for listed in body.at("edits").items() {
@@ -266,7 +266,12 @@ fn World.expect_not_misled(self, reply: Reply, base: Int, merged: Items, failure
     for name in listed.at("activities").decode<List<Text>>() {
       sides = @revisions[revision - 1..revision + 1]
       expect sides.any(items => model_blame.is_involved(failure, items.get(name)))
-      expect not model_blame.is_red_herring(failure, name, sides[0], sides[1], merged)
+      expect not model_blame.is_red_herring(
+        failure,
+        name,
+        sides[0],
+        @revisions[revision..] + [merged],
+      )
     }
   }
 

@@ -1,7 +1,7 @@
 // The model's account of the edits behind a failure, from NOTES.md. It compares whole plans, where
 // the server follows a history of changes.
 import ./model { Item, Items }
-import ./model_replay { Failure }
+import ./model_replay { Failure, When }
 
 // Whether an edit is behind the failure by what it did to one activity. `before` is the plan that
 // it was made to, and `since` has the plan that it left, and each later one up to the refused one.
@@ -28,8 +28,7 @@ pub fn is_behind(failure: Failure, name: Text, before: Items, since: [Items]) ->
 // Whether an activity, as it is in `items`, is in the way of the refused plan's unmet requirement.
 fn is_in_the_way(failure: Failure, name: Text, items: Items, refused: Items) -> Bool {
   :unmet(unmet) = failure.kind else return false
-  own = model_replay.switches(items.get(name) else return false, failure.part)
-  (when, mode) = own.filter(it => it.0 <= failure.when).last() else return false
+  (when, mode) = own_last_switch(failure, items.get(name)) else return false
   if mode == unmet.needed { return false }
   all = model_replay.switches_until(refused.values(), failure.part, failure.when)
   match all.filter(it => it.1 == unmet.needed).map(it => it.0).max() {
@@ -86,6 +85,10 @@ fn needs(failure: Failure, item: Item?) -> Bool { item is some(it) and failure.i
 
 fn switched_to(failure: Failure, item: Item?) -> List<Text> {
   failure.switched_to(item else return [])
+}
+
+fn own_last_switch(failure: Failure, item: Item?) -> (When, Text)? {
+  model_replay.switches(try item, failure.part).filter(it => it.0 <= failure.when).last()
 }
 
 fn would_help(failure: Failure, item: Item?) -> Bool {
@@ -169,21 +172,25 @@ pub fn would_be_met(failure: Failure, items: [Item]) -> Bool {
   modes.keys() == [unmet.needed]
 }
 
-// Whether it's a waste of time to look at what an edit did to this activity. It has no part in the
-// unmet requirement, having it back wouldn't meet that, and the edit didn't take the mode away.
-pub fn is_red_herring(
-  failure: Failure,
-  name: Text,
-  was: Items,
-  now: Items,
-  refused: Items,
-) -> Bool {
-  failure.kind is :unmet(_)
-    and not needs(failure, refused.get(name))
-    and switched_to(failure, refused.get(name)).is_empty()
-    and not spoils_alone(failure, refused.get(name), refused)
-    and not (was.get(name) is some(item) and would_be_met(failure, refused.values() + [item]))
-    and not (would_be_met(failure, was.values()) and not would_be_met(failure, now.values()))
+// Whether it's a waste of time to look at what an edit did to this activity. It has no need that's
+// unmet, and the edit left it no wrong switch that has lasted. Nor did it lose a right one, which
+// would meet the need now or did then. `before` and `since` are as for `is_behind`.
+pub fn is_red_herring(failure: Failure, name: Text, before: Items, since: [Items]) -> Bool {
+  :unmet(unmet) = failure.kind else return false
+  refused = since[since.size - 1]
+  is_at_fault = not switched_to(failure, refused.get(name)).is_empty()
+    or spoils_alone(failure, refused.get(name), refused)
+  has_lasted = since.all(items => {
+    own_last_switch(failure, items.get(name)) is some((_, mode)) and mode != unmet.needed
+  })
+
+  would_meet_it = before.get(name) is some(item) and would_be_met(failure, refused.values() + [item])
+  met_it_then = own_last_switch(failure, before.get(name)) is some((_, mode))
+    and mode == unmet.needed
+    and would_be_met(failure, before.values())
+    and not would_be_met(failure, since[0].values())
+
+  not (needs(failure, refused.get(name)) or (is_at_fault and has_lasted) or would_meet_it or met_it_then)
 }
 
 // Whether this activity would spoil the need all by itself, even if the rest of the refused plan
