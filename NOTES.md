@@ -50,7 +50,7 @@
 - An activity is *in the way* of an unmet requirement if its own last switch of that equipment, up to the failure, is to another mode, and comes no earlier than the refused plan's last switch to the needed mode, up to the failure. The satellite's first mode counts as a switch before all others. Every version of the activity is judged against that same moment.
 - If the refused plan has no such switch, only the activities in `switched_by` can be in the way, in each version whose last switch up to the failure is to another mode than the needed one.
 - For each activity that's in the way in the refused plan, the edit that last put it in the way is listed, and names it. If that's the refused edit, it's in `in_this_edit`.
-- If an earlier plan had the needed mode at the moment of the failure, the edit that last took it away is listed, unless the latest plan has it again.
+- If an earlier plan had the needed mode at the moment of the failure, the edit that last took it away is listed, unless the latest plan has it again. It names an activity for switching to a wrong mode only if that activity has been in the way ever since, in the refused plan too. An edit that's left with nothing to name isn't listed.
 - An edit since `base` is also listed if it changed an activity that the refused edit changes, or a link to one.
 - An overcharge or storage below 0 lists more, if any activity in the history or in the refused edit's changes has a tapering rate for that level. It also lists each edit since `base` that added, removed, or changed the time or work of an activity which, before or after that edit, had a rate for that level and started before `at`. The edit names those activities too, and they add nothing to its `amount` on that account.
 - If a refused edit would have been accepted on its own base, ignoring freezes, and those rules list no edit since `base`, each one since then that changed a link is listed. That happens when an unseen link carries back what an earlier operation moved, as in a delay and then a move back.

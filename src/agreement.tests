@@ -183,7 +183,7 @@ fn World.expect_blame(
   is_tapered = model_blame.is_overdone_with_tapering(failure, plans)
   var behind = @edits_since(0, (revision, name) => {
     model_blame.is_behind(failure, name, plans[revision - 1], plans[revision..])
-      or model_blame.took_mode(failure, name, plans[revision - 1], @revisions[revision..])
+      or model_blame.took_mode(failure, name, plans[revision - 1], plans[revision..])
       or (revision > base
         and model_blame.touches_ours(name, plans[revision - 1], plans[revision], ours))
       or (revision > base
@@ -266,19 +266,20 @@ fn World.expect_not_misled(self, reply: Reply, base: Int, merged: Items, failure
     for name in listed.at("activities").decode<List<Text>>() {
       sides = @revisions[revision - 1..revision + 1]
       expect sides.any(items => model_blame.is_involved(failure, items.get(name)))
-      expect not model_blame.is_red_herring(
-        failure,
-        name,
-        sides[0],
-        @revisions[revision..] + [merged],
-      )
+      since = @revisions[revision..] + [merged]
+      expect not model_blame.is_red_herring(failure, name, sides[0], since)
     }
   }
 
-  // If an earlier plan had the mode that's needed, whoever took it away is listed.
+  // If an earlier plan had the mode that's needed, whoever took it away is listed, unless they did
+  // that by wrong switches, and none of those has stayed in the way.
   last_met = @revisions.find_last_where(items => model_blame.would_be_met(failure, items.values()))
   if last_met is some(revision) and revision < @latest() and not body.at("has_more_edits").bool() {
-    expect body.at("edits").items().any(listed => listed.at("revision").int() == revision + 1)
+    (before, since) = (@revisions[revision], @revisions[revision + 1..] + [merged])
+    wrong = since[0].keys().filter(it => model_blame.switched_away(failure, it, before, since[0]))
+    if wrong.is_empty() or wrong.any(it => model_blame.stays_in_the_way(failure, it, since)) {
+      expect body.at("edits").items().any(listed => listed.at("revision").int() == revision + 1)
+    }
   }
 }
 

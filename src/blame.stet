@@ -6,6 +6,7 @@
 // what's left of those rises is the edit's amount.
 //
 // So is the edit that took away a mode that's needed, even if a later switch has taken its share.
+// But it answers for a wrong switch only while that stays in the way.
 //
 // An edit that the author hadn't seen is also behind the failure if it altered what their own edit
 // does, as by unlinking a preparation that they expected to carry. And where rates taper, it may
@@ -82,6 +83,11 @@ fn Tracer.put_in_the_way(edit self, spoilers: Spoilers, name: Name, change: Chan
   before = Int(spoilers.is_in_the_way(name, change.before))
   after = Int(spoilers.is_in_the_way(name, change.after))
   @lasting_rise(name, :in_the_way, before, after) > 0
+}
+
+// Whether the change left the activity in the way, and no later one has taken it out.
+fn Tracer.has_stayed_in_the_way(self, spoilers: Spoilers, name: Name, change: Change) -> Bool {
+  spoilers.is_in_the_way(name, change.after) and @lowest.get((name, :in_the_way)) != 0
 }
 
 fn Tracer.is_behind(
@@ -215,7 +221,12 @@ fn of_fault(
   names = proposed.filter((name, change) => tracer.is_behind(fault, spoilers, name, change)).keys()
   var rewind = spoilers.map(it => Rewind(it.need, saved.activities.all().values()))
   accepted = history.search(saved, 0, (revision, changes) => {
-    takers = if edit rewind is some(it) { it.undo(changes) } else { Set<Name>() }
+    takers = if edit rewind is some(it) and spoilers is some(known) {
+      it.undo(changes, (name, change) => tracer.has_stayed_in_the_way(known, name, change))
+    } else {
+      Set<Name>()
+    }
+
     behind = changes.filter(((name, change)) => {
       tracer.is_behind(fault, spoilers, name, change)
         or takers.has(name)

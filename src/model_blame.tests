@@ -38,7 +38,7 @@ fn is_in_the_way(failure: Failure, name: Text, items: Items, refused: Items) -> 
 }
 
 // The same for all of these plans, the last of which is the refused one.
-fn stays_in_the_way(failure: Failure, name: Text, since: [Items]) -> Bool {
+pub fn stays_in_the_way(failure: Failure, name: Text, since: [Items]) -> Bool {
   since.all(items => is_in_the_way(failure, name, items, since[since.size - 1]))
 }
 
@@ -98,18 +98,24 @@ fn would_help(failure: Failure, item: Item?) -> Bool {
   when > unmet.since and would_be_met(failure, alone)
 }
 
-// Whether an edit took the needed mode away, by what it did to this activity. `before` is the plan
-// that it was made to, and `since` has the plan that it left, and each later one that was accepted.
+// Whether an edit took the needed mode away, by what it did to this activity. `before` and `since`
+// are as for `is_behind`.
 pub fn took_mode(failure: Failure, name: Text, before: Items, since: [Items]) -> Bool {
   :unmet(unmet) = failure.kind else return false
   if not would_be_met(failure, before.values()) { return false }
-  if since.any(items => would_be_met(failure, items.values())) { return false }
-  if since[0].get(name) is some(now) and not would_be_met(failure, before.values() + [now]) {
+  accepted = since[..since.size - 1]
+  if accepted.any(items => would_be_met(failure, items.values())) { return false }
+  if switched_away(failure, name, before, since[0]) and stays_in_the_way(failure, name, since) {
     return true
   }
 
   restored = since[0].values() + [before.get(name) else return false]
   model_replay.latest_switches(restored, failure.part, failure.when).1.has(unmet.needed)
+}
+
+// Whether this activity, as it is in `after`, would have spoiled the need in `before`.
+pub fn switched_away(failure: Failure, name: Text, before: Items, after: Items) -> Bool {
+  after.get(name) is some(now) and not would_be_met(failure, before.values() + [now])
 }
 
 // Whether an edit that the author hadn't seen changed one of `ours`, or a link to one.
@@ -181,16 +187,21 @@ pub fn is_red_herring(failure: Failure, name: Text, before: Items, since: [Items
   is_at_fault = not switched_to(failure, refused.get(name)).is_empty()
     or spoils_alone(failure, refused.get(name), refused)
   has_lasted = since.all(items => {
-    own_last_switch(failure, items.get(name)) is some((_, mode)) and mode != unmet.needed
+    not switched_to(failure, items.get(name)).is_empty()
+      or (own_last_switch(failure, items.get(name)) is some((_, mode)) and mode != unmet.needed)
   })
 
-  would_meet_it = before.get(name) is some(item) and would_be_met(failure, refused.values() + [item])
+  would_meet_it =
+    before.get(name) is some(item) and would_be_met(failure, refused.values() + [item])
   met_it_then = own_last_switch(failure, before.get(name)) is some((_, mode))
     and mode == unmet.needed
     and would_be_met(failure, before.values())
     and not would_be_met(failure, since[0].values())
 
-  not (needs(failure, refused.get(name)) or (is_at_fault and has_lasted) or would_meet_it or met_it_then)
+  not (needs(failure, refused.get(name))
+    or (is_at_fault and has_lasted)
+    or would_meet_it
+    or met_it_then)
 }
 
 // Whether this activity would spoil the need all by itself, even if the rest of the refused plan

@@ -28,8 +28,13 @@ pub fn Rewind.new(need: Need, latest: [Activity]) -> Rewind {
 }
 
 // Undoes the newest edit that's left. If that brings the mode back, it returns the activities by
-// which the edit took it away, and later calls do nothing.
-pub fn Rewind.undo(edit self, changes: [(Name, Change)]) -> Set<Name> {
+// which the edit took it away, and later calls do nothing. One that made a wrong switch is among
+// them only if `has_lasted` says so.
+pub fn Rewind.undo(
+  edit self,
+  changes: [(Name, Change)],
+  has_lasted: fn(Name, Change) -> Bool,
+) -> Set<Name> {
   after = @deciding_switch()
   if after.is_right { return Set() }
   for (_, change) in changes {
@@ -39,13 +44,14 @@ pub fn Rewind.undo(edit self, changes: [(Name, Change)]) -> Set<Name> {
 
   before = @deciding_switch()
   if not before.is_right { return Set() }
-  takers = changes.filter(((_, change)) => {
+  takers = changes.filter(((name, change)) => {
     (@need.switch_by(change.before) is some(lost)
         and lost.is_right
         and lost.instant >= after.instant)
       or (@need.switch_by(change.after) is some(made)
         and not made.is_right
-        and made.instant >= before.instant)
+        and made.instant >= before.instant
+        and has_lasted(name, change))
   })
 
   Set.of(takers.map(it => it.0))
