@@ -181,3 +181,61 @@ test "an unseen link is listed, if it took a delayed activity back to where it f
     accept("imaging", all_but_photo)
   })
 }
+
+// Revision 3 links the drain `a` to `b`.
+fn plan_linked_drain() {
+  accept("power", [add("charge", 200, 30, "{battery(10_000)},\"tapers\":true")])
+  accept("imaging", [add("a", 100, 20, battery(-10_000)), add("b", 1000, 10), add("c", 2000, 10)])
+  accept("imaging", [link("a", "b")])
+}
+
+// Imaging hasn't seen that link, which carries `a` back. Returns the edits that it's told of.
+fn flatten_by_putting_back() -> Text {
+  operations = [delay("a", 300), move("b", 1000), add("second", 150, 20, battery(-10_000))]
+  reply = submit("imaging", operations, base: 2)
+  expect reply.json_at("failure")
+    == `{"kind":"too_low","at":161,"resource":"battery","level":90000,"limit":100000,"since":0}`
+  expect reply.json_at("in_this_edit") == `["second"]`
+  expect reply.json_at("has_more_edits") == "false"
+  edits_behind(reply)
+}
+
+test "a harmless unseen revision doesn't take the place of the link behind a failure" {
+  with_server(() => {
+    plan_linked_drain()
+    accept("imaging", [revise("c", 11)])
+    expect flatten_by_putting_back() == "2 imaging: a (200000), 4 imaging: c (0), 3 imaging: a (0)"
+  })
+}
+
+test "unrelated links don't crowd out the one behind a failure" {
+  with_server(() => {
+    plan_linked_drain()
+    accept("communications", [add("pass", 900, 1)])
+    for i in 0..50 {
+      accept("communications", [add("ping-{i}", i, 1), link("ping-{i}", "pass")])
+    }
+
+    expect flatten_by_putting_back() == "2 imaging: a (200000), 3 imaging: a (0)"
+  })
+}
+
+test "an unseen link or unlinking is listed if its target was moved at all, however the replay fails" {
+  (bad, amount) = each(
+    (add("bad", 0, 1, needs_heater), ""),
+    (add("bad", 0, 1, `"on_end":{"radio":"off"}`), ""),
+    (add("bad", 0, 99, battery(-10_000)), " (0)"),
+  )
+
+  with_server(() => {
+    accept("imaging", [add("focus", 70, 10), add("photo", 100, 10), link("focus", "photo")])
+    accept("power", [add("warm", 50, 10), link("warm", "focus")])
+    accept("power", [each(unlink("warm"), remove("warm"))])
+    failing: List<Text> = [add("call", 0, 1, `"on_end":{"radio":"on"}`), bad]
+    there_and_back = submit("imaging", failing + [move("photo", 101), move("photo", 100)], base: 1)
+    expect edits_behind(there_and_back) == "3 power: warm{amount}, 2 power: warm{amount}"
+
+    nowhere = submit("imaging", failing + [move("photo", 100), move("focus", 70)], base: 1)
+    expect refusal(nowhere) == "409 replay_failed" and edits_behind(nowhere) == ""
+  })
+}
