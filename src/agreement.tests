@@ -121,7 +121,7 @@ type World {
   outcomes: Set<Text> = Set(),
   cut_short: Set<Text> = Set(),       // the outcomes that had more edits than they could list
   after_tapering: Set<Text> = Set(),  // those that listed an edit, and had a `since` after 0
-  has_blamed_links: Bool = false,     // whether a refusal had only an unseen link to point to
+  has_met_unseen_link: Bool = false,  // whether one carried something back in a failed edit
 }
 
 fn World.latest(self) -> Int { @revisions.size - 1 }
@@ -192,7 +192,6 @@ fn World.expect_blame(
   })
 
   if is_fine_alone and behind.all(cause => cause.revision <= base) {
-    @has_blamed_links = true
     behind = @edits_since(base, (revision, name) => {
       plans[revision - 1].get(name)?.prepares != plans[revision].get(name)?.prepares
     }) + behind
@@ -243,6 +242,31 @@ fn World.expect_no_spoiler_hidden(self, reply: Reply, merged: Items, failure: Fa
     })
 
     expect @names(reply, (last_harmless else panic("0 is empty")) + 1, name)
+  }
+}
+
+// If the edit would have left things elsewhere with one link as its author saw it, they're told who
+// changed that link.
+fn World.expect_no_link_hidden(
+  edit self,
+  reply: Reply,
+  base: Int,
+  team: Str,
+  steps: [Step],
+  merged: Items,
+) {
+  latest = @revisions[@latest()]
+  for name, item in latest {
+    seen = @revisions[base].get(name)?.prepares
+    if seen == item.prepares or (seen is some(target) and not latest.has(target)) { continue }
+    var relinked = copy latest
+    relinked[name].prepares = seen
+    expected = model.apply(relinked, 0, team, steps) catch _ { continue }
+    if expected.all((other, it) => it.start == merged[other].start) { continue }
+    expect not @edits_since(base, (revision, _) => @names(reply, revision, name)).is_empty()
+
+    target = item.prepares else continue
+    if [name, target].all(end => merged.get(end) == latest.get(end)) { @has_met_unseen_link = true }
   }
 }
 
@@ -321,6 +345,7 @@ fn World.try_edit(edit self, team: Str, base: Int, steps: [Step]) {
     is_fine_alone = @is_fine_on(base, team, steps)
     @expect_no_large_use_hidden(reply, merged, failure)
     @expect_no_spoiler_hidden(reply, merged, failure)
+    @expect_no_link_hidden(reply, base, team, steps, merged)
     @expect_blame(reply, base, merged, failure, is_fine_alone)
     @expect_not_misled(reply, base, merged, failure)
 
@@ -518,8 +543,8 @@ test "the model's tapering plans pass each limit after something was held back" 
 }
 
 // One team's photos and passes take turns, so most changes of order send down too much. Its edits
-// delay them and put one back, without having seen the latest links. Returns whether some refusal
-// had only such a link to point to.
+// delay them and put one back, without having seen the latest links or a harmless revision.
+// Returns whether such a link carried something back in an edit that failed.
 fn compare_putting_back(seed: u64) -> Bool {
   var rng = random.new(seed), world = World {}
   used = names[..4]
@@ -541,6 +566,13 @@ fn compare_putting_back(seed: u64) -> Bool {
       }
 
       base = world.latest() - 2 - rng.below(2)
+      if rng.below(2) == 0 {
+        revised = used[rng.below(used.size)]
+        var job = world.revisions[base][revised].job
+        job.rates["battery"] = -1
+        world.try_edit("imaging", world.latest(), [:revise(revised, job)])
+      }
+
       (first, kept) = (used[rng.below(2)], used[rng.below(used.size)])
       put_back = Step.move(kept, world.revisions[base][kept].start)
       world.try_edit("imaging", base, [:delay(first, 1 + rng.below(12)), put_back])
@@ -548,7 +580,7 @@ fn compare_putting_back(seed: u64) -> Bool {
     }
   })
 
-  world.has_blamed_links
+  world.has_met_unseen_link
 }
 
 test "the server agrees with the model on delays that put an activity back" (seed: u64) {
