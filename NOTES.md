@@ -17,7 +17,7 @@
 11. A refusal for a level always names at least one activity of the refused edit, and no `amount` counts anything from before `since`.
 12. Where no activity has ever tapered, every answer is as it would be without tapering, apart from the fields `tapers`, `unused` and a level's `since`.
 13. Whatever a delay moves goes exactly `by` seconds, or else nothing moves. It changes only starts.
-14. If an edit would have been accepted on its own base, its refusal for a level lists at least one edit that its author hadn't seen.
+14. If an edit would have been accepted on its own base, any failure of its replay lists at least one edit that its author hadn't seen.
 15. A removed activity is never brought back by someone who hadn't seen its removal.
 16. The edit that put a switch in the way stays behind the failure, however that switch is moved, so long as it stays in the way.
 
@@ -53,7 +53,7 @@
 - If an earlier plan had the needed mode at the moment of the failure, the edit that last took it away is listed, unless the latest plan has it again. It names an activity for switching to a wrong mode only if that activity has been in the way ever since, in the refused plan too. An edit that's left with nothing to name isn't listed.
 - An edit since `base` is also listed if it changed an activity that the refused edit changes, or a link to one.
 - An overcharge or storage below 0 lists more, if any activity in the history or in the refused edit's changes has a tapering rate for that level. It also lists each edit since `base` that added, removed, or changed the time or work of an activity which, before or after that edit, had a rate for that level and started before `at`. The edit names those activities too, and they add nothing to its `amount` on that account.
-- If a refused edit would have been accepted on its own base, ignoring freezes, and those rules list no edit since `base`, each one since then that changed a link is listed. That happens when an unseen link carries back what an earlier operation moved, as in a delay and then a move back.
+- So is each edit since `base` that made or undid a link to an activity that one of the refused edit's operations moves, delays or carries, even if a later operation puts it back. A move to where it already is moves nothing. The edit names the preparation, and gains no `amount` on that account. Removing a linked preparation undoes its link.
 - Each activity is judged by itself, and only at the moment of the failure. So if a need was moved earlier to reach that moment, the move is listed, and not the edit that added it.
 - The failing second of a level is the one that ends at `at`. Its `since` is the end of the latest second before that one in which some of the level's rates were held back, or 0 if there's none. For a flat battery or full storage, that's in the refused plan. For an overcharge or storage below 0, it's in the latest accepted plan.
 - An activity's push counts the seconds from `since` to `at`, at its rates as written, and that one span is used for every version of it. In an overcharge or storage below 0, a tapering rate pushes nothing in the failing second.

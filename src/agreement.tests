@@ -173,7 +173,7 @@ fn World.expect_blame(
   base: Int,
   merged: Items,
   failure: Failure,
-  is_fine_alone: Bool,
+  moved: [Text],
 ) {
   plans = @revisions + [merged]
   ours = model.changed(@revisions[@latest()], merged)
@@ -185,17 +185,11 @@ fn World.expect_blame(
     model_blame.is_behind(failure, name, plans[revision - 1], plans[revision..])
       or model_blame.took_mode(failure, name, plans[revision - 1], plans[revision..])
       or (revision > base
-        and model_blame.touches_ours(name, plans[revision - 1], plans[revision], ours))
+        and model_blame.touches_ours(name, plans[revision - 1], plans[revision], ours, moved))
       or (revision > base
         and is_tapered
         and model_blame.changed_early_rate(failure, name, plans[revision - 1], plans[revision]))
   })
-
-  if is_fine_alone and behind.all(cause => cause.revision <= base) {
-    behind = @edits_since(base, (revision, name) => {
-      plans[revision - 1].get(name)?.prepares != plans[revision].get(name)?.prepares
-    }) + behind
-  }
 
   for edit cause in behind {
     cause.amount = model_blame.amount(failure, plans[cause.revision - 1], plans[cause.revision..])
@@ -342,15 +336,14 @@ fn World.try_edit(edit self, team: Str, base: Int, steps: [Step]) {
       @after_tapering.add(outcome(reply))
     }
 
-    is_fine_alone = @is_fine_on(base, team, steps)
     @expect_no_large_use_hidden(reply, merged, failure)
     @expect_no_spoiler_hidden(reply, merged, failure)
     @expect_no_link_hidden(reply, base, team, steps, merged)
-    @expect_blame(reply, base, merged, failure, is_fine_alone)
+    @expect_blame(reply, base, merged, failure, model.moved(@revisions[@latest()], team, steps))
     @expect_not_misled(reply, base, merged, failure)
 
     // If it would have been fine on its own base, an edit that its author hadn't seen is behind it.
-    if is_fine_alone {
+    if @is_fine_on(base, team, steps) {
       expect json.parse(reply.body).at("edits").items().any(it => it.at("revision").int() > base)
     }
 

@@ -11,11 +11,11 @@
 // An edit that the author hadn't seen is also behind the failure if it altered what their own edit
 // does, as by unlinking a preparation that they expected to carry. And where rates taper, it may
 // have brought a level to its limit without pushing it at all, as by filling the battery earlier.
-import ./activity { Activity, Name, Team }
+import ./activity { Activity, Name }
 import ./history { Matches }
 import ./levels { Breach }
 import ./modes { Fault }
-import ./plan { Change, Operation, Plan }
+import ./plan { Change, Plan }
 import ./pushes { Span }
 import ./ranking
 import ./replay { Failure }
@@ -110,16 +110,16 @@ fn Tracer.is_behind(
 // If a level failed, their pushes count from `since`.
 pub data Blame { proposed: List<Name>, accepted: Matches, since: Size = 0 }
 
-// `proposed` has the changes that turn the `latest` plan into the `refused` one. With
-// `blames_links`, every link that has changed since `base` is behind the failure too.
+// `proposed` has the changes that turn the `latest` plan into the `refused` one, and `moved` has
+// the activities that were moved on the way.
 pub fn find(
   saved: State,
   base: Revision,
   latest: Plan,
   refused: Plan,
   proposed: Map<Name, Change>,
+  moved: Set<Name>,
   failure: Failure,
-  blames_links: Bool = false,
 ) -> Blame {
   proved require every name: Name { plan.is_listed(proposed, latest, refused, name) }
   proved require failure.is_true_of(refused.activities.values())
@@ -153,9 +153,9 @@ pub fn find(
         pushes.some_push_rose(span, latest.activities, refused.activities)
       }
 
-      of_breach(saved, base, proposed, span, blames_links)
+      of_breach(saved, base, proposed, moved, span)
     }
-    :fault(fault) => of_fault(saved, base, refused, proposed, fault, blames_links)
+    :fault(fault) => of_fault(saved, base, refused, proposed, moved, fault)
   }
 }
 
@@ -163,8 +163,8 @@ fn of_breach(
   saved: State,
   base: Revision,
   proposed: Map<Name, Change>,
+  moved: Set<Name>,
   span: Span,
-  blames_links: Bool,
 ) -> Blame {
   claim result.since == span.since
   claim every name: Name {
@@ -185,7 +185,7 @@ fn of_breach(
   ranked = ranking.search(saved, (revision, name, change) => {
     rise = tracer.lasting_push(span, name, change)
     is_unseen_cause = revision > base
-      and (redirects(name, change, proposed, blames_links)
+      and (redirects(name, change, proposed, moved)
         or (lists_unseen_rates and alters_rates(change, span.breach)))
     if rise > 0 or is_unseen_cause { rise } else { none }
   })
@@ -213,8 +213,8 @@ fn of_fault(
   base: Revision,
   refused: Plan,
   proposed: Map<Name, Change>,
+  moved: Set<Name>,
   fault: Fault,
-  blames_links: Bool,
 ) -> Blame {
   spoilers = spoilers_of(fault, refused)
   var tracer = Tracer {}
@@ -230,7 +230,7 @@ fn of_fault(
     behind = changes.filter(((name, change)) => {
       tracer.is_behind(fault, spoilers, name, change)
         or takers.has(name)
-        or (revision > base and redirects(name, change, proposed, blames_links))
+        or (revision > base and redirects(name, change, proposed, moved))
     })
 
     behind.map(it => it.0)
@@ -250,29 +250,12 @@ fn spoilers_of(fault: Fault, refused: Plan) -> Spoilers? {
   )
 }
 
-// Whether a change was to an activity that the refused edit changes too, or to a link to one.
-// With `blames_links`, any link counts.
-fn redirects(name: Name, change: Change, proposed: Map<Name, Change>, blames_links: Bool) -> Bool {
+// Whether a change was to an activity that the refused edit changes too, or to a link to one that
+// it changes or moves. A link can carry back what an earlier operation moved, and then neither of
+// its ends shows a change.
+fn redirects(name: Name, change: Change, proposed: Map<Name, Change>, moved: Set<Name>) -> Bool {
   targets = [change.before?.prepares, change.after?.prepares]
   proposed.has(name)
     or (targets[0] != targets[1]
-      and (blames_links or targets.any(end => end is some(target) and proposed.has(target))))
-}
-
-// Whether this lists no unseen edit, though the refused one was fine on its own base. Only a link
-// can cause that: one operation carries back what another moved, so neither end shows a change.
-pub fn Blame.misses_a_link(
-  self,
-  saved: State,
-  base: Revision,
-  team: Team,
-  operations: [Operation],
-) -> Bool {
-  if @accepted.edits.any(listed => listed.revision > base) { return false }
-  is_relinked = saved.changes.all()
-    .after(base)
-    .any(row => row.value().before?.prepares != row.value().after?.prepares)
-  if not is_relinked { return false }
-  alone = history.plan_at(saved, base).edited(team, operations) catch _ { return false }
-  replay.first_failure(alone.activities.values()) is none
+      and targets.any(end => end is some(target) and (proposed.has(target) or moved.has(target))))
 }

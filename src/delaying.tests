@@ -174,7 +174,7 @@ test "an unseen link is listed, if it took a delayed activity back to where it f
     reply = submit("imaging", all_but_photo, base: 1)
     expect reply.json_at("in_this_edit") == `["ready"]` and edits_behind(reply) == listed
 
-    // This would have failed on its own base too, so the link isn't behind it.
+    // This moves neither end of the link, so the link isn't behind it.
     expect not edits_behind(submit("imaging", [move("ready", 300)], base: 1)).contains("2 imaging")
 
     accept("imaging", [unlink("scan")])

@@ -7,7 +7,7 @@ import ./activity { Activity, Name }
 import ./blame
 import ./meaning
 import ./merging
-import ./plan { Operation, Refusal }
+import ./plan { Edited, Operation, Refusal }
 import ./refusals
 import ./replay
 import ./state { database, replays_alike, Edit, Note, Revision, State }
@@ -69,17 +69,13 @@ fn try_save(edit state: State, signed: Edit, base: Revision, operations: [Operat
   }
 
   current = state.plan()
-  edited = current.edited(signed.team, operations) catch refusal {
+  Edited { plan: edited, moved } = current.edited(signed.team, operations) catch refusal {
     return refusals.of_operation(refusal)
   }
 
   changes = plan.changes(current, edited)
   if replay.first_failure(edited.activities.values()) is some(failure) {
-    var behind = blame.find(state, base, current, edited, changes, failure)
-    if behind.misses_a_link(state, base, signed.team, operations) {
-      behind = blame.find(state, base, current, edited, changes, failure, blames_links: true)
-    }
-
+    behind = blame.find(state, base, current, edited, changes, moved, failure)
     return refusals.of_failure(state, edited, failure, behind)
   }
 

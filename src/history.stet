@@ -1,6 +1,6 @@
 // Searches the history for the edits that explain a refusal.
 import ./activity { Name }
-import ./plan { Change, Plan }
+import ./plan { Change }
 import ./state { Revision, State }
 
 // Any number of edits may be behind a refusal, so it lists this many of the latest. For a level, it
@@ -104,18 +104,4 @@ pub fn first_changes(saved: State, base: Revision) -> Map<Name, Revision> {
   }
 
   firsts
-}
-
-// The plan of an earlier revision. A freeze belongs to no revision, so nothing in it is frozen.
-pub fn plan_at(saved: State, base: Revision) -> Plan {
-  var activities = saved.plan().activities
-  for name, revision in first_changes(saved, base) {
-    first = saved.changes.get((revision, name)) else panic("it was found in the history")
-    match first.before {
-      some(activity) => activities[name] = activity
-      none => activities.swap_remove(name)
-    }
-  }
-
-  Plan { activities }
 }

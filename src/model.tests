@@ -134,6 +134,20 @@ pub fn apply(before: Items, frozen_until: Int, team: Str, steps: [Step]) -> Item
   items
 }
 
+// The activities that any one of these steps moves, delays or carries.
+pub fn moved(before: Items, team: Str, steps: [Step]) -> List<Text> {
+  var items = copy before, names = List<Text>()
+  for step in steps {
+    next = after_step(items, team, step)
+    names += items
+      .filter((name, was) => next.get(name) is some(now) and now.start != was.start)
+      .keys()
+    items = next
+  }
+
+  names
+}
+
 // The activities that differ between two plans, in order of name.
 pub fn changed(was: Items, now: Items) -> List<Text> {
   Set.of(was.keys() + now.keys()).keys().filter(name => was.get(name) != now.get(name)).sorted()

@@ -118,10 +118,11 @@ pub fn switched_away(failure: Failure, name: Text, before: Items, after: Items) 
   after.get(name) is some(now) and not would_be_met(failure, before.values() + [now])
 }
 
-// Whether an edit that the author hadn't seen changed one of `ours`, or a link to one.
-pub fn touches_ours(name: Text, was: Items, now: Items, ours: [Text]) -> Bool {
+// Whether an edit that the author hadn't seen changed one of `ours`, or made or undid a link to one
+// of those or of `moved`.
+pub fn touches_ours(name: Text, was: Items, now: Items, ours: [Text], moved: [Text]) -> Bool {
   (from, to) = (was.get(name)?.prepares, now.get(name)?.prepares)
-  ours.any(each => each == name or (from == each) != (to == each))
+  ours.has(name) or (ours + moved).any(each => (from == each) != (to == each))
 }
 
 // Whether it's an overcharge or storage below 0, and any of these plans tapers that level.

@@ -162,28 +162,35 @@ proof fn carries_on(
   claim carries_the_rest(team, operations[..done + 1], first, third)
 }
 
+// `moved` has each activity that an operation moved, delayed or carried, even if a later one put it
+// back.
+pub data Edited { plan: Plan, moved: Set<Name> }
+
 // Returns the plan as it is after the operations, in order. It has yet to be replayed, and only
 // that result has to be sound, so one operation may break what a later one mends.
-pub fn Plan.edited(self, team: Team, operations: [Operation]) -> Plan {
+pub fn Plan.edited(self, team: Team, operations: [Operation]) -> Edited {
   claim if succeeds {
-    meaning.are_steps(@activities, @frozen_until, team, operations, result.activities)
+    meaning.are_steps(@activities, @frozen_until, team, operations, result.plan.activities)
   }
 
   claim if fails refusal {
     meaning.is_fair(refusal, @activities, @frozen_until, team, operations)
   }
 
-  claim if succeeds { result.frozen_until == @frozen_until }
-  claim if succeeds { same_before(@frozen_until, @activities, result.activities) }
-  claim if succeeds { keeps_others(team, @activities, result.activities) }
+  claim if succeeds { result.plan.frozen_until == @frozen_until }
   claim if succeeds {
-    carries_the_rest(team, operations, @activities, result.activities)
+    same_before(@frozen_until, @activities, result.plan.activities)
+  }
+
+  claim if succeeds { keeps_others(team, @activities, result.plan.activities) }
+  claim if succeeds {
+    carries_the_rest(team, operations, @activities, result.plan.activities)
   }
 
   claim if succeeds {
-    every _, activity in result.activities {
+    every _, activity in result.plan.activities {
       if activity.prepares is some(name) {
-        result.activities.get(name) is some(target)
+        result.plan.activities.get(name) is some(target)
           and activity.start + activity.work.duration <= target.start
       }
     }
@@ -214,11 +221,17 @@ pub fn Plan.edited(self, team: Team, operations: [Operation]) -> Plan {
 
   draft.check_links()
 
-  Plan { activities: take draft.activities, frozen_until: @frozen_until }
+  plan = Plan { activities: take draft.activities, frozen_until: @frozen_until }
+  Edited { plan, moved: take draft.moved }
 }
 
 // A plan in the middle of an edit.
-type Draft { activities: Map<Name, Activity>, frozen_until: Second, links: Links }
+type Draft {
+  activities: Map<Name, Activity>,
+  frozen_until: Second,
+  links: Links,
+  moved: Set<Name> = Set(),
+}
   claim @links.covers(@activities)
 
 fn Draft.apply(edit self, team: Team, operation: Operation) {
@@ -321,6 +334,8 @@ fn Draft.move(edit self, team: Team, name: Name, start: Second) {
 
     @carry(each, distance, if_outside: :out_of_range)
   }
+
+  @moved.add_all(carried)
 }
 
 fn Draft.delay(edit self, team: Team, name: Name, by: Lateness) {
@@ -376,6 +391,8 @@ fn Draft.delay(edit self, team: Team, name: Name, by: Lateness) {
 
     @carry(each, by, if_outside: :delayed_too_far)
   }
+
+  @moved.add_all(moved)
 }
 
 fn Draft.carry(edit self, name: Name, distance: Int, if_outside: Reason) {

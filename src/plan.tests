@@ -17,11 +17,11 @@ fn outcome(plan: Plan, team: Team, operations: [Operation]) -> Text {
     return "{refusal.activity}: {refusal.reason}"
   }
 
-  after.activities.map((name, each) => "{name} {each.start}-{each.end()}").sorted().join(", ")
+  after.plan.activities.map((name, each) => "{name} {each.start}-{each.end()}").sorted().join(", ")
 }
 
 test "operations take effect in order" {
-  plan = Plan {}.edited(:imaging, [add("a", 0), add("b", 50)])
+  plan = Plan {}.edited(:imaging, [add("a", 0), add("b", 50)]).plan
   expect outcome(plan, :imaging, [move("a", 5), lengthen("a", 20)]) == "a 5-25, b 50-60"
   expect outcome(plan, :imaging, [remove("a"), add("a", 7), remove("b")]) == "a 7-17"
   expect outcome(plan, :imaging, [remove("a"), move("a", 5)]) == "a: no_such_activity"
@@ -29,26 +29,26 @@ test "operations take effect in order" {
 }
 
 test "a team can't edit another's activity" {
-  plan = Plan {}.edited(:imaging, [add("a", 0)])
+  plan = Plan {}.edited(:imaging, [add("a", 0)]).plan
   expect outcome(plan, :power, [each(move("a", 5), lengthen("a", 20), remove("a"))])
     == "a: not_yours"
 }
 
 test "a full plan takes an activity only in place of another" {
-  plan = Plan {}.edited(:power, List.filled_by(max_activities, i => add("a{i}", 0)))
+  plan = Plan {}.edited(:power, List.filled_by(max_activities, i => add("a{i}", 0))).plan
   expect outcome(plan, :power, [add("b", 0)]) == "b: plan_full"
-  expect plan.edited(:power, [remove("a0"), add("b", 0)]).activities.size == max_activities
+  expect plan.edited(:power, [remove("a0"), add("b", 0)]).plan.activities.size == max_activities
 }
 
 test "changes lists what differs, and nothing else" {
-  before = Plan {}.edited(:power, [add("a", 0), add("b", 0), add("c", 0)])
-  after = before.edited(:power, [move("a", 0), move("b", 1), remove("c"), add("d", 4)])
+  before = Plan {}.edited(:power, [add("a", 0), add("b", 0), add("c", 0)]).plan
+  after = before.edited(:power, [move("a", 0), move("b", 1), remove("c"), add("d", 4)]).plan
   starts = changes(before, after).map((name, it) => (name, it.before?.start, it.after?.start))
   expect starts == [("b", 0, 1), ("c", 0, none), ("d", none, 4)]
 }
 
 test "nothing is changed in the frozen portion, or put there" {
-  open = Plan {}.edited(:power, [add("sent", 99), add("next", 100)])
+  open = Plan {}.edited(:power, [add("sent", 99), add("next", 100)]).plan
   plan = Plan { ..open, frozen_until: 100 }
   expect outcome(plan, :power, [each(move("sent", 200), lengthen("sent", 20), remove("sent"))])
     == "sent: frozen"
@@ -66,8 +66,8 @@ fn linked_plan(frozen_until: Second) -> Plan {
       add("photo", 100),
       add("spare", 70),
       link("focus", "photo"),
-    ])
-    .edited(:power, [add("warm", 50), link("warm", "focus")])
+    ]).plan
+    .edited(:power, [add("warm", 50), link("warm", "focus")]).plan
 
   Plan { ..plan, frozen_until }
 }
@@ -85,7 +85,7 @@ test "a move carries its preparations and theirs, but not what it prepares" {
 test "a preparation isn't carried out of the frozen portion, or into it" {
   expect outcome(linked_plan(51), :imaging, [move("photo", 300)]) == "warm: frozen_preparation"
   expect outcome(linked_plan(50), :imaging, [move("photo", 99)]) == "warm: frozen_preparation"
-  expect linked_plan(51).edited(:imaging, [move("photo", 100)]) == linked_plan(51)
+  expect linked_plan(51).edited(:imaging, [move("photo", 100)]).plan == linked_plan(51)
   expect outcome(linked_plan(51), :imaging, [unlink("warm"), move("photo", 300)])
     == "focus 270-280, photo 300-310, spare 70-80, warm 50-60"
 }
@@ -109,12 +109,12 @@ test "only a preparation's team links it, and a third team can't unlink it" {
 test "a link lets the other team move a preparation, even by move, unlink and move back" {
   start = linked_plan(0).activities["focus"].start
   operations = [move("focus", start - 30), unlink("warm"), move("focus", start)]
-  plan = linked_plan(0).edited(:imaging, operations)
+  plan = linked_plan(0).edited(:imaging, operations).plan
   expect plan.activities["warm"].start == 20 and plan.activities["focus"].start == start
 }
 
 test "removing an activity leaves its preparations, unlinked" {
-  plan = linked_plan(51).edited(:imaging, [remove("focus")])
+  plan = linked_plan(51).edited(:imaging, [remove("focus")]).plan
   expect plan.activities["warm"].start == 50 and plan.activities["warm"].prepares is none
 }
 
