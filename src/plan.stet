@@ -249,6 +249,14 @@ fn Draft.apply(edit self, team: Team, operation: Operation) {
     carries_the_rest(team, [operation], old @activities, @activities)
   }
 
+  // `moved` gains just what the operation moves, and loses nothing.
+  claim if succeeds {
+    every name: Name {
+      @moved.has(name)
+        == ((old @moved).has(name) or meaning.distance(old @activities, operation, name) != 0)
+    }
+  }
+
   match operation {
     :add(Add { name, start, work }) => @add(team, name, start, work.value)
     :move(Move { name, start }) => @move(team, name, start)
