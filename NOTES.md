@@ -43,7 +43,8 @@
 - A delay conflicts with each edit since `base` that added, removed or changed the start of any of the sending team's activities, even one that the delay wouldn't move, or that another team carried. An edit that removes an activity and adds it back at the same start does none of those, since the history has only its net changes.
 - A move or a delay carries the preparations that are linked in the latest plan, even those that its author hadn't seen.
 - A link doesn't conflict with a move of its target, and doesn't move the preparation to catch up.
-- A retry with the same `idempotency-key`, within a day, gets the first reply. If that was too large to keep, as when thousands of activities were moved, it gets 409 `already_done`. A team's tokens share their keys.
+- A retry of an accepted edit, with the same `idempotency-key` and within a day, gets the first reply. If that was too large to keep, as when thousands of activities were moved, it gets 409 `already_done`. A team's tokens share their keys.
+- A refused edit changes nothing, so its retry is judged afresh, even with the same key, and may be accepted.
 
 **The edits behind a failure**
 - An accepted edit is listed if it added a need or a switch that's at fault, took away a switch that would have helped, or pushed the level toward the limit that it passed. It isn't if that has since been undone. A switch wouldn't have helped if its own activity switched away again before the failure.

@@ -114,7 +114,7 @@ An activity has a `name`, a `start` and a `duration`, in whole seconds from the 
 | `POST /freeze` | The director sends `base` (the revision to be sent) and `until` |
 | `GET /healthz` | Whether it's up. Only this needs no token |
 
-Each operation has an `op` and an activity's `name`. An edit's operations take effect in order, all or none. To retry one safely, send an `idempotency-key` header.
+Each operation has an `op` and an activity's `name`. An edit's operations take effect in order, all or none. To retry one safely, send an `idempotency-key` header. An edit that was accepted then gets its first reply, and one that was refused is judged afresh.
 
 | `op` | Other fields |
 |-|-|

@@ -5,7 +5,7 @@ import server/request_search
 import server/scenarios { Reply }
 import ./helpers {
   accept, add, client, delay, freeze, heater_on, link, move, needs_heater, proposal, remove, unlink,
-  revise, revision, timeline, with_server,
+  refusal, revise, revision, timeline, with_server,
 }
 
 with scenarios
@@ -48,6 +48,23 @@ test "whatever fails, a delay that's sent twice at once and then retried happens
 
     statuses = keys.map(key => send_once("imaging", delay("photo", 7), key).status())
     expect statuses.sorted() == [201, 409] and timeline() == delayed and revision() == 3
+  })
+}
+
+test "a retry gets an accepted edit's first reply, but a refused edit is judged afresh" {
+  with_server(() => {
+    imaging = client("imaging").with_header("idempotency-key", "k")
+    body = proposal(0, [add("photo", 100, 10, needs_heater)])
+    expect refusal(imaging.post("/edits", body)) == "409 replay_failed"
+
+    accept("power", [add("warm", 0, 10, heater_on)])
+    accepted = imaging.post("/edits", body)
+    expect accepted.status() == 201 and accepted.int_at("revision") == 2
+
+    accept("imaging", [remove("photo")])
+    repeated = imaging.post("/edits", body)
+    expect repeated.status() == 201 and repeated.body == accepted.body
+    expect revision() == 3 and timeline() == "warm@0"
   })
 }
 
