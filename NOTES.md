@@ -1,7 +1,7 @@
 # Notes
 
 ## Open questions
-- **Should a delay carry preparations?** It does. Its ticket says that the rest of the plan stays where it is, but SPEC.md and rule 4 say that a preparation moves with its activity. So a delayed activity's preparations go too, even if they're another team's or start before the named activity, and a frozen one gets the delay refused. To leave one behind, unlink it earlier in the same edit.
+None.
 
 ## What must always hold
 1. Every activity in the accepted plan has the equipment modes that it requires, from its start to its end.
@@ -67,6 +67,7 @@
 - A preparation is for one activity, which may be another team's, and has to end by the time that one starts.
 - Only the preparation's team links it, and either team may unlink it.
 - Linking a preparation is its team's consent to the other team's moving it, even by move, unlink and move back.
+- A delay carries preparations, even if they're another team's or start before the named activity.
 - A delay moves each activity once, even one that's both delayed and carried. It doesn't move what a delayed preparation is for, unless that's delayed or carried too.
 - A move or a delay is refused if it would carry a frozen preparation. To go alone, unlink the preparation earlier in the same edit.
 - Removing an activity leaves its preparations in the plan, unlinked.
