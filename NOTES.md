@@ -54,7 +54,7 @@ None.
 - If an earlier plan had the needed mode at the moment of the failure, the edit that last took it away is listed, unless the latest plan has it again. It names an activity for switching to a wrong mode only if that activity has been in the way ever since, in the refused plan too. An edit that's left with nothing to name isn't listed.
 - An edit since `base` is also listed if it changed an activity that the refused edit changes, or a link to one.
 - An overcharge or storage below 0 lists more, if any activity in the history or in the refused edit's changes has a tapering rate for that level. It also lists each edit since `base` that added, removed, or changed the time or work of an activity which, before or after that edit, had a rate for that level and started before `at`. The edit names those activities too, and they add nothing to its `amount` on that account.
-- So is each edit since `base` that made or undid a link to an activity that one of the refused edit's operations moves, delays or carries, even if a later operation puts it back. A move to where it already is moves nothing. The edit names the preparation, and gains no `amount` on that account. Removing a linked preparation undoes its link.
+- An edit since `base` is also listed if it made or undid a link to an activity that one of the refused edit's operations moves, delays or carries, even if a later operation puts it back. A move to where it already is moves nothing. The edit names the preparation, and gains no `amount` on that account. Removing a linked preparation undoes its link.
 - Each activity is judged by itself, and only at the moment of the failure. So if a need was moved earlier to reach that moment, the move is listed, and not the edit that added it.
 - The failing second of a level is the one that ends at `at`. Its `since` is the end of the latest second before that one in which some of the level's rates were held back, or 0 if there's none. For a flat battery or full storage, that's in the refused plan. For an overcharge or storage below 0, it's in the latest accepted plan.
 - An activity's push counts the seconds from `since` to `at`, at its rates as written, and that one span is used for every version of it. In an overcharge or storage below 0, a tapering rate pushes nothing in the failing second.

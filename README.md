@@ -137,7 +137,9 @@ A refusal has an `error` and a `message`:
 
 A conflict, a clash or an unmet requirement lists the latest 50 edits behind it, newest first. For `too_low` and `too_high`, each edit has an `amount`: how far it pushed the level toward that limit from the failure's `since` to its `at`, at the rates as written, in joules or megabytes. Those refusals list the latest 50 and the 50 largest, each once, with the largest first. In a tie the newer edit wins. In every list, `has_more_edits` says whether any were left out.
 
-NOTES.md has the finer rules, and the open questions.
+An unmet requirement lists the edit that put each switch in its way, even if the switch has been moved since, or isn't the last one. Any failed replay lists the edits since `base` that made or undid a link to something that the refused edit moves, even if it moves that back. An `add` conflicts with each edit since `base` that removed an activity of its name.
+
+NOTES.md has the finer rules.
 
 ## What's proved, and what isn't
 
@@ -178,9 +180,10 @@ It's also proved that a save that changes the plan leaves each preparation endin
 
 **Only tested:**
 - What a refusal says beyond that: which of several true reasons it gives, the edits that a conflict lists, `needed_by` and `switched_by`, finding the edits behind a failure and their amounts, and that a level lists none beyond the latest and the largest.
+- That the edit which put a switch in the way stays listed as the switch is moved, and that nobody is listed for a switch that was withdrawn.
 - That an edit which was fine on its own base, and fails its replay, is told of an edit that its author hadn't seen.
 - Sign-in, reading requests and writing replies, and opening older data, and surviving crashes, retries and races.
 
-The server is compared with a plain model on random edits and freezes, by all three teams and on the whole satellite. That compares the plan, each refusal's code, every field of a failure, and the edits that are listed, name for name and with their amounts. Some of its histories have more edits behind each limit than can be listed. Others keep tapering, and compare the status too, or delay activities and move one back without having seen the latest links. Scripts run the built program on a full plan. There an ordinary edit takes about 0.02 s, even with tapering rates and the longest durations, a delay of the whole plan about 0.3 s, and 100 moves or delays that each carry the whole plan 1 to 2 s.
+The server is compared with a plain model on random edits and freezes, by all three teams and on the whole satellite. That compares the plan, each refusal's code, every field of a failure, and the edits that are listed, name for name and with their amounts. Some of its histories have more edits behind each limit than can be listed. Others keep tapering, and compare the status too, or keep switching one piece of equipment, or delay activities and move one back without having seen the latest links. Scripts run the built program on a full plan. There an ordinary edit takes about 0.02 s, even with tapering rates and the longest durations, a delay of the whole plan about 0.3 s, and 100 moves or delays that each carry the whole plan 1 to 2 s.
 
-`PROGRAM=tmp/main PORT=8081 slow/history.py` tries the refusals on a history of over a million changes, where each takes 1 to 3 s, or 5 s if only an unseen link explains it. It runs for about a minute, so `stet test` leaves it out.
+`PROGRAM=tmp/main PORT=8081 slow/history.py` tries the refusals on a history of over a million changes, where each takes 1 to 3 s. It runs for about a minute, so `stet test` leaves it out.
