@@ -7,19 +7,14 @@ None.
 1. Every activity in the accepted plan has the equipment modes that it requires, from its start to its end.
 2. Battery and storage are within their limits at every second of the accepted plan.
 3. What the flight director has frozen never changes, and nothing is added to it.
-4. When an activity moves, its preparations move just as far, or else nothing moves.
-5. An accepted edit is never lost, or overwritten by someone who hadn't seen it. A refused edit changes nothing.
-6. A refusal names the first failure, and the edits behind it.
+4. When an activity is moved or delayed, its preparations move just as far, or else nothing moves. A delay changes only starts, each by exactly `by` seconds.
+5. An accepted edit is never lost, or overwritten by someone who hadn't seen it, so they never bring back what it removed. A refused edit changes nothing.
+6. A refusal names the first failure and the edits behind it, and never leaves out one of the latest 50 of those.
+   - If the edit would have been accepted on its own base, at least one edit that its author hadn't seen is listed.
+   - The edit that put a switch in the way stays behind the failure, however that switch is moved, so long as it stays in the way.
+   - For a level, the edit with the largest amount is listed first, at least one activity of the refused edit is named, and no `amount` counts anything from before `since`.
 7. A team edits only its own activities, and only the flight director freezes.
-8. A refusal for a level never leaves out the edit with the largest amount, and lists it first.
-9. A refusal never leaves out one of the latest 50 edits behind it.
-10. What a tapering rate held back is never available later, and tapering never hides a flat battery or full storage.
-11. A refusal for a level always names at least one activity of the refused edit, and no `amount` counts anything from before `since`.
-12. Where no activity has ever tapered, every answer is as it would be without tapering, apart from the fields `tapers`, `unused` and a level's `since`.
-13. Whatever a delay moves goes exactly `by` seconds, or else nothing moves. It changes only starts.
-14. If an edit would have been accepted on its own base, any failure of its replay lists at least one edit that its author hadn't seen.
-15. A removed activity is never brought back by someone who hadn't seen its removal.
-16. The edit that put a switch in the way stays behind the failure, however that switch is moved, so long as it stays in the way.
+8. What a tapering rate held back is never available later, and tapering never hides a flat battery or full storage.
 
 ## Other rules
 **The replay**
