@@ -115,6 +115,19 @@ test "a delay conflicts over an activity that it wouldn't move, even one that wa
   })
 }
 
+test "a delay doesn't conflict with edits that left each start where it was" {
+  with_server(() => {
+    accept("imaging", [add("a", 100, 10), add("b", 200, 10)])
+    there_and_back = submit("imaging", [move("b", 900), move("b", 200)])
+    expect there_and_back.status() == 201 and there_and_back.int_at("revision") == 2
+    expect there_and_back.json_at("changes") == "[]"
+    accept("imaging", [remove("b"), add("b", 200, 20)])
+    expect submit("imaging", [delay("a", 5)], base: 1).status() == 201
+    expect timeline() == "a@105 b@205"
+    expect client("power").get("/plan").int_at("activities.1.duration") == 20
+  })
+}
+
 // Power warms up for imaging's focusing, which prepares its photo.
 fn plan_linked_photo() {
   accept("imaging", [

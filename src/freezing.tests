@@ -1,8 +1,8 @@
 import tasks
 import server/scenarios { power_loss, start }
 import ./helpers {
-  accept, add, client, edits_behind, freeze, heater_off, heater_on, link, move, needs_heater,
-  refusal, remove, submit, timeline, with_server,
+  accept, add, battery, client, edits_behind, freeze, heater_off, heater_on, link, move,
+  needs_heater, refusal, remove, submit, timeline, with_server,
 }
 
 with scenarios
@@ -85,5 +85,17 @@ test "a listed edit names only 100 of its activities, and says if there are more
     expect reply.int_at("edits.0.activities.size") == 100
     expect reply.text_at("edits.0.activities.0") == "photo"
     expect reply.json_at("edits.0.has_more_activities") == "{carried == 100}"
+  })
+}
+
+test "a frozen portion needn't be safe by itself, but the charge that it relies on has to stay" {
+  with_server(() => {
+    accept("power", [add("drain", 0, 1000, battery(-1000)), add("charge", 200, 800, battery(1000))])
+    expect freeze(100, base: 1).status() == 200
+    reply = submit("power", [remove("charge")])
+    expect refusal(reply) == "409 replay_failed" and reply.text_at("failure.kind") == "too_low"
+    expect reply.int_at("failure.at") == 301 and reply.int_at("failure.level") == 99_000
+    expect reply.json_at("in_this_edit") == `["charge"]`
+    expect edits_behind(reply) == "1 power: drain (301000)"
   })
 }

@@ -3,9 +3,12 @@ import json
 import server/scenarios { Reply, TestClient, as_user }
 import ./main
 
-pub fn with_server(scene: fn()) {
+pub fn with_server(scene: fn()) { with_more_tokens([], scene) }
+
+// Each of `more` is a name and a token, as TOKENS has them.
+pub fn with_more_tokens(more: [Text], scene: fn()) {
   tokens = ["imaging", "power", "communications", "director"].map(name => "{name}:{token_of(name)}")
-  scenarios.run(main.main, settings: ["TOKENS={tokens.join(",")}"], scene)
+  scenarios.run(main.main, settings: ["TOKENS={(tokens + more).join(",")}"], scene)
 }
 
 fn token_of(name: Str) -> Text { "token-of-{name}-for-tests" }

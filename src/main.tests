@@ -1,8 +1,8 @@
 // These tests run the real server on a simulated network, disk and clock.
-import server/scenarios { anonymous, kill, start }
+import server/scenarios { Reply, anonymous, kill, start }
 import ./helpers {
-  accept, add, client, heater_off, heater_on, move, needs_heater, refusal, remove, revise, submit,
-  timeline, with_server,
+  accept, add, client, heater_off, heater_on, link, move, needs_heater, refusal, remove, revise,
+  submit, timeline, unlink, with_server,
 }
 
 with scenarios
@@ -144,5 +144,35 @@ test "the status shows the modes and levels at any second" {
     ]
 
     expect power.get("/status?at=-1").status() == 400 and power.get("/status").status() == 400
+  })
+}
+
+test "a move carries a whole chain of links, though its team can't undo the far one" {
+  with_server(() => {
+    accept("imaging", [add("photo", 100, 10)])
+    accept("power", [add("warm", 80, 10), link("warm", "photo")])
+    accept("communications", [add("call", 60, 10), link("call", "warm")])
+    accept("imaging", [move("photo", 300)])
+    expect timeline() == "call@260 warm@280 photo@300"
+    reply = submit("imaging", [unlink("call")])
+    expect refusal(reply) == "403 not_yours" and reply.text_at("activity") == "call"
+  })
+}
+
+// An edit that adds `count` activities. One has a name of `name_size` letters.
+fn send_sized(note_size: Size, name_size: Size, count: Size) -> Reply {
+  adds = List.filled_by(count, i => add(if i == 0 { "n".repeat(name_size) } else { "a{i}" }, 0, 1))
+  body = "\{\"base\":0,\"note\":\"{"é".repeat(note_size)}\",\"operations\":[{adds.join(",")}]}"
+  client("imaging").post("/edits", body)
+}
+
+test "an edit may have the longest note, the longest name and the most operations, but no more" {
+  with_server(() => {
+    expect send_sized(note_size: 1001, name_size: 64, count: 100).status() == 400
+    expect send_sized(note_size: 1000, name_size: 65, count: 100).status() == 400
+    expect send_sized(note_size: 1000, name_size: 64, count: 101).status() == 400
+    reply = send_sized(note_size: 1000, name_size: 64, count: 100)
+    expect reply.status() == 201 and reply.int_at("revision") == 1
+    expect client("imaging").get("/edits/1").text_at("note") == "é".repeat(1000)
   })
 }

@@ -1,8 +1,8 @@
 import tasks
 import server/scenarios
 import ./helpers {
-  accept, add, client, edits_behind, heater_off, heater_on, link, unlink, move, needs_heater,
-  refusal, remove, revise, revision, submit, timeline, with_server,
+  accept, add, battery, client, edits_behind, heater_off, heater_on, link, unlink, move,
+  needs_heater, refusal, remove, revise, revision, submit, timeline, with_server,
 }
 
 with scenarios
@@ -125,5 +125,33 @@ test "a link isn't changed, or pointed at a removed activity, without seeing tha
     accept("power", [add("b", 900, 1)])
     expect edits_behind(submit("power", [unlink("warm")], base: 1)) == "2 power: warm"
     expect edits_behind(submit("power", [link("c", "b")], base: 1)) == "2 power: b"
+  })
+}
+
+test "a conflict comes first, then an operation that can't be done, a late preparation, the replay" {
+  with_server(() => {
+    accept("imaging", [
+      add("focus", 50, 10),
+      add("photo", 100, 10),
+      add("spare", 500, 10),
+      link("focus", "photo"),
+    ])
+    accept("imaging", [move("spare", 600)])
+    operations = [
+      add("drain", 0, 99, battery(-10_000)),
+      move("focus", 91),
+      remove("ghost"),
+      move("spare", 700),
+    ]
+
+    four = submit("imaging", operations, base: 1)
+    expect refusal(four) == "409 conflict" and edits_behind(four) == "2 imaging: spare"
+    three = submit("imaging", operations[..3], base: 1)
+    expect refusal(three) == "409 no_such_activity" and three.text_at("activity") == "ghost"
+    two = submit("imaging", operations[..2], base: 1)
+    expect refusal(two) == "409 late_preparation" and two.text_at("activity") == "focus"
+    one = submit("imaging", operations[..1], base: 1)
+    expect refusal(one) == "409 replay_failed" and one.text_at("failure.kind") == "too_low"
+    expect one.int_at("failure.at") == 31 and one.int_at("failure.level") == 90_000
   })
 }

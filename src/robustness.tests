@@ -2,10 +2,10 @@
 import tasks
 import server/access_test { Customer }
 import server/request_search
-import server/scenarios { Reply }
+import server/scenarios { Reply, as_user }
 import ./helpers {
   accept, add, client, delay, freeze, heater_on, link, move, needs_heater, proposal, remove, unlink,
-  refusal, revise, revision, timeline, with_server,
+  refusal, revise, revision, timeline, with_more_tokens, with_server,
 }
 
 with scenarios
@@ -65,6 +65,21 @@ test "a retry gets an accepted edit's first reply, but a refused edit is judged 
     repeated = imaging.post("/edits", body)
     expect repeated.status() == 201 and repeated.body == accepted.body
     expect revision() == 3 and timeline() == "warm@0"
+  })
+}
+
+test "a team's tokens share their idempotency keys, and another team's don't" {
+  token = "second-token-of-imaging"
+  with_more_tokens(["imaging:{token}"], () => {
+    teammate = as_user("teammate").with_header("authorization", "Bearer {token}")
+    body = proposal(0, [add("photo", 100, 10)])
+    first = client("imaging").with_header("idempotency-key", "k").post("/edits", body)
+    second = teammate.with_header("idempotency-key", "k").post("/edits", body)
+    expect first.status() == 201 and second.status() == 201 and second.body == first.body
+
+    other = client("power").with_header("idempotency-key", "k").post("/edits", body)
+    expect refusal(other) == "409 name_taken" and other.text_at("activity") == "photo"
+    expect revision() == 1
   })
 }
 
