@@ -4,6 +4,7 @@ import server/http { Created, Reply, Request, Response, SignedIn }
 import server/verbs { Verbs }
 import ./access
 import ./activity { Activity, Name }
+import ./attempt { Attempt }
 import ./blame
 import ./meaning
 import ./merging
@@ -75,8 +76,8 @@ fn try_save(edit state: State, signed: Edit, base: Revision, operations: [Operat
 
   changes = plan.changes(current, edited)
   if replay.first_failure(edited.activities.values()) is some(failure) {
-    behind = blame.find(state, base, current, edited, changes, moved, failure)
-    return refusals.of_failure(state, edited, failure, behind)
+    attempt = Attempt { base, latest: current, refused: edited, changes, moved }
+    return refusals.of_failure(state, blame.find(state, attempt, failure))
   }
 
   proof merging.overwrites_nothing(state, base, current, signed.team, operations, edited.activities)

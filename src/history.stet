@@ -45,7 +45,12 @@ pub fn search(
 
 // The same, for a test that looks at one change at a time.
 pub fn search_changes(saved: State, after: Revision, picks: fn(Name, Change) -> Bool) -> Matches {
-  search(saved, after, (_, changes) => changes.filter(it => picks(it.0, it.1)).map(it => it.0))
+  search(saved, after, (_, changes) => pick(changes, picks))
+}
+
+// The activities whose changes pass the test.
+pub fn pick(changes: [(Name, Change)], picks: fn(Name, Change) -> Bool) -> List<Name> {
+  changes.filter(it => picks(it.0, it.1)).map(it => it.0)
 }
 
 // The edits since `base` that made a change that's in the way, or none if no edit did.

@@ -480,9 +480,14 @@ pub fn Change.new_target(self) -> Name? {
   if @before?.prepares != @after?.prepares { @after?.prepares } else { none }
 }
 
-// Whether it adds, removes, moves or revises something that starts before this second.
+// Whether it adds, removes, moves or revises the activity, and doesn't just change its link.
+pub fn Change.alters_time_or_work(self) -> Bool {
+  @before?.start != @after?.start or @before?.work != @after?.work
+}
+
+// Whether it does that to something that starts before this second.
 pub fn Change.alters_before(self, until: Second) -> Bool {
-  (@before?.start != @after?.start or @before?.work != @after?.work)
+  @alters_time_or_work()
     and [@before?.start, @after?.start].any(side => side is some(start) and start < until)
 }
 

@@ -6,6 +6,7 @@ part pushes_proofs
 
 import ./activity { Activity, Name }
 import ./levels { Breach }
+import ./plan { Change }
 
 // The seconds that count, which are those from `since` to the breach.
 pub data Span { breach: Breach, since: Size } where since < breach.second
@@ -60,4 +61,20 @@ pub fn Span.push(self, activity: Activity?) -> Int {
   until = if is_cut_short { second - 1 } else { second }
   added = present.rate(resource) * max(min(until, present.end()) - max(@since, present.start), 0)
   if level < resource.lowest { -added } else { added }
+}
+
+// It has to be shown every change, from the newest to the oldest. `lowest` has the least that any
+// of those left each activity pushing.
+pub type PushTracer { span: Span, lowest: Map<Name, Int> = Map() }
+
+pub fn PushTracer.new(span: Span) -> PushTracer { PushTracer { span } }
+
+// How far the change raised the activity's push, less what has been taken back since. So removing a
+// charge counts, just as adding a drain does.
+pub fn PushTracer.lasting_rise(edit self, name: Name, change: Change) -> Int {
+  (before, after) = (@span.push(change.before), @span.push(change.after))
+  if before == after { return 0 }
+  edit lowest = @lowest.get_or_insert(name, after)
+  lowest = min(lowest, after)
+  max(lowest - before, 0)
 }

@@ -4,11 +4,12 @@ import format { Flat }
 import json { Json }
 import server/http { Response }
 import ./activity { Name }
-import ./blame { Blame }
+import ./blame { Blame, Finding }
 import ./history { Matches }
-import ./modes { Fault, Unmet }
-import ./plan { Plan, Refusal }
-import ./replay { Failure }
+import ./modes { Unmet }
+import ./plan { Refusal }
+import ./pushes { Span }
+import ./roles { Parties }
 import ./satellite { Equipment, Mode, Resource }
 import ./state { State }
 import ./views { EditSummary }
@@ -73,28 +74,28 @@ type FailureView =
 
 FailureView is Json { tag = :member("kind") }
 
-fn failure_view(edited: Plan, failure: Failure, behind: Blame) -> FailureView {
-  at = modes.second_of(failure.instant())
-  needed_by = edited.activities.filter((_, each) => blame.needs(failure, each)).keys().sorted()
-  switched_by = edited.activities.filter((_, each) => blame.switches(failure, each)).keys().sorted()
-  match failure {
-    :breach(breach) => {
+fn failure_view(finding: Finding) -> FailureView {
+  match finding {
+    :breach(Span { breach, since }) => {
       (resource, level, limit) = (breach.resource, breach.level, breach.limit())
-      view = BreachView { at, resource, level, limit, since: behind.since }
+      view = BreachView { at: breach.second, resource, level, limit, since }
       if level < limit { :too_low(view) } else { :too_high(view) }
     }
-    :fault(Fault { equipment, trouble: :unmet(Unmet { needed, found, since }), .. }) =>
-      :unmet_requirement(UnmetView {
-        at,
-        equipment,
-        needed,
-        found,
-        since: modes.second_of(since),
-        needed_by,
-        switched_by,
-      })
-    :fault(Fault { equipment, trouble: :clash, .. }) =>
-      :clash(ClashView { at, equipment, switched_by })
+    :fault(Parties { fault, needed_by, switched_by }) => {
+      (at, equipment) = (modes.second_of(fault.instant), fault.equipment)
+      match fault.trouble {
+        :unmet(Unmet { needed, found, since }) => :unmet_requirement(UnmetView {
+          at,
+          equipment,
+          needed,
+          found,
+          since: modes.second_of(since),
+          needed_by,
+          switched_by,
+        })
+        :clash => :clash(ClashView { at, equipment, switched_by })
+      }
+    }
   }
 }
 
@@ -116,13 +117,13 @@ data FailedReplay is Json {
   accepted: Flat<MatchesView>,
 }
 
-pub fn of_failure(saved: State, edited: Plan, failure: Failure, behind: Blame) -> Response {
-  view = failure_view(edited, failure, behind)
+pub fn of_failure(saved: State, behind: Blame) -> Response {
+  view = failure_view(behind.finding)
   body = FailedReplay {
     message: view.message(),
     failure: view,
     in_this_edit: behind.proposed,
-    accepted: Flat(matches_view(saved, behind.accepted, has_amounts: failure is :breach(_))),
+    accepted: Flat(matches_view(saved, behind.accepted, has_amounts: behind.finding is :breach(_))),
   }
 
   http.json(409, json.encode(body))

@@ -27,34 +27,18 @@ pub fn Rewind.new(need: Need, latest: [Activity]) -> Rewind {
   rewind
 }
 
-// Undoes the newest edit that's left. If that brings the mode back, it returns the activities by
-// which the edit took it away, and later calls do nothing. One that made a wrong switch is among
-// them only if `has_lasted` says so.
-pub fn Rewind.undo(
-  edit self,
-  changes: [(Name, Change)],
-  has_lasted: fn(Name, Change) -> Bool,
-) -> Set<Name> {
+// Undoes the newest edit that's left. If that brings the mode back, it returns how the edit lost
+// it, and later calls do nothing.
+pub fn Rewind.undo(edit self, changes: [(Name, Change)]) -> Loss? {
   after = @deciding_switch()
-  if after.is_right { return Set() }
+  if after.is_right { return none }
   for (_, change) in changes {
     @count(change.after, -1)
     @count(change.before, 1)
   }
 
   before = @deciding_switch()
-  if not before.is_right { return Set() }
-  takers = changes.filter(((name, change)) => {
-    (@need.switch_by(change.before) is some(lost)
-        and lost.is_right
-        and lost.instant >= after.instant)
-      or (@need.switch_by(change.after) is some(made)
-        and not made.is_right
-        and made.instant >= before.instant
-        and has_lasted(name, change))
-  })
-
-  Set.of(takers.map(it => it.0))
+  if before.is_right { Loss { need: @need, before, after } } else { none }
 }
 
 fn Rewind.deciding_switch(self) -> Switch {
@@ -66,4 +50,19 @@ fn Rewind.count(edit self, activity: Activity?, by: Int) {
   edit count = @counts.get_or_insert(switch, 0)
   count += by
   if count == 0 { _ = @counts.remove(switch) }
+}
+
+// The switches that decided the mode before and after the edit that took it away.
+pub type Loss { need: Need, before: Switch, after: Switch }
+
+// Whether this change of that edit took away a switch that would still have met the need.
+pub fn Loss.took_right_switch(self, change: Change) -> Bool {
+  @need.switch_by(change.before) is some(lost) and lost.is_right and lost.instant >= @after.instant
+}
+
+// Whether it left a switch that would have spoiled the need in the plan before.
+pub fn Loss.made_wrong_switch(self, change: Change) -> Bool {
+  @need.switch_by(change.after) is some(made)
+    and not made.is_right
+    and made.instant >= @before.instant
 }

@@ -1,22 +1,26 @@
-// Says which activities are in the way of a mode that's needed.
+// Finds the changes that put an activity in the way of a mode that's needed. Unlike a switch that's
+// at fault, an activity may stay in the way as it's moved about.
 import ./activity { Activity, Name }
 import ./modes
+import ./plan { Change }
 import ./rewind { Need }
 
 // The wrong switches that count are those from the instant of the last right one. If there's no
 // right one, they're those of the activities that made the last switch.
 type Scope = from(Int) | made_by(Set<Name>)
 
-// It's worked out from the refused plan, and judges every version of an activity alike.
-pub type Spoilers { pub readonly need: Need, scope: Scope }
+// It has to be shown every change, from the newest to the oldest. `cleared` has the activities that
+// one of those took out of the way.
+pub type SpoilerTracer { need: Need, scope: Scope, cleared: Set<Name> = Set() }
 
-pub fn Spoilers.new(need: Need, refused: [Activity], switched_by: [Name]) -> Spoilers {
+// The scope comes from the refused plan, so every version of an activity is judged alike.
+pub fn SpoilerTracer.new(need: Need, refused: [Activity], switched_by: [Name]) -> SpoilerTracer {
   scope: Scope = match last_right_switch(need, refused) {
     some(instant) => :from(instant)
     none => :made_by(Set.of(switched_by))
   }
 
-  Spoilers { need, scope }
+  SpoilerTracer { need, scope }
 }
 
 // A switch counts here even if its own activity switched away again.
@@ -31,11 +35,23 @@ fn last_right_switch(need: Need, activities: [Activity]) -> Int? {
   instants.max()
 }
 
-pub fn Spoilers.is_in_the_way(self, name: Name, version: Activity?) -> Bool {
+fn SpoilerTracer.is_in_the_way(self, name: Name, version: Activity?) -> Bool {
   activity = version else return false
   (at, mode) = modes.last_switch(activity, @need.equipment, @need.instant) else return false
   mode != @need.mode and match @scope {
     :from(instant) => at >= instant
     :made_by(names) => names.has(name)
   }
+}
+
+// Whether the change put the activity in the way, and no later one has taken it out.
+pub fn SpoilerTracer.put_in_the_way(edit self, name: Name, change: Change) -> Bool {
+  if not @is_in_the_way(name, change.before) { return @has_stayed_in_the_way(name, change) }
+  if not @is_in_the_way(name, change.after) { @cleared.add(name) }
+  false
+}
+
+// Whether the change left the activity in the way, and no later one has taken it out.
+pub fn SpoilerTracer.has_stayed_in_the_way(self, name: Name, change: Change) -> Bool {
+  @is_in_the_way(name, change.after) and not @cleared.has(name)
 }
