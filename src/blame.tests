@@ -1,8 +1,9 @@
 import server/scenarios { Reply }
 import ./helpers {
-  accept, add, battery, edits_behind, heater_off, heater_on, link, move, needs_heater, remove,
-  revise, storage, submit, unlink, with_server,
+  accept, add, battery, heater_off, heater_on, link, move, needs_heater, remove, revise, storage,
+  submit, unlink, with_server,
 }
+import ./replies { edits_behind }
 
 with scenarios
 

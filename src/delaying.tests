@@ -1,9 +1,10 @@
 // Delaying the rest of a team's plan in one operation.
 import server/scenarios
 import ./helpers {
-  accept, add, battery, client, delay, edits_behind, freeze, heater_on, link, move, needs_heater,
-  refusal, remove, revise, submit, timeline, unlink, with_server,
+  accept, add, battery, client, delay, freeze, heater_on, link, move, needs_heater, remove, revise,
+  submit, timeline, unlink, with_server,
 }
+import ./replies { edits_behind, refusal }
 
 with scenarios
 

@@ -1,9 +1,10 @@
 import tasks
 import server/scenarios { power_loss, start }
 import ./helpers {
-  accept, add, battery, client, edits_behind, freeze, heater_off, heater_on, link, move,
-  needs_heater, refusal, remove, submit, timeline, with_server,
+  accept, add, battery, client, freeze, heater_off, heater_on, link, move, needs_heater, remove,
+  submit, timeline, with_server,
 }
+import ./replies { edits_behind, refusal }
 
 with scenarios
 

@@ -70,9 +70,6 @@ pub fn freeze(until: Int, base: Int? = none, by: Str = "director") -> Reply {
   client(by).post("/freeze", body)
 }
 
-// The status and the code of a refusal, as in "409 name_taken".
-pub fn refusal(reply: Reply) -> Text { "{reply.status()} {reply.text_at("error")}" }
-
 // The accepted plan, as in "warm@0 photo@100".
 pub fn timeline() -> Text {
   shown = client("director").get("/plan")
@@ -81,19 +78,4 @@ pub fn timeline() -> Text {
       "{shown.text_at("activities.{i}.name")}@{shown.int_at("activities.{i}.start")}"
     })
     .join(" ")
-}
-
-// The accepted edits that a refusal lists, as in "2 power: save, 1 imaging: photo". One that has an
-// amount is shown as "1 imaging: scan (500)".
-pub fn edits_behind(reply: Reply) -> Text {
-  List
-    .filled_by(reply.int_at("edits.size"), i => {
-      (number, team) = (reply.int_at("edits.{i}.revision"), reply.text_at("edits.{i}.team"))
-      count = reply.int_at("edits.{i}.activities.size")
-      names = List.filled_by(count, j => reply.text_at("edits.{i}.activities.{j}"))
-      has_amount = reply.json_at("edits.{i}").contains(`"amount":`)
-      amount = if has_amount { " ({reply.int_at("edits.{i}.amount")})" } else { "" }
-      "{number} {team}: {names.join(" ")}{amount}"
-    })
-    .join(", ")
 }

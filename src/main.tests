@@ -1,9 +1,10 @@
 // These tests run the real server on a simulated network, disk and clock.
 import server/scenarios { Reply, anonymous, kill, start }
 import ./helpers {
-  accept, add, client, heater_off, heater_on, link, move, needs_heater, refusal, remove, revise,
-  submit, timeline, unlink, with_server,
+  accept, add, client, heater_off, heater_on, link, move, needs_heater, remove, revise, submit,
+  timeline, unlink, with_server,
 }
+import ./replies { refusal }
 
 with scenarios
 

@@ -1,9 +1,10 @@
 import tasks
 import server/scenarios
 import ./helpers {
-  accept, add, battery, client, edits_behind, heater_off, heater_on, link, unlink, move,
-  needs_heater, refusal, remove, revise, revision, submit, timeline, with_server,
+  accept, add, battery, client, heater_off, heater_on, link, move, needs_heater, remove, revise,
+  revision, submit, timeline, unlink, with_server,
 }
+import ./replies { edits_behind, refusal }
 
 with scenarios
 

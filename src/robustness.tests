@@ -4,9 +4,10 @@ import server/access_test { Customer }
 import server/request_search
 import server/scenarios { Reply, as_user }
 import ./helpers {
-  accept, add, client, delay, freeze, heater_on, link, move, needs_heater, proposal, remove, unlink,
-  refusal, revise, revision, timeline, with_more_tokens, with_server,
+  accept, add, client, delay, freeze, heater_on, link, move, needs_heater, proposal, remove, revise,
+  revision, timeline, unlink, with_more_tokens, with_server,
 }
+import ./replies { refusal }
 
 with scenarios
 

@@ -1,9 +1,9 @@
 // Charges and downlinks that taper off at the limit.
 import server/scenarios { Reply, kill, start }
 import ./helpers {
-  accept, add, battery, client, edits_behind, freeze, link, move, refusal, remove, revise, storage,
-  submit, with_server,
+  accept, add, battery, client, freeze, link, move, remove, revise, storage, submit, with_server,
 }
+import ./replies { edits_behind, refusal }
 
 with scenarios
 

@@ -4,6 +4,7 @@ import server/scenarios
 import ../helpers { with_server }
 import ../model { Items, Step }
 import ./choices { level_job, random_proposal }
+import ./compare { try_edit }
 import ./world { Proposal, World }
 
 with scenarios
@@ -28,23 +29,29 @@ fn random_level_step(edit rng: Rng, seen: Items, team: Str) -> Step {
 // Builds a history with more edits behind each level than a refusal can list, and passes every
 // limit along the way. Returns the kinds of reply that left an edit out.
 fn compare_long_history(seed: u64) -> Set<Text> {
-  var rng = random.new(seed), world = World {}
+  var rng = random.new(seed), world = World {}, cut_short = Set<Text>()
   with_server(() => {
-    world.try_edit(world.on_latest("imaging", [:add("half-full", 0, level_job(4, 0, 8000))]))
+    _ = try_edit(edit world, world.on_latest("imaging", [
+      :add("half-full", 0, level_job(4, 0, 8000)),
+    ]))
     for turn in 1..=180 {
       proposal = random_proposal(edit rng, world, lags: [0], sizes: [1, 2, 3], random_level_step)
-      world.try_edit(proposal)
+      _ = try_edit(edit world, proposal)
       if turn % 60 != 0 { continue }
       (team, seen) = (proposal.team, world.revisions[proposal.base])
       for (battery, storage) in [(-10_000, 0), (10_000, 0), (0, -2000), (0, 2000)] {
         (name, job) = ("{team}-{rng.below(60)}", level_job(40, battery, storage))
         step: Step = if seen.has(name) { :revise(name, job) } else { :add(name, 4, job) }
-        world.try_edit(Proposal { team, base: world.latest() - rng.below(30), steps: [step] })
+        base = world.latest() - rng.below(30)
+        answer = try_edit(edit world, Proposal { team, base, steps: [step] })
+        if answer is :failed(reply) and reply.listing.has_more_edits {
+          cut_short.add(answer.kind())
+        }
       }
     }
   })
 
-  world.cut_short
+  cut_short
 }
 
 test "the server agrees with the model on a long history" (seed: u64) {

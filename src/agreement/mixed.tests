@@ -5,6 +5,7 @@ import ../helpers { with_server }
 import ../model { Items, Job, Modes, Step }
 import ../model_replay
 import ./choices { names, random_base, random_name, random_proposal }
+import ./compare { try_edit, try_freeze }
 import ./wire
 import ./world { World }
 
@@ -58,21 +59,25 @@ fn random_step(edit rng: Rng, seen: Items, team: Str, earliest: Int, busy: [Int]
 }
 
 // Returns the kinds of reply that came up.
-fn compare(seed: u64) -> Set<Text> {
-  var rng = random.new(seed), world = World {}
+fn compare_mixed(seed: u64) -> Set<Text> {
+  var rng = random.new(seed), world = World {}, kinds = Set<Text>()
   busy = [rng.below(4), rng.below(4)]
   (lags, sizes) = ([0, 0, 1, 2, 5], [1, 1, 1, 1, 2, 2, 4])
   with_server(() => {
     for turn in 1..=150 {
       if turn % 40 == 0 {
-        world.try_freeze(random_base(edit rng, world, lags), world.frozen_until + rng.below(10))
+        try_freeze(
+          edit world,
+          random_base(edit rng, world, lags),
+          world.frozen_until + rng.below(10),
+        )
       } else {
         earliest = max(world.frozen_until - 1, 0).round_up(4)
         proposal = random_proposal(edit rng, world, lags, sizes, (dice, seen, team) => {
           random_step(edit dice, seen, team, earliest, busy)
         })
 
-        world.try_edit(proposal)
+        kinds.add(try_edit(edit world, proposal).kind())
       }
 
       if turn == 100 {
@@ -80,16 +85,16 @@ fn compare(seed: u64) -> Set<Text> {
         start([])
       }
 
-      expect wire.served_items() == world.revisions[world.latest()]
+      expect wire.served_items() == world.plan()
     }
   })
 
-  world.outcomes
+  kinds
 }
 
 test "the server agrees with the model" (seed: u64) {
   set_time_limit(5m)
-  _ = compare(seed)
+  _ = compare_mixed(seed)
 }
 
 // A full plan is the one refusal that's left out, and plan.tests has that.
@@ -118,7 +123,7 @@ test "the model's random edits get every kind of reply" {
   // The rarest kinds come up in only one run of several.
   var seen = Set<Text>()
   for seed in 0..40 {
-    if seed < 8 or seen.size < expected.size { seen.add_all(compare(u64(seed))) }
+    if seed < 8 or seen.size < expected.size { seen.add_all(compare_mixed(u64(seed))) }
   }
 
   expect seen.keys().sorted() == expected.sorted()

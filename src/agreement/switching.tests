@@ -5,6 +5,7 @@ import ../helpers { with_server }
 import ../model { Items, Job, Modes, Step }
 import ../model_replay
 import ./choices { idle_job, random_name, random_proposal }
+import ./compare { try_edit }
 import ./world { World }
 
 with scenarios
@@ -48,9 +49,9 @@ test "the server agrees with the model on plans that keep switching one thing" (
         proposal.steps.push(:add("probe", rng.below(35), job))
       }
 
-      world.try_edit(proposal)
-      if world.revisions[world.latest()].has("probe") {
-        world.try_edit(world.on_latest(proposal.team, [:remove("probe")]))
+      _ = try_edit(edit world, proposal)
+      if world.plan().has("probe") {
+        _ = try_edit(edit world, world.on_latest(proposal.team, [:remove("probe")]))
       }
     }
   })

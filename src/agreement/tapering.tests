@@ -5,6 +5,7 @@ import ../helpers { client, with_server }
 import ../model { Items, Job, Step }
 import ../model_replay
 import ./choices { level_job, random_proposal }
+import ./compare { try_edit }
 import ./world { World }
 
 with scenarios
@@ -29,7 +30,7 @@ fn random_tapering_step(edit rng: Rng, seen: Items, team: Str, resource: Str) ->
 
 // Returns the kinds of refusal that listed an edit, and had a `since` after 0.
 fn compare_tapering(seed: u64, resource: Str) -> Set<Text> {
-  var rng = random.new(seed), world = World {}
+  var rng = random.new(seed), world = World {}, after_tapering = Set<Text>()
   (lags, sizes) = ([0, 0, 1, 3], [1, 2, 3])
   with_server(() => {
     for _ in 0..100 {
@@ -37,16 +38,20 @@ fn compare_tapering(seed: u64, resource: Str) -> Set<Text> {
         random_tapering_step(edit dice, seen, team, resource)
       })
 
-      world.try_edit(proposal)
+      answer = try_edit(edit world, proposal)
+      if answer is :failed(reply) and reply.since != 0 and not reply.listing.edits.is_empty() {
+        after_tapering.add(answer.kind())
+      }
+
       at = rng.below(130)
       status = client(proposal.team).get("/status?at={at}")
-      tally = model_replay.tally(world.revisions[world.latest()].values(), resource, at)
+      tally = model_replay.tally(world.plan().values(), resource, at)
       expect status.int_at("{resource}.level") == tally.level
       expect status.int_at("{resource}.unused") == tally.unused
     }
   })
 
-  world.after_tapering
+  after_tapering
 }
 
 test "the server agrees with the model on plans that keep tapering" (seed: u64) {
