@@ -1,8 +1,9 @@
 // An edit that failed its replay, and the reasons to tell its author of an edit that they hadn't
 // seen, whether or not that edit did any harm by itself.
 import ./activity { Name }
+import ./change { Change }
 import ./levels { Breach }
-import ./plan { Change, Plan }
+import ./plan { Plan }
 import ./pushes
 import ./satellite { Resource }
 import ./state { Revision, State }

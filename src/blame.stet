@@ -13,9 +13,9 @@
 // So its changes are traced first, which also finds those of its own activities that are to blame.
 import ./activity { Name }
 import ./attempt { Attempt }
+import ./change
 import ./history { Matches }
 import ./modes { Unmet }
-import ./plan
 import ./pushes { PushTracer, Span }
 import ./ranking
 import ./replay { Failure }
@@ -34,7 +34,7 @@ pub fn find(saved: State, attempt: Attempt, failure: Failure) -> Blame {
   spec latest = attempt.latest.activities
   spec refused = attempt.refused.activities
   proved require every name: Name {
-    plan.is_listed(attempt.changes, attempt.latest, attempt.refused, name)
+    change.is_listed(attempt.changes, attempt.latest, attempt.refused, name)
   }
 
   proved require failure.is_true_of(refused.values())

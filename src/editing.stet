@@ -6,9 +6,11 @@ import ./access
 import ./activity { Activity, Name }
 import ./attempt { Attempt }
 import ./blame
+import ./change
 import ./meaning
 import ./merging
-import ./plan { Edited, Operation, Refusal }
+import ./operation { Operation, Refusal }
+import ./plan { Edited }
 import ./refusals
 import ./replay
 import ./state { database, replays_alike, Edit, Note, Revision, State }
@@ -74,7 +76,7 @@ fn try_save(edit state: State, signed: Edit, base: Revision, operations: [Operat
     return refusals.of_operation(refusal)
   }
 
-  changes = plan.changes(current, edited)
+  changes = change.between(current, edited)
   if replay.first_failure(edited.activities.values()) is some(failure) {
     attempt = Attempt { base, latest: current, refused: edited, changes, moved }
     return refusals.of_failure(state, blame.find(state, attempt, failure))

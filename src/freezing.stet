@@ -5,8 +5,8 @@ import server/http { Request, Response, SignedIn }
 import server/verbs { Verbs }
 import ./access
 import ./activity { Activity, Name, Second, Work }
+import ./change { Change }
 import ./history { Matches }
-import ./plan { Change }
 import ./refusals
 import ./state { database, Revision, State }
 

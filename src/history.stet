@@ -1,6 +1,6 @@
 // Searches the history for the edits that explain a refusal.
 import ./activity { Name }
-import ./plan { Change }
+import ./change { Change }
 import ./state { Revision, State }
 
 // Any number of edits may be behind a refusal, so it lists this many of the latest. For a level, it

@@ -2,7 +2,7 @@
 // and none of it runs.
 import ./activity { Activity, Name, Second, Team }
 import ./links
-import ./plan { Operation, Refusal }
+import ./operation { Operation, Refusal }
 
 type Activities = Map<Name, Activity>
 

@@ -1,9 +1,11 @@
 // An edit is written against one revision, its base, and is applied to the latest. That's safe
 // unless it would overwrite something that was accepted in between.
 import ./activity { Activity, Name, Team }
+import ./change { Change }
 import ./history { Matches }
 import ./meaning
-import ./plan { Change, Operation, Plan, Refusal }
+import ./operation { Operation, Refusal }
+import ./plan { Plan }
 import ./state { Revision, State }
 
 // NOTES.md's rule for merging. `unseen` is a change that was made to `name` after the base.

@@ -1,3 +1,6 @@
+import format { Flat }
+import ./change
+
 fn add(name: Name, start: Second) -> Operation {
   :add(Add { name, start, work: Flat(Work { duration: 10 }) })
 }
@@ -40,10 +43,11 @@ test "a full plan takes an activity only in place of another" {
   expect plan.edited(:power, [remove("a0"), add("b", 0)]).plan.activities.size == max_activities
 }
 
-test "changes lists what differs, and nothing else" {
+test "the changes between two plans are what differs, and nothing else" {
   before = Plan {}.edited(:power, [add("a", 0), add("b", 0), add("c", 0)]).plan
   after = before.edited(:power, [move("a", 0), move("b", 1), remove("c"), add("d", 4)]).plan
-  starts = changes(before, after).map((name, it) => (name, it.before?.start, it.after?.start))
+  starts =
+    change.between(before, after).map((name, it) => (name, it.before?.start, it.after?.start))
   expect starts == [("b", 0, 1), ("c", 0, none), ("d", none, 4)]
 }
 

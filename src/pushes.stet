@@ -5,8 +5,8 @@
 part pushes_proofs
 
 import ./activity { Activity, Name }
+import ./change { Change }
 import ./levels { Breach }
-import ./plan { Change }
 
 // The seconds that count, which are those from `since` to the breach.
 pub data Span { breach: Breach, since: Size } where since < breach.second

@@ -1,7 +1,7 @@
 // Chooses which of the edits behind a level's failure are listed, and in what order.
 import ./activity { Name }
+import ./change { Change }
 import ./history { max_listed, Match, Matches }
-import ./plan { Change }
 import ./state { Revision, State }
 
 // Offers `weigh` every change, from the newest edit to the oldest. It returns what the change adds

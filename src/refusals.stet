@@ -7,7 +7,7 @@ import ./activity { Name }
 import ./blame { Blame, Finding }
 import ./history { Matches }
 import ./modes { Unmet }
-import ./plan { Refusal }
+import ./operation { Refusal }
 import ./pushes { Span }
 import ./roles { Parties }
 import ./satellite { Equipment, Mode, Resource }

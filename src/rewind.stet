@@ -1,8 +1,8 @@
 // Finds the edit that took away a mode that's now needed, by undoing edits until it's there again.
 import sorted { SortedMap }
 import ./activity { Activity, Name }
+import ./change { Change }
 import ./modes
-import ./plan { Change }
 import ./satellite { Equipment, Mode }
 
 pub data Need { equipment: Equipment, mode: Mode, instant: Int }

@@ -1,7 +1,8 @@
 // Says what part an activity has in an equipment's fault, at the very instants that are at fault.
 import ./activity { Activity, Name }
+import ./change { Change }
 import ./modes { Fault }
-import ./plan { Change, Plan }
+import ./plan { Plan }
 import ./satellite { Mode }
 
 // A `remedy` is a switch that would have prevented the fault.

@@ -1,8 +1,8 @@
 // Finds the changes that put an activity in the way of a mode that's needed. Unlike a switch that's
 // at fault, an activity may stay in the way as it's moved about.
 import ./activity { Activity, Name }
+import ./change { Change }
 import ./modes
-import ./plan { Change }
 import ./rewind { Need }
 
 // The wrong switches that count are those from the instant of the last right one. If there's no

@@ -5,7 +5,8 @@ import server/saved_state { Tx }
 import server/store
 import ./access
 import ./activity { Activity, Name, Second, Team }
-import ./plan { Change, Plan }
+import ./change { Change }
+import ./plan { Plan }
 import ./replay
 
 // The empty plan is revision 0, and each accepted edit makes the next one.

@@ -2,7 +2,7 @@
 import format { Flat }
 import json { Json }
 import ./activity { Activity, Name, Second, Team, Work }
-import ./plan { Change }
+import ./change { Change }
 import ./state { Edit, Revision, State }
 
 pub data ActivityView is Json {
