@@ -99,20 +99,7 @@ fn Draft.move(edit self, team: Team, name: Name, start: Second) {
 
   distance = start - @editable(team, name).start
   @check_open(name, start)
-  if distance == 0 { return }
-  carried = @links.with_preparations(@activities, [name])
-  for each in carried {
-    invariant differ_only_in_times(old @activities, @activities)
-    invariant same_before(@frozen_until, old @activities, @activities)
-    invariant every other: Name {
-      shift(old @activities, @activities, other)
-        == if carried.has(other) and not _rest.has(other) { distance } else { 0 }
-    }
-
-    @carry(each, distance, if_outside: :out_of_range)
-  }
-
-  @moved.add_all(carried)
+  if distance != 0 { @shift_all([name], distance, if_outside: :carried_too_far) }
 }
 
 fn Draft.delay(edit self, team: Team, name: Name, by: Lateness) {
@@ -157,19 +144,32 @@ fn Draft.delay(edit self, team: Team, name: Name, by: Lateness) {
     none
   })
 
-  moved = @links.with_preparations(@activities, delayed)
-  for each in moved {
+  @shift_all(delayed, by, if_outside: :delayed_too_far)
+}
+
+// Moves these activities, their preparations, the preparations of those and so on, each just once.
+fn Draft.shift_all(edit self, roots: [Name], distance: Int, if_outside: Reason) {
+  claim if succeeds {
+    every name: Name {
+      @moved.has(name)
+        == ((old @moved).has(name)
+          or any root in roots { links.leads_to(old @activities, name, root) })
+    }
+  }
+
+  carried = @links.with_preparations(@activities, roots)
+  for each in carried {
     invariant differ_only_in_times(old @activities, @activities)
     invariant same_before(@frozen_until, old @activities, @activities)
     invariant every other: Name {
       shift(old @activities, @activities, other)
-        == if moved.has(other) and not _rest.has(other) { by } else { 0 }
+        == if carried.has(other) and not _rest.has(other) { distance } else { 0 }
     }
 
-    @carry(each, by, if_outside: :delayed_too_far)
+    @carry(each, distance, if_outside)
   }
 
-  @moved.add_all(moved)
+  @moved.add_all(carried)
 }
 
 fn Draft.carry(edit self, name: Name, distance: Int, if_outside: Reason) {

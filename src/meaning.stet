@@ -77,7 +77,7 @@ pub spec fn forbids(
     :frozen =>
       is_named and is_frozen and operation is :move(_) | :delay(_) | :revise(_) | :remove(_)
     :frozen_preparation => not is_named and start != was.start and is_frozen
-    :out_of_range => operation is :move(_) and not (0 <= start <= 10_000_000_000)
+    :carried_too_far => operation is :move(_) and not (0 <= start <= 10_000_000_000)
     :delayed_too_far => operation is :delay(_) and start > 10_000_000_000
     :name_taken | :no_such_activity | :late_preparation | :plan_full => false
   }

@@ -218,7 +218,7 @@ proof fn step_keeps(
   )
   prove not meaning.forbids(
     Refusal {
-      reason: if operation is :delay(_) { :delayed_too_far } else { :out_of_range },
+      reason: if operation is :delay(_) { :delayed_too_far } else { :carried_too_far },
       activity: name,
     },
     before,

@@ -36,21 +36,19 @@ pub fn Operation.link_target(self) -> Name? {
   if self is :link(link) { link.prepares } else { none }
 }
 
-pub table Reason     | words: Str {
-  name_taken         | "is already in the plan"
-  no_such_activity   | "isn't in the plan"
-  not_yours          | "belongs to another team"
-  frozen             | "is in the frozen portion, or would be"
-  frozen_preparation | "is a preparation, and carrying it along would alter the frozen portion"
-  out_of_range       | "is a preparation, and would be carried outside the sequence's times"
-  delayed_too_far    | "would be delayed past the last of the sequence's times"
-  late_preparation   | "has to end before the activity that it prepares starts"
-  plan_full          | "doesn't fit, since the plan has as many activities as it can"
-}
-
-// The `error` that a client is sent.
-pub fn Reason.code(self) -> Text {
-  if self is :delayed_too_far { "out_of_range" } else { @name }
+// `code` is the `error` that a client is sent. A start that's out of range has one code, whichever
+// operation gave it, but two reasons, since a move only ever carries a preparation there, and a
+// delay may take any activity.
+pub table Reason     | code: Str {
+  name_taken         | "name_taken"
+  no_such_activity   | "no_such_activity"
+  not_yours          | "not_yours"
+  frozen             | "frozen"
+  frozen_preparation | "frozen_preparation"
+  carried_too_far    | "out_of_range"
+  delayed_too_far    | "out_of_range"
+  late_preparation   | "late_preparation"
+  plan_full          | "plan_full"
 }
 
 // Why an operation can't be done, and the activity that's in its way.

@@ -83,7 +83,7 @@ test "a move carries its preparations and theirs, but not what it prepares" {
   expect outcome(linked_plan(0), :imaging, [move("focus", 20)])
     == "focus 20-30, photo 100-110, spare 70-80, warm 0-10"
 
-  expect outcome(linked_plan(0), :imaging, [move("focus", 19)]) == "warm: out_of_range"
+  expect outcome(linked_plan(0), :imaging, [move("focus", 19)]) == "warm: carried_too_far"
 }
 
 test "a preparation isn't carried out of the frozen portion, or into it" {

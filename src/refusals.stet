@@ -7,7 +7,7 @@ import ./activity { Name }
 import ./blame { Blame, Finding }
 import ./history { Matches }
 import ./modes { Unmet }
-import ./operation { Refusal }
+import ./operation { Reason, Refusal }
 import ./pushes { Span }
 import ./roles { Parties }
 import ./satellite { Equipment, Mode, Resource }
@@ -16,9 +16,22 @@ import ./views { EditSummary }
 
 data RefusalView is Json { error: Text, message: Text, activity: Name }
 
+// A refusal's message, after the activity's name.
+table words(reason: Reason) -> Str {
+  :name_taken         => "is already in the plan"
+  :no_such_activity   => "isn't in the plan"
+  :not_yours          => "belongs to another team"
+  :frozen             => "is in the frozen portion, or would be"
+  :frozen_preparation => "is a preparation, and carrying it along would alter the frozen portion"
+  :carried_too_far    => "is a preparation, and would be carried outside the sequence's times"
+  :delayed_too_far    => "would be delayed past the last of the sequence's times"
+  :late_preparation   => "has to end before the activity that it prepares starts"
+  :plan_full          => "doesn't fit, since the plan has as many activities as it can"
+}
+
 pub fn of_operation(refusal: Refusal) -> Response {
   Refusal { reason, activity } = refusal
-  view = RefusalView { error: reason.code(), message: "{activity} {reason.words}", activity }
+  view = RefusalView { error: reason.code, message: "{activity} {words(reason)}", activity }
   http.json(if reason is :not_yours { 403 } else { 409 }, json.encode(view))
 }
 
