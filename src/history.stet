@@ -13,10 +13,10 @@ const max_named = 100
 type Names = List<Name> where it.size <= max_named
 
 // An accepted edit, and those of its activities that a search picked. If a level failed, `amount`
-// is how far the edit pushed it toward its limit.
-pub data Match { revision: Revision, activities: Names, has_more: Bool, amount: Int }
+// is how far the edit pushed it toward its limit, and otherwise there's none.
+pub data Match { revision: Revision, activities: Names, has_more: Bool, amount: Int? }
 
-pub fn Match.new(revision: Revision, picked: [Name], amount: Int = 0) -> Match {
+pub fn Match.new(revision: Revision, picked: [Name], amount: Int? = none) -> Match {
   activities = copy picked.first_items(max_named)
   Match { revision, activities, has_more: picked.size > max_named, amount }
 }
@@ -53,24 +53,24 @@ pub fn pick(changes: [(Name, Change)], picks: fn(Name, Change) -> Bool) -> List<
   changes.filter(it => picks(it.0, it.1)).map(it => it.0)
 }
 
-// The edits since `base` that made a change that's in the way, or none if no edit did.
-pub fn obstacles(
+// The edits since `base` that made a change that conflicts, or none if no edit did.
+pub fn conflicting_edits(
   saved: State,
   base: Revision,
-  is_in_the_way: readonly fn(Name, Change) -> Bool,
+  conflicts: readonly fn(Name, Change) -> Bool,
 ) -> Matches? {
   claim (result is none) == every key: (Revision, Name) {
-    if key.0 > base and saved.changes.row(key) is some(change) { not is_in_the_way(key.1, change) }
+    if key.0 > base and saved.changes.row(key) is some(change) { not conflicts(key.1, change) }
   }
 
   for row in saved.changes.all().after(base) {
     invariant every key: (Revision, Name) {
       if key.0 > base and saved.changes.row(key) is some(change) {
-        _rest.rows_left().has(key) or not is_in_the_way(key.1, change)
+        _rest.rows_left().has(key) or not conflicts(key.1, change)
       }
     }
 
-    if is_in_the_way(row.key().1, row.value()) { return search_changes(saved, base, is_in_the_way) }
+    if conflicts(row.key().1, row.value()) { return search_changes(saved, base, conflicts) }
   }
 
   none

@@ -58,7 +58,7 @@ pub fn conflicts(saved: State, base: Revision, team: Team, operations: [Operatio
     any operation in operations { operation is :remove(it) and it.name == name }
   }
 
-  history.obstacles(saved, base, (name, unseen) => {
+  history.conflicting_edits(saved, base, (name, unseen) => {
     (by_name.get(name) is some(ours) and ours.any(operation => overwrites(operation, unseen)))
       or (has_delay and reschedules(team, unseen))
       or (unseen.after is none and link_targets.has(name))

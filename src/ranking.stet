@@ -25,7 +25,9 @@ pub fn search(saved: State, weigh: fn(Revision, Name, Change) -> Int?) -> Matche
 
 // The larger amount comes first, and in a tie the newer edit.
 spec fn is_ahead(one: Match, other: Match) -> Bool {
-  one.amount > other.amount or (one.amount == other.amount and one.revision > other.revision)
+  one.amount is some(ours)
+    and other.amount is some(theirs)
+    and (ours > theirs or (ours == theirs and one.revision > other.revision))
 }
 
 spec fn is_in_order(edits: [Match]) -> Bool {
@@ -43,6 +45,7 @@ type Shortlist {
   offered: ProofOnly<List<Match>> = proof_only([]),
 }
   claim @count == @offered.size
+  claim every found in @offered { found.amount is not none }
   claim every j in 0..@offered.size {
     every i in 0..j { @offered[i].revision > @offered[j].revision }
   }
@@ -56,6 +59,7 @@ type Shortlist {
 
 fn Shortlist.offer(edit self, found: Match) {
   proved require every newer in @offered { newer.revision > found.revision }
+  proved require found.amount is not none
   claim @offered == old @offered + [found]
 
   @offered = proof_only(@offered + [found])
@@ -68,7 +72,7 @@ fn Shortlist.offer(edit self, found: Match) {
 fn Shortlist.matches(self) -> Matches {
   // No edit has a larger amount than the one that's listed first.
   claim every found in @offered {
-    result.edits.size > 0 and result.edits[0].amount >= found.amount
+    result.edits.first()?.amount is some(first) and found.amount is some(other) and first >= other
   }
 
   // An edit is left out only if 50 are newer, and 50 that are listed come ahead of it.
@@ -91,11 +95,15 @@ fn Shortlist.matches(self) -> Matches {
 
 fn insert_in_order(edit edits: List<Match>, found: Match) {
   proved require is_in_order(edits) and every other in edits { other.revision != found.revision }
+  proved require found.amount is not none and every other in edits { other.amount is not none }
   claim is_in_order(edits)
   claim edits.size == old edits.size + 1
   claim every each: Match { edits.has(each) == (each == found or (old edits).has(each)) }
   claim every i in 0..old edits.size { not is_ahead((old edits)[i], edits[i]) }
 
-  rank = (found.amount, found.revision)
-  edits.insert(edits.find_where(it => (it.amount, it.revision) < rank) else edits.size, found)
+  edits.insert(edits.find_where(it => rank(it) < rank(found)) else edits.size, found)
+}
+
+fn rank(found: Match) -> (Int, Revision) {
+  (found.amount else panic("`search` gives each match an amount"), found.revision)
 }

@@ -44,13 +44,13 @@ data MatchView is Json {
 
 data MatchesView is Json { edits: List<MatchView>, has_more_edits: Bool }
 
-fn matches_view(saved: State, matches: Matches, has_amounts: Bool = false) -> MatchesView {
+fn matches_view(saved: State, matches: Matches) -> MatchesView {
   edits = matches.edits.map(found => {
     accepted = saved.edits.get(found.revision) else panic("every change belongs to an edit")
     summary = views.edit_summary(found.revision, accepted)
     MatchView {
       summary: Flat(summary),
-      amount: if has_amounts { found.amount } else { none },
+      amount: found.amount,
       activities: found.activities,
       has_more_activities: found.has_more,
     }
@@ -136,7 +136,7 @@ pub fn of_failure(saved: State, behind: Blame) -> Response {
     message: view.message(),
     failure: view,
     in_this_edit: behind.proposed,
-    accepted: Flat(matches_view(saved, behind.accepted, has_amounts: behind.finding is :breach(_))),
+    accepted: Flat(matches_view(saved, behind.accepted)),
   }
 
   http.json(409, json.encode(body))
