@@ -1,13 +1,11 @@
-import server/scenarios { Reply }
+import server/scenarios
 import ./helpers {
   accept, add, battery, heater_off, heater_on, link, move, needs_heater, remove, revise, storage,
   submit, unlink, with_server,
 }
-import ./replies { edits_behind }
+import ./replies { edits_behind, failed_replay }
 
 with scenarios
-
-fn blamed(reply: Reply) -> Text { "{reply.json_at("in_this_edit")} {edits_behind(reply)}" }
 
 fn photo() -> Text { add("photo", 100, 30, needs_heater) }
 
@@ -17,24 +15,25 @@ test "switching off a heater that another team now needs names both edits" {
     accept("imaging", [photo(), add("later", 900, 1)])
     accept("communications", [add("listen", 100, 30)])
     reply = submit("power", [add("save", 110, 1, heater_off), add("rest", 110, 1)], base: 1)
-    expect blamed(reply) == `["save"] 2 imaging: photo`
+    expect failed_replay(reply) == `unmet_requirement at 110 since 110 ["save"] 2 imaging: photo`
     expect reply.text_at("message") == "at 110 s, heater has to be on, but is off"
   })
 }
 
 test "an edit that took the heater away is behind the failure, however it did that" {
-  (taking, name) = each(
-    (add("save", 90, 1, heater_off), "save"),
-    (remove("warm"), "warm"),
-    (move("warm", 41), "warm"),
-    (revise("warm", 60), "warm"),
-    (move("cool", 70), "cool"),
+  (taking, name, since) = each(
+    (add("save", 90, 1, heater_off), "save", 90),
+    (remove("warm"), "warm", 0),
+    (move("warm", 41), "warm", 0),
+    (revise("warm", 60), "warm", 0),
+    (move("cool", 70), "cool", 70),
   )
 
   with_server(() => {
     accept("power", [add("warm", 0, 60, heater_on), add("cool", 500, 1, heater_off)])
     accept("power", [taking])
-    expect blamed(submit("imaging", [photo()], base: 1)) == "[\"photo\"] 2 power: {name}"
+    expect failed_replay(submit("imaging", [photo()], base: 1))
+      == "unmet_requirement at 100 since {since} [\"photo\"] 2 power: {name}"
   })
 }
 
@@ -45,7 +44,8 @@ test "an edit that was undone, or that changed something else, isn't blamed" {
     accept("power", [move("save", 500)])
     accept("power", [move("save", 90)])
     accept("power", [revise("save", 5, heater_off)])
-    expect blamed(submit("imaging", [photo()])) == `["photo"] 4 power: save`
+    expect failed_replay(submit("imaging", [photo()]))
+      == `unmet_requirement at 100 since 90 ["photo"] 4 power: save`
   })
 }
 
@@ -53,16 +53,17 @@ test "removing a spell of heating that was over by then isn't blamed" {
   with_server(() => {
     accept("power", [add("spell", 10, 50, `"on_start":{"heater":"on"},"on_end":{"heater":"off"}`)])
     accept("power", [remove("spell")])
-    expect blamed(submit("imaging", [photo()])) == `["photo"] `
+    expect failed_replay(submit("imaging", [photo()]))
+      == `unmet_requirement at 100 since 0 ["photo"]`
   })
 }
 
 test "the edit that took the heater away isn't hidden by a later one that left it off" {
   again = add("again", 90, 1, heater_off)
-  (taking, name, later, later_name) = each(
-    (move("save", 80), "save", move("talk", 601), "save"),
-    (move("save", 80), "save", again, "again"),
-    (remove("warm"), "warm", again, "again"),
+  (taking, name, later, later_name, since) = each(
+    (move("save", 80), "save", move("talk", 601), "save", 81),
+    (move("save", 80), "save", again, "again", 90),
+    (remove("warm"), "warm", again, "again", 90),
   )
 
   with_server(() => {
@@ -75,16 +76,10 @@ test "the edit that took the heater away isn't hidden by a later one that left i
 
     accept("power", [taking, add("early", 5, 1, heater_off)])
     accept("communications", [later])
-    expect blamed(submit("imaging", [photo()], base: 2))
-      == "[\"photo\"] 4 communications: {later_name}, 3 power: {name}"
+    expect failed_replay(submit("imaging", [photo()], base: 2))
+      == "unmet_requirement at 100 since {since} [\"photo\"] "
+        + "4 communications: {later_name}, 3 power: {name}"
   })
-}
-
-// An unmet requirement whose list of edits is whole, as in "at 100 since 50: " and then `blamed`.
-fn unmet(reply: Reply) -> Text {
-  expect reply.text_at("failure.kind") == "unmet_requirement"
-  expect reply.json_at("has_more_edits") == "false"
-  "at {reply.int_at("failure.at")} since {reply.int_at("failure.since")}: {blamed(reply)}"
 }
 
 fn short_photo() -> Text { add("photo", 100, 10, needs_heater) }
@@ -99,12 +94,14 @@ test "carrying a switch-off doesn't hide the edit that added it" {
     accept("communications", [add("pass", 200, 10)])
     accept("power", [add("save", 50, 10, heater_off), link("save", "pass")])
     accept("communications", [move("pass", 201)])
-    expect unmet(submit("imaging", [remove("rewarm")], base: 1))
-      == `at 100 since 51: ["rewarm"] 4 communications: save, 3 power: save, 1 imaging: photo`
+    expect failed_replay(submit("imaging", [remove("rewarm")], base: 1))
+      == `unmet_requirement at 100 since 51 ["rewarm"] `
+        + `4 communications: save, 3 power: save, 1 imaging: photo`
 
     accept("communications", [move("pass", 200)])
-    expect unmet(submit("imaging", [remove("rewarm")], base: 1))
-      == `at 100 since 50: ["rewarm"] 5 communications: save, 3 power: save, 1 imaging: photo`
+    expect failed_replay(submit("imaging", [remove("rewarm")], base: 1))
+      == `unmet_requirement at 100 since 50 ["rewarm"] `
+        + `5 communications: save, 3 power: save, 1 imaging: photo`
   })
 }
 
@@ -117,19 +114,20 @@ test "every switch-off that's in the way is listed, and one that was withdrawn i
     accept("communications", [add("early", 5, 1, heater_off)])
     reply = submit("imaging", [short_photo()])
     expect reply.json_at("failure.switched_by") == `["z"]`
-    expect unmet(reply) == `at 100 since 70: ["photo"] 4 power: z, 3 communications: y, 2 power: x`
+    expect failed_replay(reply)
+      == `unmet_requirement at 100 since 70 ["photo"] 4 power: z, 3 communications: y, 2 power: x`
 
-    without_x = `at 100 since 70: ["photo"] 4 power: z, 3 communications: y`
-    expect unmet(submit("power", [remove("x"), short_photo()])) == without_x
+    without_x = `unmet_requirement at 100 since 70 ["photo"] 4 power: z, 3 communications: y`
+    expect failed_replay(submit("power", [remove("x"), short_photo()])) == without_x
     accept("power", [remove("x")])
-    expect unmet(submit("imaging", [short_photo()])) == without_x
-    expect unmet(submit("imaging", [short_photo(), add("own", 55, 1, heater_off)]))
-      == `at 100 since 70: ["own","photo"] 4 power: z, 3 communications: y`
+    expect failed_replay(submit("imaging", [short_photo()])) == without_x
+    expect failed_replay(submit("imaging", [short_photo(), add("own", 55, 1, heater_off)]))
+      == `unmet_requirement at 100 since 70 ["own","photo"] 4 power: z, 3 communications: y`
 
     // It's the edit that brought it back that counts.
     accept("power", [add("x", 50, 1, heater_off)])
-    expect unmet(submit("imaging", [short_photo()]))
-      == `at 100 since 70: ["photo"] 7 power: x, 4 power: z, 3 communications: y`
+    expect failed_replay(submit("imaging", [short_photo()]))
+      == `unmet_requirement at 100 since 70 ["photo"] 7 power: x, 4 power: z, 3 communications: y`
   })
 }
 
@@ -138,8 +136,8 @@ test "if nothing switches the heater on, only the last switch-off is in the way"
     accept("power", [add("x", 50, 1, heater_off)])
     accept("communications", [add("y", 60, 1, heater_off)])
     accept("communications", [move("y", 61)])
-    expect unmet(submit("imaging", [short_photo()]))
-      == `at 100 since 61: ["photo"] 3 communications: y, 2 communications: y`
+    expect failed_replay(submit("imaging", [short_photo()]))
+      == `unmet_requirement at 100 since 61 ["photo"] 3 communications: y, 2 communications: y`
   })
 }
 
@@ -150,8 +148,9 @@ test "every turn away from the satellite's first pointing is in the way" {
     accept("imaging", [add("aim", 50, 10, `"on_end":{"pointing":"target"}`)])
     accept("communications", [add("again", 70, 10, `"on_end":{"pointing":"ground"}`)])
     accept("communications", [move("turn", 21)])
-    expect unmet(submit("power", [add("bask", 100, 10, `"requires":{"pointing":"sun"}`)]))
-      == `at 100 since 80: ["bask"] 3 communications: again, 2 imaging: aim, 1 communications: turn`
+    expect failed_replay(submit("power", [add("bask", 100, 10, `"requires":{"pointing":"sun"}`)]))
+      == `unmet_requirement at 100 since 80 ["bask"] `
+        + `3 communications: again, 2 imaging: aim, 1 communications: turn`
   })
 }
 
@@ -159,7 +158,8 @@ test "a carried preparation that clashes is named" {
   with_server(() => {
     accept("imaging", [add("warm", 0, 60, heater_on), photo(), link("warm", "photo")])
     accept("power", [add("cool", 250, 10, `"on_end":{"heater":"off"}`)])
-    expect blamed(submit("imaging", [move("photo", 300)])) == `["warm"] 2 power: cool`
+    expect failed_replay(submit("imaging", [move("photo", 300)]))
+      == `clash at 260 ["warm"] 2 power: cool`
   })
 }
 
@@ -167,8 +167,8 @@ test "a switch that's revised to disagree with another is named" {
   with_server(() => {
     accept("imaging", [add("warm", 0, 60, heater_on)])
     accept("power", [add("spare", 0, 60, heater_on)])
-    expect blamed(submit("power", [revise("spare", 60, `"on_end":{"heater":"off"}`)]))
-      == `["spare"] 1 imaging: warm`
+    expect failed_replay(submit("power", [revise("spare", 60, `"on_end":{"heater":"off"}`)]))
+      == `clash at 60 ["spare"] 1 imaging: warm`
   })
 }
 
@@ -176,8 +176,8 @@ test "an unseen move is behind a failure in the revision that it was merged with
   with_server(() => {
     accept("imaging", [add("warm", 0, 60, heater_on), add("photo", 100, 30)])
     accept("imaging", [move("photo", 10)])
-    expect blamed(submit("imaging", [revise("photo", 30, needs_heater)], base: 1))
-      == `["photo"] 2 imaging: photo`
+    expect failed_replay(submit("imaging", [revise("photo", 30, needs_heater)], base: 1))
+      == `unmet_requirement at 10 since 0 ["photo"] 2 imaging: photo`
   })
 }
 
@@ -187,7 +187,8 @@ test "an unseen unlinking is behind a move that left its preparation" {
     accept("power", [add("warm", 90, 5, heater_on), link("warm", "photo")])
     accept("imaging", [revise("photo", 30, needs_heater)])
     accept("power", [unlink("warm")])
-    expect blamed(submit("imaging", [move("photo", 50)], base: 3)) == `["photo"] 4 power: warm`
+    expect failed_replay(submit("imaging", [move("photo", 50)], base: 3))
+      == `unmet_requirement at 50 since 0 ["photo"] 4 power: warm`
   })
 }
 
@@ -200,7 +201,9 @@ test "a flat battery names the drains before it, and the charge that was removed
     accept("power", [remove("charge")])
     reply = submit("imaging", [add("scan", 300, 150, `"battery_rate":-1000`)], base: 2)
     expect reply.int_at("failure.at") == 411
-    expect blamed(reply) == `["scan"] 1 communications: talk (190000), 5 power: charge (100000)`
+    expect failed_replay(reply)
+      == `too_low at 411: 99000 since 0 ["scan"] `
+        + `1 communications: talk (190000), 5 power: charge (100000)`
   })
 }
 
@@ -240,22 +243,22 @@ fn add_calls(start: Int, count: Int, joules: Int) {
   }
 }
 
-// Those edits, as `blamed` shows them.
+// Those edits, as `failed_replay` shows them.
 fn calls(newest: Int, oldest: Int, joules: Int) -> Text {
   revisions = List.filled_by(newest - oldest + 1, i => newest - i)
   revisions.map(it => "{it} communications: call-{it} ({joules})").join(", ")
 }
 
 test "a flat battery names the edit that drained it first, however many small ones came later" {
-  (pings, at, level) = each((50, 1100, 99_950), (120, 1099, 99_980))
+  (pings, at, level, more) = each((50, 1100, 99_950, ""), (120, 1099, 99_980, " and more"))
   with_server(() => {
     accept("imaging", [add("survey", 0, 100, battery(-2900))])
     add_calls(start: 200, count: pings, joules: 1)
     reply = submit("power", [add("warm", 1000, 200, battery(-100))])
     expect reply.text_at("message") == "at {at} s, battery is {level}, which is under 100000"
-    expect blamed(reply)
-      == "[\"warm\"] 1 imaging: survey (290000), {calls(pings + 1, pings - 48, 1)}"
-    expect reply.json_at("has_more_edits") == "{pings > 50}"
+    expect failed_replay(reply)
+      == "too_low at {at}: {level} since 0 [\"warm\"] 1 imaging: survey (290000), "
+        + "{calls(pings + 1, pings - 48, 1)}{more}"
   })
 }
 
@@ -265,8 +268,9 @@ test "a flat battery lists the 50 largest edits as well as the 50 latest" {
     add_calls(start: 200, count: 60, joules: 1)
     reply = submit("power", [add("warm", 1000, 300, battery(-1000))])
     expect reply.text_at("message") == "at 1240 s, battery is 99940, which is under 100000"
-    expect blamed(reply) == "[\"warm\"] {calls(60, 11, 1000)}, {calls(120, 71, 1)}"
-    expect reply.json_at("has_more_edits") == "true"
+    expect failed_replay(reply)
+      == "too_low at 1240: 99940 since 0 [\"warm\"] "
+        + "{calls(60, 11, 1000)}, {calls(120, 71, 1)} and more"
   })
 }
 
@@ -279,7 +283,8 @@ test "an edit's amount leaves out what a later edit took back" {
     accept("imaging", [revise("scan", 100, battery(-1800))])
     reply = submit("power", [add("warm", 200, 200, battery(-1000))])
     expect reply.text_at("message") == "at 321 s, battery is 99000, which is under 100000"
-    expect blamed(reply) == `["warm"] 1 imaging: scan (100000), 2 imaging: scan (80000)`
+    expect failed_replay(reply)
+      == `too_low at 321: 99000 since 0 ["warm"] 1 imaging: scan (100000), 2 imaging: scan (80000)`
   })
 }
 
@@ -290,7 +295,8 @@ test "removing a charge has the amount that it would have restored" {
     accept("power", [remove("charge")])
     reply = submit("communications", [add("pass", 300, 300, battery(-1000))])
     expect reply.text_at("message") == "at 501 s, battery is 99000, which is under 100000"
-    expect blamed(reply) == `["pass"] 1 imaging: scan (100000), 3 power: charge (50000)`
+    expect failed_replay(reply)
+      == `too_low at 501: 99000 since 0 ["pass"] 1 imaging: scan (100000), 3 power: charge (50000)`
   })
 }
 
@@ -303,8 +309,9 @@ test "an edit's amount adds up its activities, as far as the second of the failu
     ])
     reply = submit("imaging", [add("burst", 100, 10, storage(10_000))])
     expect reply.text_at("message") == "at 106 s, storage is 68360, which is over 64000"
-    expect blamed(reply)
-      == `["burst"] 1 imaging: video (6360), 2 communications: log-a log-b (2000)`
+    expect failed_replay(reply)
+      == `too_high at 106: 68360 since 0 ["burst"] `
+        + `1 imaging: video (6360), 2 communications: log-a log-b (2000)`
   })
 }
 
@@ -314,7 +321,8 @@ test "an edit that's listed only because it was unseen has an amount of 0" {
     accept("imaging", [add("photo", 500, 1), link("scan", "photo")])
     reply = submit("imaging", [revise("scan", 100, battery(-4000))], base: 1)
     expect reply.text_at("message") == "at 76 s, battery is 96000, which is under 100000"
-    expect blamed(reply) == `["scan"] 1 imaging: scan (76000), 2 imaging: scan (0)`
+    expect failed_replay(reply)
+      == `too_low at 76: 96000 since 0 ["scan"] 1 imaging: scan (76000), 2 imaging: scan (0)`
   })
 }
 

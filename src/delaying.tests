@@ -1,10 +1,10 @@
 // Delaying the rest of a team's plan in one operation.
-import server/scenarios
+import server/scenarios { Reply }
 import ./helpers {
   accept, add, battery, client, delay, freeze, heater_on, link, move, needs_heater, remove, revise,
   submit, timeline, unlink, with_server,
 }
-import ./replies { edits_behind, refusal }
+import ./replies { edits_behind, failed_replay, refusal }
 
 with scenarios
 
@@ -45,9 +45,7 @@ test "a delay is replayed and refused like a move" {
     accept("power", [add("heat", 0, 500, `"on_start":{"heater":"on"},"on_end":{"heater":"off"}`)])
     accept("imaging", [add("a", 100, 30), add("b", 400, 30, needs_heater)])
     reply = submit("imaging", [delay("a", 71)])
-    expect reply.text_at("failure.kind") == "unmet_requirement"
-      and reply.int_at("failure.at") == 500
-    expect reply.json_at("in_this_edit") == `["b"]` and edits_behind(reply) == "1 power: heat"
+    expect failed_replay(reply) == `unmet_requirement at 500 since 500 ["b"] 1 power: heat`
     expect timeline() == "heat@0 a@100 b@400"
 
     accept("imaging", [delay("a", 70)])
@@ -203,22 +201,22 @@ fn plan_linked_drain() {
   accept("imaging", [link("a", "b")])
 }
 
-// Imaging hasn't seen that link, which carries `a` back. Returns the edits that it's told of.
-fn flatten_by_putting_back() -> Text {
+// Imaging hasn't seen that link, which carries `a` back, so the battery goes flat.
+fn delay_and_put_back() -> Reply {
   operations = [delay("a", 300), move("b", 1000), add("second", 150, 20, battery(-10_000))]
   reply = submit("imaging", operations, base: 2)
   expect reply.json_at("failure")
     == `{"kind":"too_low","at":161,"resource":"battery","level":90000,"limit":100000,"since":0}`
-  expect reply.json_at("in_this_edit") == `["second"]`
-  expect reply.json_at("has_more_edits") == "false"
-  edits_behind(reply)
+  reply
 }
 
 test "a harmless unseen revision doesn't take the place of the link behind a failure" {
   with_server(() => {
     plan_linked_drain()
     accept("imaging", [revise("c", 11)])
-    expect flatten_by_putting_back() == "2 imaging: a (200000), 4 imaging: c (0), 3 imaging: a (0)"
+    expect failed_replay(delay_and_put_back())
+      == `too_low at 161: 90000 since 0 ["second"] `
+        + `2 imaging: a (200000), 4 imaging: c (0), 3 imaging: a (0)`
   })
 }
 
@@ -230,7 +228,8 @@ test "unrelated links don't crowd out the one behind a failure" {
       accept("communications", [add("ping-{i}", i, 1), link("ping-{i}", "pass")])
     }
 
-    expect flatten_by_putting_back() == "2 imaging: a (200000), 3 imaging: a (0)"
+    expect failed_replay(delay_and_put_back())
+      == `too_low at 161: 90000 since 0 ["second"] 2 imaging: a (200000), 3 imaging: a (0)`
   })
 }
 

@@ -4,7 +4,7 @@ import ./helpers {
   accept, add, battery, client, freeze, heater_off, heater_on, link, move, needs_heater, remove,
   submit, timeline, with_server,
 }
-import ./replies { edits_behind, refusal }
+import ./replies { edits_behind, failed_replay, refusal }
 
 with scenarios
 
@@ -93,10 +93,7 @@ test "a frozen portion needn't be safe by itself, but the charge that it relies 
   with_server(() => {
     accept("power", [add("drain", 0, 1000, battery(-1000)), add("charge", 200, 800, battery(1000))])
     expect freeze(100, base: 1).status() == 200
-    reply = submit("power", [remove("charge")])
-    expect refusal(reply) == "409 replay_failed" and reply.text_at("failure.kind") == "too_low"
-    expect reply.int_at("failure.at") == 301 and reply.int_at("failure.level") == 99_000
-    expect reply.json_at("in_this_edit") == `["charge"]`
-    expect edits_behind(reply) == "1 power: drain (301000)"
+    expect failed_replay(submit("power", [remove("charge")]))
+      == `too_low at 301: 99000 since 0 ["charge"] 1 power: drain (301000)`
   })
 }

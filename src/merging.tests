@@ -4,7 +4,7 @@ import ./helpers {
   accept, add, battery, client, heater_off, heater_on, link, move, needs_heater, remove, revise,
   revision, submit, timeline, unlink, with_server,
 }
-import ./replies { edits_behind, refusal }
+import ./replies { edits_behind, failed_replay, refusal }
 
 with scenarios
 
@@ -129,7 +129,7 @@ test "a link isn't changed, or pointed at a removed activity, without seeing tha
   })
 }
 
-test "a conflict comes first, then an operation that can't be done, a late preparation, the replay" {
+test "a conflict comes first, then a forbidden operation, a late preparation and the replay" {
   with_server(() => {
     accept("imaging", [
       add("focus", 50, 10),
@@ -152,7 +152,6 @@ test "a conflict comes first, then an operation that can't be done, a late prepa
     two = submit("imaging", operations[..2], base: 1)
     expect refusal(two) == "409 late_preparation" and two.text_at("activity") == "focus"
     one = submit("imaging", operations[..1], base: 1)
-    expect refusal(one) == "409 replay_failed" and one.text_at("failure.kind") == "too_low"
-    expect one.int_at("failure.at") == 31 and one.int_at("failure.level") == 90_000
+    expect failed_replay(one) == `too_low at 31: 90000 since 0 ["drain"]`
   })
 }

@@ -29,6 +29,8 @@ pub fn edits_behind(reply: Reply) -> Text { json.decode<Listing>(reply.body).des
 pub data FailedReplay {
   kind: Text,
   part: Text,
+  at: Int,
+  level: Int?,
   since: Int?,
   failure: Text,
   in_this_edit: List<Text>,
@@ -42,9 +44,25 @@ pub fn FailedReplay.new(reply: Reply) -> FailedReplay {
   FailedReplay {
     kind: failure.at("kind").text(),
     part: failure.at("equipment").opt_text() else failure.at("resource").text(),
+    at: failure.at("at").int(),
+    level: failure.at("level").opt_int(),
     since: failure.at("since").opt_int(),
     failure: reply.json_at("failure"),
     in_this_edit: body.at("in_this_edit").decode<List<Text>>(),
     listing: body.root().decode<Listing>(),
   }
+}
+
+// Describes a failed replay, and what's behind it, as in
+// `too_low at 31: 90000 since 0 ["drain"] 1 imaging: scan (500)`. If the list of edits isn't whole,
+// it ends with "and more".
+pub fn failed_replay(reply: Reply) -> Text {
+  FailedReplay { kind, at, level, since, in_this_edit, listing, .. } = FailedReplay(reply)
+  var words = "{kind} at {at}"
+  if level is some(it) { words += ": {it}" }
+  if since is some(it) { words += " since {it}" }
+  words += " {json.encode(in_this_edit)}"
+  if not listing.edits.is_empty() { words += " {listing.describe()}" }
+  if listing.has_more_edits { words += " and more" }
+  words
 }

@@ -1,9 +1,9 @@
 // Charges and downlinks that taper off at the limit.
-import server/scenarios { Reply, kill, start }
+import server/scenarios { kill, start }
 import ./helpers {
   accept, add, battery, client, freeze, link, move, remove, revise, storage, submit, with_server,
 }
-import ./replies { edits_behind, refusal }
+import ./replies { edits_behind, failed_replay, refusal }
 
 with scenarios
 
@@ -13,15 +13,6 @@ fn tapering(rates: Str) -> Text { "{rates},\"tapers\":true" }
 fn gauge(resource: Str, at: Int) -> (Int, Int) {
   status = client("power").get("/status?at={at}")
   (status.int_at("{resource}.level"), status.int_at("{resource}.unused"))
-}
-
-// A refusal for a level, as in `too_low at 31: 90000 since 0 ["drain"] 1 imaging: scan (500)`.
-fn breach(reply: Reply) -> Text {
-  expect refusal(reply) == "409 replay_failed" and reply.json_at("has_more_edits") == "false"
-  kind = reply.text_at("failure.kind")
-  (at, level) = (reply.int_at("failure.at"), reply.int_at("failure.level"))
-  behind = "{reply.json_at("in_this_edit")} {edits_behind(reply)}"
-  "{kind} at {at}: {level} since {reply.int_at("failure.since")} {behind.trim()}"
 }
 
 test "whether an activity tapers is shown, merged and cleared with the rest of its work" {
@@ -66,7 +57,7 @@ test "a charge tapers off when the battery is full, and resumes after a drain" {
     accept("imaging", [add("scan", 2000, 100, battery(-300))])
     expect [2100, 2300, 3600].map(at => gauge("battery", at))
       == [(480_000, 100_000), (500_000, 100_000), (500_000, 230_000)]
-    expect breach(submit("power", [revise("sun", 3600, battery(100))]))
+    expect failed_replay(submit("power", [revise("sun", 3600, battery(100))]))
       == `too_high at 1001: 500100 since 0 ["sun"] 1 power: sun (100000)`
   })
 }
@@ -79,7 +70,7 @@ test "two charges taper together, and a drain that's marked as tapering doesn't"
     ])
 
     expect [33, 34].map(at => gauge("battery", at)) == [(499_000, 0), (500_000, 2000)]
-    expect breach(submit("imaging", [add("scan", 200, 100, tapering(battery(-5000)))]))
+    expect failed_replay(submit("imaging", [add("scan", 200, 100, tapering(battery(-5000)))]))
       == `too_low at 281: 95000 since 100 ["scan"]`
   })
 }
@@ -91,7 +82,7 @@ test "a pass stops sending when storage is empty, but still draws its power" {
     expect gauge("storage", 1400) == (0, 2000) and gauge("battery", 1400) == (392_000, 0)
     accept("imaging", [remove("photo")])
     expect gauge("storage", 1400) == (0, 8000) and gauge("battery", 1400) == (392_000, 0)
-    expect breach(submit("imaging", [add("video", 2000, 1000, storage(70))]))
+    expect failed_replay(submit("imaging", [add("video", 2000, 1000, storage(70))]))
       == `too_high at 2915: 64050 since 1400 ["video"]`
   })
 }
@@ -122,7 +113,7 @@ test "a drain from before the battery last filled isn't why it's flat" {
     accept("imaging", [add("survey", 0, 100, battery(-2900))])
     accept("power", [sun(100)])
     accept("communications", [add("call", 1000, 300, battery(-500))])
-    expect breach(submit("power", [add("warm", 2000, 400, battery(-1000))]))
+    expect failed_replay(submit("power", [add("warm", 2000, 400, battery(-1000))]))
       == `too_low at 2301: 99000 since 1100 ["warm"] 3 communications: call (100000)`
   })
 }
@@ -132,7 +123,7 @@ test "moving a drain out of the sunlight is behind a flat battery, though it tak
     accept("power", [sun(0)])
     accept("imaging", [add("scan", 200, 100, battery(-2500))])
     accept("communications", [add("pass", 2000, 200, battery(-1000))])
-    expect breach(submit("imaging", [move("scan", 1500)]))
+    expect failed_replay(submit("imaging", [move("scan", 1500)]))
       == `too_low at 2151: 99000 since 1000 ["scan"] 3 communications: pass (151000)`
   })
 }
@@ -140,7 +131,7 @@ test "moving a drain out of the sunlight is behind a flat battery, though it tak
 test "an overcharge goes by when the accepted plan was last full" {
   with_server(() => {
     accept("communications", [add("boost", 500, 100, battery(500))])
-    expect breach(submit("power", [sun(0)]))
+    expect failed_replay(submit("power", [sun(0)]))
       == `too_high at 501: 500500 since 0 ["sun"] 1 communications: boost (500)`
   })
 }
@@ -148,7 +139,7 @@ test "an overcharge goes by when the accepted plan was last full" {
 test "a tapering charge has no part in the second that overcharges" {
   with_server(() => {
     accept("power", [sun(0)])
-    expect breach(submit("communications", [add("boost", 500, 100, battery(500))]))
+    expect failed_replay(submit("communications", [add("boost", 500, 100, battery(500))]))
       == `too_high at 501: 500500 since 500 ["boost"]`
   })
 }
@@ -157,8 +148,9 @@ test "an ordinary downlink still sends too much, if a tapering one got there fir
   with_server(() => {
     accept("imaging", [add("photo", 0, 60, storage(100))])
     accept("communications", [add("late", 2000, 300, storage(-20))])
-    expect breach(submit("communications", [add("early", 1000, 400, tapering(storage(-20)))]))
-      == `too_low at 2001: -20 since 0 ["early"] 2 communications: late (20)`
+    expect failed_replay(submit("communications", [
+      add("early", 1000, 400, tapering(storage(-20))),
+    ])) == `too_low at 2001: -20 since 0 ["early"] 2 communications: late (20)`
   })
 }
 
@@ -166,9 +158,9 @@ test "an unseen edit that filled the battery before `since` is listed for an ove
   with_server(() => {
     accept("power", [sun(0)])
     accept("imaging", [add("scan", 2000, 10, battery(-100))])
-    expect breach(submit("communications", [add("boost", 500, 100, battery(500))], base: 0))
+    expect failed_replay(submit("communications", [add("boost", 500, 100, battery(500))], base: 0))
       == `too_high at 501: 500500 since 500 ["boost"] 1 power: sun (0)`
-    expect breach(submit("communications", [add("boost", 500, 100, battery(500))], base: 1))
+    expect failed_replay(submit("communications", [add("boost", 500, 100, battery(500))], base: 1))
       == `too_high at 501: 500500 since 500 ["boost"]`
   })
 }
@@ -178,8 +170,9 @@ test "an unseen move that let a tapering pass empty storage is listed after the 
     accept("imaging", [add("photo", 200, 10, storage(100))])
     accept("communications", [add("early", 100, 10, tapering(storage(-100)))])
     accept("imaging", [move("photo", 0)])
-    expect breach(submit("communications", [add("late", 300, 10, storage(-100))], base: 2))
-      == `too_low at 301: -100 since 0 ["late"] 2 communications: early (1000), 3 imaging: photo (0)`
+    expect failed_replay(submit("communications", [add("late", 300, 10, storage(-100))], base: 2))
+      == `too_low at 301: -100 since 0 ["late"] `
+        + `2 communications: early (1000), 3 imaging: photo (0)`
   })
 }
 
@@ -219,7 +212,7 @@ test "an overcharge lists an unseen drain only if a charge tapers, in it or anyw
 test "a flat battery doesn't list an unseen charge, though it tapers" {
   with_server(() => {
     accept("power", [sun(0)])
-    expect breach(submit("imaging", [add("scan", 2000, 100, battery(-5000))], base: 0))
+    expect failed_replay(submit("imaging", [add("scan", 2000, 100, battery(-5000))], base: 0))
       == `too_low at 2081: 95000 since 1000 ["scan"]`
   })
 }
@@ -229,9 +222,9 @@ test "taking back what a refusal names can uncover an earlier failure, with anot
     accept("power", [add("sun", 0, 100, tapering(battery(4000)))])
     accept("imaging", [add("scan", 0, 100, battery(-2000)), add("turn", 200, 100, battery(-3000))])
     survey = add("survey", 0, 100, battery(-2900))
-    expect breach(submit("imaging", [survey, move("scan", 400)]))
+    expect failed_replay(submit("imaging", [survey, move("scan", 400)]))
       == `too_low at 451: 98000 since 100 ["scan"] 2 imaging: turn (300000)`
-    expect breach(submit("imaging", [survey]))
+    expect failed_replay(submit("imaging", [survey]))
       == `too_low at 271: 97000 since 0 ["survey"] 2 imaging: scan turn (413000)`
   })
 }
