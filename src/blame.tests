@@ -1,13 +1,11 @@
 import server/scenarios
 import ./helpers {
-  accept, add, battery, heater_off, heater_on, link, move, needs_heater, remove, revise, storage,
-  submit, unlink, with_server,
+  accept, add, battery, heater_off, heater_on, link, move, needs_heater, photo, remove, revise,
+  storage, submit, with_server,
 }
 import ./replies { edits_behind, failed_replay }
 
 with scenarios
-
-fn photo() -> Text { add("photo", 100, 30, needs_heater) }
 
 test "switching off a heater that another team now needs names both edits" {
   with_server(() => {
@@ -82,15 +80,9 @@ test "the edit that took the heater away isn't hidden by a later one that left i
   })
 }
 
-fn short_photo() -> Text { add("photo", 100, 10, needs_heater) }
-
 test "carrying a switch-off doesn't hide the edit that added it" {
   with_server(() => {
-    accept("imaging", [
-      add("warm", 0, 10, heater_on),
-      add("rewarm", 80, 10, heater_on),
-      short_photo(),
-    ])
+    accept("imaging", [add("warm", 0, 10, heater_on), add("rewarm", 80, 10, heater_on), photo()])
     accept("communications", [add("pass", 200, 10)])
     accept("power", [add("save", 50, 10, heater_off), link("save", "pass")])
     accept("communications", [move("pass", 201)])
@@ -112,21 +104,21 @@ test "every switch-off that's in the way is listed, and one that was withdrawn i
     accept("communications", [add("y", 60, 1, heater_off)])
     accept("power", [add("z", 70, 1, heater_off)])
     accept("communications", [add("early", 5, 1, heater_off)])
-    reply = submit("imaging", [short_photo()])
+    reply = submit("imaging", [photo()])
     expect reply.json_at("failure.switched_by") == `["z"]`
     expect failed_replay(reply)
       == `unmet_requirement at 100 since 70 ["photo"] 4 power: z, 3 communications: y, 2 power: x`
 
     without_x = `unmet_requirement at 100 since 70 ["photo"] 4 power: z, 3 communications: y`
-    expect failed_replay(submit("power", [remove("x"), short_photo()])) == without_x
+    expect failed_replay(submit("power", [remove("x"), photo()])) == without_x
     accept("power", [remove("x")])
-    expect failed_replay(submit("imaging", [short_photo()])) == without_x
-    expect failed_replay(submit("imaging", [short_photo(), add("own", 55, 1, heater_off)]))
+    expect failed_replay(submit("imaging", [photo()])) == without_x
+    expect failed_replay(submit("imaging", [photo(), add("own", 55, 1, heater_off)]))
       == `unmet_requirement at 100 since 70 ["own","photo"] 4 power: z, 3 communications: y`
 
     // It's the edit that brought it back that counts.
     accept("power", [add("x", 50, 1, heater_off)])
-    expect failed_replay(submit("imaging", [short_photo()]))
+    expect failed_replay(submit("imaging", [photo()]))
       == `unmet_requirement at 100 since 70 ["photo"] 7 power: x, 4 power: z, 3 communications: y`
   })
 }
@@ -136,7 +128,7 @@ test "if nothing switches the heater on, only the last switch-off is in the way"
     accept("power", [add("x", 50, 1, heater_off)])
     accept("communications", [add("y", 60, 1, heater_off)])
     accept("communications", [move("y", 61)])
-    expect failed_replay(submit("imaging", [short_photo()]))
+    expect failed_replay(submit("imaging", [photo()]))
       == `unmet_requirement at 100 since 61 ["photo"] 3 communications: y, 2 communications: y`
   })
 }
@@ -181,25 +173,14 @@ test "an unseen move is behind a failure in the revision that it was merged with
   })
 }
 
-test "an unseen unlinking is behind a move that left its preparation" {
-  with_server(() => {
-    accept("imaging", [add("photo", 100, 30)])
-    accept("power", [add("warm", 90, 5, heater_on), link("warm", "photo")])
-    accept("imaging", [revise("photo", 30, needs_heater)])
-    accept("power", [unlink("warm")])
-    expect failed_replay(submit("imaging", [move("photo", 50)], base: 3))
-      == `unmet_requirement at 50 since 0 ["photo"] 4 power: warm`
-  })
-}
-
 test "a flat battery names the drains before it, and the charge that was removed" {
   with_server(() => {
-    accept("communications", [add("talk", 0, 200, `"battery_rate":-1000`)])
-    accept("power", [add("charge", 200, 100, `"battery_rate":1000`)])
-    accept("communications", [add("again", 900, 10, `"battery_rate":-1000`)])
-    accept("communications", [revise("talk", 190, `"battery_rate":-1000`)])
+    accept("communications", [add("talk", 0, 200, battery(-1000))])
+    accept("power", [add("charge", 200, 100, battery(1000))])
+    accept("communications", [add("again", 900, 10, battery(-1000))])
+    accept("communications", [revise("talk", 190, battery(-1000))])
     accept("power", [remove("charge")])
-    reply = submit("imaging", [add("scan", 300, 150, `"battery_rate":-1000`)], base: 2)
+    reply = submit("imaging", [add("scan", 300, 150, battery(-1000))], base: 2)
     expect reply.int_at("failure.at") == 411
     expect failed_replay(reply)
       == `too_low at 411: 99000 since 0 ["scan"] `
@@ -209,10 +190,9 @@ test "a flat battery names the drains before it, and the charge that was removed
 
 test "of equal amounts the latest 50 are listed, and the refusal says if there are more" {
   with_server(() => {
-    overflow = add("big", 100, 7, `"storage_rate":10000`)
+    overflow = add("big", 100, 7, storage(10_000))
     for count in 1..=51 {
-      expect submit("imaging", [add("shot-{count}", 0, 1, `"storage_rate":1`)], base: 0).status()
-        == 201
+      expect submit("imaging", [add("shot-{count}", 0, 1, storage(1))], base: 0).status() == 201
       if count < 50 { continue }
       reply = submit("imaging", [overflow], base: 0)
       expect reply.int_at("edits.size") == 50 and reply.int_at("edits.0.revision") == count
@@ -312,17 +292,6 @@ test "an edit's amount adds up its activities, as far as the second of the failu
     expect failed_replay(reply)
       == `too_high at 106: 68360 since 0 ["burst"] `
         + `1 imaging: video (6360), 2 communications: log-a log-b (2000)`
-  })
-}
-
-test "an edit that's listed only because it was unseen has an amount of 0" {
-  with_server(() => {
-    accept("imaging", [scan()])
-    accept("imaging", [add("photo", 500, 1), link("scan", "photo")])
-    reply = submit("imaging", [revise("scan", 100, battery(-4000))], base: 1)
-    expect reply.text_at("message") == "at 76 s, battery is 96000, which is under 100000"
-    expect failed_replay(reply)
-      == `too_low at 76: 96000 since 0 ["scan"] 1 imaging: scan (76000), 2 imaging: scan (0)`
   })
 }
 

@@ -1,8 +1,8 @@
 import tasks
 import server/scenarios { power_loss, start }
 import ./helpers {
-  accept, add, battery, client, freeze, heater_off, heater_on, link, move, needs_heater, remove,
-  submit, timeline, with_server,
+  accept, add, battery, client, freeze, heater_off, heater_on, link, move, photo, remove, submit,
+  timeline, with_server,
 }
 import ./replies { edits_behind, failed_replay, refusal }
 
@@ -30,7 +30,7 @@ test "only the flight director freezes, and only forward" {
 
 test "a frozen activity that's still running keeps what it needs" {
   with_server(() => {
-    accept("imaging", [add("warm", 0, 60, heater_on), add("photo", 100, 30, needs_heater)])
+    accept("imaging", [add("warm", 0, 60, heater_on), photo()])
     expect freeze(110).status() == 200
     expect refusal(submit("power", [add("save", 120, 1, heater_off)])) == "409 replay_failed"
   })

@@ -50,6 +50,10 @@ pub const needs_heater: Str = `"requires":{"heater":"on"}`
 
 pub fn battery(rate: Int) -> Text { "\"battery_rate\":{rate}" }
 pub fn storage(rate: Int) -> Text { "\"storage_rate\":{rate}" }
+pub fn tapering(rates: Str) -> Text { "{rates},\"tapers\":true" }
+
+// It needs the heater from 100 to 130.
+pub fn photo() -> Text { add("photo", 100, 30, needs_heater) }
 
 pub fn proposal(base: Int, operations: [Text]) -> Text {
   "\{\"base\":{base},\"operations\":[{operations.join(",")}]}"

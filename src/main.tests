@@ -1,8 +1,8 @@
 // These tests run the real server on a simulated network, disk and clock.
 import server/scenarios { Reply, anonymous, kill, start }
 import ./helpers {
-  accept, add, client, heater_off, heater_on, link, move, needs_heater, remove, revise, submit,
-  timeline, unlink, with_server,
+  accept, add, battery, client, heater_off, heater_on, link, move, needs_heater, photo, remove,
+  revise, storage, submit, timeline, unlink, with_server,
 }
 import ./replies { refusal }
 
@@ -20,7 +20,7 @@ test "the plan starts empty, and takes a token to read" {
 test "accepted edits are shown in order of time, and survive a crash" {
   with_server(() => {
     accept("power", [add("warm", 0, 60, heater_on)])
-    accept("imaging", [add("photo", 100, 30, needs_heater), add("spare", 5, 1)])
+    accept("imaging", [photo(), add("spare", 5, 1)])
     accept("imaging", [move("photo", 60), revise("photo", 40, needs_heater), remove("spare")])
     kill()
     start([])
@@ -34,7 +34,7 @@ test "accepted edits are shown in order of time, and survive a crash" {
 test "an edit that fails the replay gets the first failure, and none of it is saved" {
   with_server(() => {
     accept("power", [add("warm", 0, 60, heater_on)])
-    accept("imaging", [add("photo", 100, 30, needs_heater)])
+    accept("imaging", [photo()])
     cases: List<(Text, Text)> = [
       (
         add("save", 129, 1, heater_off),
@@ -46,11 +46,11 @@ test "an edit that fails the replay gets the first failure, and none of it is sa
         `{"kind":"clash","at":60,"equipment":"heater","switched_by":["cool","warm"]}`,
       ),
       (
-        add("drain", 0, 99, `"battery_rate":-10000`),
+        add("drain", 0, 99, battery(-10_000)),
         `{"kind":"too_low","at":31,"resource":"battery","level":90000,"limit":100000,"since":0}`,
       ),
       (
-        add("dump", 0, 99, `"storage_rate":1000`),
+        add("dump", 0, 99, storage(1000)),
         `{"kind":"too_high","at":65,"resource":"storage","level":65000,"limit":64000,"since":0}`,
       ),
     ]
@@ -82,7 +82,7 @@ test "a malformed edit gets 400, so a misspelled requirement is never dropped" {
       add("a", 0, 1, `"requires":{"heatr":"on"}`),
       add("a", 0, 1, `"requires":{"heater":"sun"}`),
       add("a", 0, 1, `"on_end":{"pointing":"off"}`),
-      add("a", 0, 1, `"battery_rate":10001`),
+      add("a", 0, 1, battery(10_001)),
       add("a", 0, 1, `"battery_rate":1.5`),
       add("a", 0, 1, `"tapers":"yes"`),
       add("a", 0, 1, `"tapers":null`),
@@ -122,8 +122,8 @@ test "the history has each accepted edit, with what it changed" {
 
 test "the status shows the modes and levels at any second" {
   with_server(() => {
-    turn = `"on_start":{"pointing":"slewing"},"on_end":{"pointing":"target"},"battery_rate":-100`
-    accept("imaging", [add("turn", 10, 20, turn), add("photo", 30, 10, `"storage_rate":500`)])
+    turn = `"on_start":{"pointing":"slewing"},"on_end":{"pointing":"target"},` + battery(-100)
+    accept("imaging", [add("turn", 10, 20, turn), add("photo", 30, 10, storage(500))])
     power = client("power")
     expect power.get("/status?at=9").body
       == `{"revision":1,"at":9,"modes":{"heater":"off","camera":"off","radio":"off","pointing":"sun"},`

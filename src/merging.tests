@@ -1,8 +1,8 @@
 import tasks
 import server/scenarios
 import ./helpers {
-  accept, add, battery, client, heater_off, heater_on, link, move, needs_heater, remove, revise,
-  revision, submit, timeline, unlink, with_server,
+  accept, add, battery, client, heater_off, heater_on, link, move, photo, remove, revise, revision,
+  submit, timeline, unlink, with_server,
 }
 import ./replies { edits_behind, failed_replay, refusal }
 
@@ -83,7 +83,7 @@ test "of two edits at once that undermine each other, just one is accepted" {
     accept("power", [add("warm", 0, 60, heater_on)])
     rivals: List<(Text, Text)> = [
       ("power", add("save", 90, 1, heater_off)),
-      ("imaging", add("photo", 100, 30, needs_heater)),
+      ("imaging", photo()),
       ("communications", add("listen", 500, 30)),
     ]
 

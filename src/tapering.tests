@@ -1,13 +1,12 @@
 // Charges and downlinks that taper off at the limit.
 import server/scenarios { kill, start }
 import ./helpers {
-  accept, add, battery, client, freeze, link, move, remove, revise, storage, submit, with_server,
+  accept, add, battery, client, freeze, link, move, remove, revise, storage, submit, tapering,
+  with_server,
 }
 import ./replies { edits_behind, failed_replay, refusal }
 
 with scenarios
-
-fn tapering(rates: Str) -> Text { "{rates},\"tapers\":true" }
 
 // A resource's `level` and `unused` in the status.
 fn gauge(resource: Str, at: Int) -> (Int, Int) {
