@@ -1,9 +1,7 @@
-#!/usr/bin/env python3
+#!/usr/bin/env -S python3 -B
 """Fills the built server's plan with the longest activities, so that both levels keep tapering."""
-import sys
-
-sys.dont_write_bytecode = True
-from largest import MAX_ACTIVITIES, call, edit, in_batches, name, start
+from support.full_plan import MAX_ACTIVITIES, name
+from support.server import Server
 
 LONGEST = 100_000_000
 LAST_SECOND = 10**10
@@ -17,15 +15,17 @@ def activity(index):
             "duration": LONGEST, "battery_rate": rate, "storage_rate": -rate, "tapers": tapers}
 
 
-def strain(activities):
+def strain(server, activities):
     written = sum(it["battery_rate"] * min(LAST_SECOND - it["start"], LONGEST) for it in activities)
-    status = call("power", f"/status?at={LAST_SECOND}", label="the status")
+    status = server.call("power", f"/status?at={LAST_SECOND}", label="the status")
     assert (status["battery"]["level"], status["battery"]["unused"]) == (500_000, written - 100_000)
     assert (status["storage"]["level"], status["storage"]["unused"]) == (0, written)
 
     use, charge = activities[-2:]
-    edit([{"op": "move", "name": charge["name"], "start": charge["start"] + 1}], label="one move")
-    refused = edit([{"op": "remove", "name": charge["name"]}], 409, "full storage at the very end")
+    move = {"op": "move", "name": charge["name"], "start": charge["start"] + 1}
+    server.edit([move], label="one move")
+    removal = {"op": "remove", "name": charge["name"]}
+    refused = server.edit([removal], 409, "full storage at the very end")
     failure = refused["failure"]
     assert (failure["kind"], failure["resource"]) == ("too_high", "storage")
     assert (failure["since"], failure["at"]) == (use["start"], use["start"] + 14)
@@ -36,10 +36,7 @@ def strain(activities):
     assert listed == [(200, 50 * 70_000), (199, 50 * 70_000), (198, 70_000), (201, 5001)]
 
 
-server = start()
-try:
+with Server() as server:
     activities = [activity(index) for index in range(MAX_ACTIVITIES)]
-    in_batches(activities)
-    strain(activities)
-finally:
-    server.kill()
+    server.edit_in_batches(activities)
+    strain(server, activities)

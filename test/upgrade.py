@@ -1,15 +1,13 @@
-#!/usr/bin/env python3
+#!/usr/bin/env -S python3 -B
 """Opens data that was saved before activities could taper, and expects the same answers.
 
 before-tapering/ has a data folder that the program wrote back then, and its answers about it.
 """
 import json
 import os
-import sys
 import tarfile
 
-sys.dont_write_bytecode = True
-from largest import call, start
+from support.server import Server
 
 FOLDER = os.path.join(os.path.dirname(__file__), "before-tapering")
 
@@ -27,14 +25,11 @@ with open(os.path.join(FOLDER, "answers.json")) as file:
 with tarfile.open(os.path.join(FOLDER, "data.tar.gz")) as archive:
     archive.extractall()
 
-server = start()
-try:
+with Server() as server:
     for path, answer in answers.items():
-        assert call("power", path) == answer, path
+        assert server.call("power", path) == answer, path
 
     longer = {"op": "revise", "name": "sun", "duration": 2000, "battery_rate": 100, "tapers": True}
-    [change] = call("power", "/edits", {"base": 3, "operations": [longer]}, 201)["changes"]
+    [change] = server.call("power", "/edits", {"base": 3, "operations": [longer]}, 201)["changes"]
     assert (change["before"]["tapers"], change["after"]["tapers"]) == (False, True)
-    assert call("power", "/status?at=2500")["battery"]["unused"] == 97_600
-finally:
-    server.kill()
+    assert server.call("power", "/status?at=2500")["battery"]["unused"] == 97_600
