@@ -17,13 +17,14 @@ None.
 8. What a tapering rate held back is never available later, and tapering never hides a flat battery or full storage.
 
 ## Other rules
+These are the ones that neither SPEC.md nor README.md gives.
+
 **The replay**
 - In one second, the activities that end make their switches first, then those that start make theirs, and then the starters' requirements apply. So an activity may switch on what it needs itself.
 - Switching off and back on in one second interrupts an activity that's running through that second.
 - Two activities that both start, or both end, in one second clash if they switch the same equipment to different modes.
 - An unmet requirement's `since` is the latest switch of its equipment, even one to the mode that it was already in.
 - A level's failure is at the first whole second at which it's outside its limits. In a tie, levels come before equipment, each in the order of README.md's table.
-- In each second, the ordinary rates apply in full. The tapering rates together then give as much as they can, without taking the battery above 500,000 or storage below 0, and the level is checked after that. So ordinary rates can still overcharge, or send down more than is stored.
 - Equipment draws nothing by being on, and pointing at the sun charges nothing. Only rates change the levels.
 - Only the plan at the end of an edit is replayed, so one operation may break what a later one mends.
 
@@ -38,8 +39,6 @@ None.
 - A delay conflicts with each edit since `base` that added, removed or changed the start of any of the sending team's activities, even one that the delay wouldn't move, or that another team carried. An edit that removes an activity and adds it back at the same start does none of those, since the history has only its net changes.
 - A move or a delay carries the preparations that are linked in the latest plan, even those that its author hadn't seen.
 - A link doesn't conflict with a move of its target, and doesn't move the preparation to catch up.
-- A retry of an accepted edit, with the same `idempotency-key` and within a day, gets the first reply. If that was too large to keep, as when thousands of activities were moved, it gets 409 `already_done`. A team's tokens share their keys.
-- A refused edit changes nothing, so its retry is judged afresh, even with the same key, and may be accepted.
 
 **The edits behind a failure**
 - An accepted edit is listed if it added a need or a switch that's at fault, took away a switch that would have helped, or pushed the level toward the limit that it passed. It isn't if that has since been undone. A switch wouldn't have helped if its own activity switched away again before the failure.
@@ -59,25 +58,17 @@ None.
 - A listed edit names its first 100 such activities, and `has_more_activities` says if there are others. Its `amount` counts them all. A conflict names activities in the same way.
 
 **Links**
-- A preparation is for one activity, which may be another team's, and has to end by the time that one starts.
-- Only the preparation's team links it, and either team may unlink it.
-- Linking a preparation is its team's consent to the other team's moving it, even by move, unlink and move back.
-- A delay carries preparations, even if they're another team's or start before the named activity.
+- A preparation is for one activity at a time.
 - A delay moves each activity once, even one that's both delayed and carried. It doesn't move what a delayed preparation is for, unless that's delayed or carried too.
-- A move or a delay is refused if it would carry a frozen preparation. To go alone, unlink the preparation earlier in the same edit.
 - Removing an activity leaves its preparations in the plan, unlinked.
 
 **Freezing**
-- An activity is frozen, as a whole, if it starts before `frozen_until`. Its link isn't sent to the spacecraft, and can still change.
+- A frozen activity's link isn't sent to the spacecraft, and can still change.
 - A freeze is refused while what starts before `until` differs from how it was at `base`, since that's the revision that the spacecraft gets. The refusal lists the edits to the activities that differ, and once those are put back, the freeze goes through.
-- A freeze is final, even one with a mistyped time.
-- The director freezes first and then sends.
 - A freeze makes no revision. It's written in the server's log.
-- The flight director doesn't edit. Everyone with a token reads everything.
 
 **Sizes**
 - The sequence is finite, with at most 20,000 activities and no archive. Frozen ones count, and one team can use them all. A longer mission needs a new sequence, which begins from the satellite's first state.
-- The whole history is kept in memory, with no quota.
 - An edit has at most 100 operations, however many activities they move, and a note 1,000 characters.
 - A name is 1 to 64 lower-case letters, digits, hyphens or underscores.
 - A start is 0 to 10,000,000,000, a duration 1 to 100,000,000, and a rate -10,000 to 10,000. `at` and `until` have the same range as a start, and a delay's `by` is 1 to 10,000,000,000.

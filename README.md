@@ -70,7 +70,7 @@ The director freezes a portion first and then sends it, since teams can edit it 
     call director /freeze '{"base":4,"until":360}'
     call imaging /edits '{"base":4,"operations":[{"op":"move","name":"photo","start":500}]}'
 
-To move or delay an activity without its frozen preparation, unlink that earlier in the same edit.
+A move or a delay never carries a preparation out of the frozen portion, or into it. To go without the preparation, unlink it earlier in the same edit.
 
 A freeze is final, even one with a mistyped time. The frozen portion needn't be safe by itself, since only the whole plan is replayed. A frozen drain may rely on a later charge, and would flatten the battery if that charge never reached the spacecraft.
 

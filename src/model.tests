@@ -1,5 +1,5 @@
-// A slow, plain version of the service, written from SPEC.md and NOTES.md. It shares no code with
-// the real one. Its other parts are model_replay.tests and model_blame.tests.
+// A slow, plain version of the service, written from SPEC.md, README.md and NOTES.md. It shares no
+// code with the real one. Its other parts are model_replay.tests and model_blame.tests.
 
 // A mode for each piece of equipment that's named.
 pub type Modes = Map<Text, Text>
