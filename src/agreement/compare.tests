@@ -2,7 +2,7 @@
 // folder makes up its own edits, and tries them here.
 import json
 import ../helpers { freeze }
-import ../model { Items }
+import ../model { Items, Step }
 import ../model_replay { Failure }
 import ../replies { FailedReplay, Listing, refusal }
 import ./checks { Case }
@@ -29,6 +29,11 @@ pub fn try_edit(edit world: World, proposal: Proposal) -> Answer {
   }
 
   answer
+}
+
+// The same, for an author who has seen every edit.
+pub fn try_on_latest(edit world: World, team: Str, steps: [Step]) {
+  _ = try_edit(edit world, Proposal { team, base: world.latest(), steps })
 }
 
 fn expect_failure(

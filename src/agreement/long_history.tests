@@ -4,7 +4,7 @@ import server/scenarios
 import ../helpers { with_server }
 import ../model { Items, Step }
 import ./choices { level_job, random_proposal }
-import ./compare { try_edit }
+import ./compare { try_edit, try_on_latest }
 import ./world { Proposal, World }
 
 with scenarios
@@ -31,9 +31,7 @@ fn random_level_step(edit rng: Rng, seen: Items, team: Str) -> Step {
 fn compare_long_history(seed: u64) -> Set<Text> {
   var rng = random.new(seed), world = World {}, cut_short = Set<Text>()
   with_server(() => {
-    _ = try_edit(edit world, world.on_latest("imaging", [
-      :add("half-full", 0, level_job(4, 0, 8000)),
-    ]))
+    try_on_latest(edit world, "imaging", [:add("half-full", 0, level_job(4, 0, 8000))])
     for turn in 1..=180 {
       proposal = random_proposal(edit rng, world, lags: [0], sizes: [1, 2, 3], random_level_step)
       _ = try_edit(edit world, proposal)

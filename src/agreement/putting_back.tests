@@ -4,7 +4,7 @@ import server/scenarios
 import ../helpers { with_server }
 import ../model { Step }
 import ./choices { level_job, names }
-import ./compare { try_edit }
+import ./compare { try_edit, try_on_latest }
 import ./world { Proposal, World }
 
 with scenarios
@@ -31,12 +31,12 @@ fn compare_putting_back(seed: u64) -> Bool {
 
   with_server(() => {
     for _ in 0..20 {
-      _ = try_edit(edit world, world.on_latest("imaging", adds))
+      try_on_latest(edit world, "imaging", adds)
       for _ in 0..3 {
         at = rng.below(used.size - 1)
         target = used[at + 1 + rng.below(used.size - 1 - at)]
         step: Step = if rng.below(4) == 0 { :unlink(used[at]) } else { :link(used[at], target) }
-        _ = try_edit(edit world, world.on_latest("imaging", [step]))
+        try_on_latest(edit world, "imaging", [step])
       }
 
       base = world.latest() - 2 - rng.below(2)
@@ -44,7 +44,7 @@ fn compare_putting_back(seed: u64) -> Bool {
         revised = used[rng.below(used.size)]
         var job = world.revisions[base][revised].job
         job.rates["battery"] = -1
-        _ = try_edit(edit world, world.on_latest("imaging", [:revise(revised, job)]))
+        try_on_latest(edit world, "imaging", [:revise(revised, job)])
       }
 
       (first, kept) = (used[rng.below(2)], used[rng.below(used.size)])
@@ -53,7 +53,7 @@ fn compare_putting_back(seed: u64) -> Bool {
       proposal = Proposal { team: "imaging", base, steps }
       if fails_by_carrying_back(world, proposal) { has_met_unseen_link = true }
       _ = try_edit(edit world, proposal)
-      _ = try_edit(edit world, world.on_latest("imaging", used.map(name => Step.remove(name))))
+      try_on_latest(edit world, "imaging", used.map(name => Step.remove(name)))
     }
   })
 

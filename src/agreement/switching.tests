@@ -5,7 +5,7 @@ import ../helpers { with_server }
 import ../model { Items, Job, Modes, Step }
 import ../model_replay
 import ./choices { idle_job, random_name, random_proposal }
-import ./compare { try_edit }
+import ./compare { try_edit, try_on_latest }
 import ./world { World }
 
 with scenarios
@@ -50,9 +50,7 @@ test "the server agrees with the model on plans that keep switching one thing" (
       }
 
       _ = try_edit(edit world, proposal)
-      if world.plan().has("probe") {
-        _ = try_edit(edit world, world.on_latest(proposal.team, [:remove("probe")]))
-      }
+      if world.plan().has("probe") { try_on_latest(edit world, proposal.team, [:remove("probe")]) }
     }
   })
 }

@@ -28,11 +28,6 @@ pub fn World.accept(edit self, team: Str, merged: Items) {
   @authors.push(team)
 }
 
-// A proposal by an author who has seen every edit.
-pub fn World.on_latest(self, team: Str, steps: [Step]) -> Proposal {
-  Proposal { team, base: @latest(), steps }
-}
-
 // The edits since `base` in which `picks` picks a changed activity, newest first.
 pub fn World.edits_since(self, base: Int, picks: fn(Int, Text) -> Bool) -> List<Cause> {
   var causes = List<Cause>()
