@@ -36,9 +36,9 @@ pub fn Operation.link_target(self) -> Name? {
   if self is :link(link) { link.prepares } else { none }
 }
 
-// `code` is the `error` that a client is sent. A start that's out of range has one code, whichever
-// operation gave it, but two reasons, since a move only ever carries a preparation there, and a
-// delay may take any activity.
+// `code` is the `error` that a client is sent, and each reason has its own message. A start that's
+// out of range always has one code, but needs two messages. A move can take only a preparation out
+// of range, while a delay can take any activity.
 pub table Reason     | code: Str {
   name_taken         | "name_taken"
   no_such_activity   | "no_such_activity"
